@@ -1,0 +1,146 @@
+// The operators and built-in functions: which types each takes, and what it computes.
+import ./values { Type, Value }
+
+// The types that an operator takes and gives.
+table Typing | needs: Str {
+  logic      | "bools"
+  arithmetic | "numbers"
+  real       | "numbers"
+  whole      | "ints"
+  rounding   | "a number"
+  ordering   | "numbers"
+  equality   | "two values of one type"
+}
+
+pub table Operator | spelling: Str | arity: Int | typing: Typing {
+  invert           | "not"         | 1          | :logic
+  both             | "and"         | 2          | :logic
+  either           | "or"          | 2          | :logic
+  negate           | "-"           | 1          | :arithmetic
+  add              | "+"           | 2          | :arithmetic
+  subtract         | "-"           | 2          | :arithmetic
+  multiply         | "*"           | 2          | :arithmetic
+  divide           | "/"           | 2          | :real
+  quotient         | "div"         | 2          | :whole
+  remainder        | "mod"         | 2          | :whole
+  less             | "<"           | 2          | :ordering
+  less_or_equal    | "<="          | 2          | :ordering
+  greater          | ">"           | 2          | :ordering
+  greater_or_equal | ">="          | 2          | :ordering
+  equal            | "=="          | 2          | :equality
+  unequal          | "!="          | 2          | :equality
+  minimum          | "min"         | 2          | :arithmetic
+  maximum          | "max"         | 2          | :arithmetic
+  absolute         | "abs"         | 1          | :arithmetic
+  square_root      | "sqrt"        | 1          | :real
+  floor            | "floor"       | 1          | :rounding
+}
+
+// The reasons why arithmetic can have no answer.
+pub table Fault    | message: Str {
+  overflow         | "overflows"
+  division_by_zero | "divides by zero"
+  negative_root    | "takes the square root of a negative number"
+}
+
+// Every operand is widened to the type `operand` before the operator is applied.
+pub data Signature { operand: Type, result: Type }
+
+// Returns none if the operator doesn't take operands of these types.
+pub fn Operator.signature(self, operands: [Type]) -> Signature? {
+  var operand = try operands.first()
+  for other in operands { operand = try operand.shared_with(other) }
+
+  match @typing {
+    :logic if operand is :bool => Signature { operand, result: :bool }
+    :arithmetic if operand.is_number() => Signature { operand, result: operand }
+    :real if operand.is_number() => Signature { operand: :real, result: :real }
+    :whole if operand is :int => Signature { operand, result: :int }
+    :rounding if operand.is_number() => Signature { operand: :real, result: :int }
+    :ordering if operand.is_number() => Signature { operand, result: :bool }
+    :equality => Signature { operand, result: :bool }
+    else => none
+  }
+}
+
+pub fn Operator.needs(self) -> Str { @typing.needs }
+
+// Applies an operator to one operand, which has the type that its signature asks for.
+pub fn Operator.apply_to_one(self, operand: Value) -> Value {
+  match (self, operand) {
+    (:invert, :bool(truth)) => :bool(not truth)
+    (:negate, :int(number)) => :int(whole_arithmetic(:subtract, 0, number))
+    (:negate, :real(number)) => finite(-number)
+    (:absolute, :int(number)) => if number < 0 {
+      Operator.negate.apply_to_one(operand)
+    } else {
+      operand
+    }
+    (:absolute, :real(number)) => finite(number.abs())
+    (:square_root, :real(number)) => {
+      if number < 0.0 { fail Fault.negative_root }
+      finite(number.sqrt())
+    }
+    (:floor, :real(number)) => :int(number.floor().to_int() else fail Fault.overflow)
+    else => panic("operands are type-checked")
+  }
+}
+
+// Applies an operator to two operands, which have the type that its signature asks for.
+pub fn Operator.apply_to_two(self, left: Value, right: Value) -> Value {
+  match (self, left, right) {
+    (:equal, _, _) => :bool(left == right)
+    (:unequal, _, _) => :bool(left != right)
+    (:both, :bool(a), :bool(b)) => :bool(a and b)
+    (:either, :bool(a), :bool(b)) => :bool(a or b)
+    (_, :int(a), :int(b)) if @typing is :ordering => :bool(is_ordered(self, a < b, a > b))
+    (_, :real(a), :real(b)) if @typing is :ordering => :bool(is_ordered(self, a < b, a > b))
+    (_, :int(a), :int(b)) => :int(whole_arithmetic(self, a, b))
+    (_, :real(a), :real(b)) => real_arithmetic(self, a, b)
+    else => panic("operands are type-checked")
+  }
+}
+
+fn is_ordered(operator: Operator, is_less: Bool, is_greater: Bool) -> Bool {
+  match operator {
+    :less => is_less
+    :less_or_equal => not is_greater
+    :greater => is_greater
+    :greater_or_equal => not is_less
+    else => panic("only comparisons come here")
+  }
+}
+
+// `div` rounds down, so `mod` has the sign of the divisor.
+fn whole_arithmetic(operator: Operator, a: Int, b: Int) -> Int {
+  match operator {
+    :add => a.checked_add(b) else fail Fault.overflow
+    :subtract => a.checked_sub(b) else fail Fault.overflow
+    :multiply => a.checked_mul(b) else fail Fault.overflow
+    :quotient | :remainder if b == 0 => fail Fault.division_by_zero
+    :quotient if a == Int.min_value() and b == -1 => fail Fault.overflow
+    :quotient => a.floor_div(b)
+    :remainder => if b == -1 { 0 } else { a.floor_mod(b) }
+    :minimum => min(a, b)
+    :maximum => max(a, b)
+    else => panic("operands are type-checked")
+  }
+}
+
+fn real_arithmetic(operator: Operator, a: F64, b: F64) -> Value {
+  finite(match operator {
+    :add => a + b
+    :subtract => a - b
+    :multiply => a * b
+    :divide if b == 0.0 => fail Fault.division_by_zero
+    :divide => a / b
+    :minimum => if a < b { a } else { b }
+    :maximum => if a > b { a } else { b }
+    else => panic("operands are type-checked")
+  })
+}
+
+fn finite(number: F64) -> Value {
+  if not number.is_finite() { fail Fault.overflow }
+  :real(number)
+}
