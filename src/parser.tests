@@ -1,0 +1,53 @@
+// Shows an expression with every operator in parentheses.
+fn shape(expr: Expr) -> Text {
+  match expr.form {
+    :literal(value) => value.spelling([])
+    :name(name) => name
+    :apply(operator, operands) => "({operator.spelling} {operands.map(shape).join(" ")})"
+    :call(name, arguments) => "{name}[{arguments.map(shape).join(" ")}]"
+    :is_one_of(value, cases) => "(is {shape(value)} {cases.map(case => copy case.text).join(" ")})"
+    :choose(condition, a, b) => "(if {shape(condition)} {shape(a)} {shape(b)})"
+    :sample(value, condition) => "(when {shape(value)} {shape(condition)})"
+  }
+}
+
+fn parsed(text: Str) -> Text { shape(parse("const c = {text}").constants[0].value) }
+
+fn refusal(source: Str) -> Text {
+  _ = parse(source) catch problem { return problem.message }
+  "accepted"
+}
+
+test "operators bind as they do on paper" {
+  expect parsed("a - b - c * -d") == "(- (- a b) (* c (- d)))"
+  expect parsed("-a mod 3") == "(mod (- a) 3)"
+  expect parsed("not a < b and c or d") == "(or (and (not (< a b)) c) d)"
+  expect parsed("not m is x | y and f(a, (b),)") == "(and (not (is m x y)) f[a b])"
+  expect parsed("if a then 1 else 2 + 3 when b when not c")
+    == "(when (when (if a 1 (+ 2 3)) b) (not c))"
+}
+
+test "a `when` at the start of a line begins a section" {
+  file = parse("""
+    modes State = off | on
+    block b(s: State, x: real when s is on) -> (y: real, z: int?) \{
+      y, z = f(x)
+      when s is on \{ a = 1; b = 2 } else when x > 1 \{ a = 2 } else \{}
+    }
+    """)
+  block = file.blocks[0]
+  expect file.modes[0].cases.size == 2
+  expect block.inputs[1].condition is some(condition) and shape(condition) == "(is s on)"
+  expect block.outputs.map(output => output.may_be_absent) == [false, true]
+  expect block.body is [:equation([_, _], _), :section(_, [_, _], [:section(_, [_], [])])]
+}
+
+test "a syntax error says what was expected" {
+  expect refusal("x = 1") == "expected `block`, `const` or `modes`, but found `x`"
+  expect refusal("block b() -> () \{}") == "`b` has no outputs"
+  expect refusal("block b(x: int y: int)") == "expected `,` or `)`, but found `y`"
+  expect refusal("block b() -> (y: int) \{ y = 2 x }")
+    == "expected the end of the line, but found `x`"
+  expect refusal("block b() -> (y: int) \{ y = ")
+    == "expected a value, but found the end of the file"
+}
