@@ -1,0 +1,148 @@
+// A rate is a set of ticks: those on which every one of some conditions holds.
+
+// Holds when a bool or a mode signal has one of the allowed cases. There's a flag for each case of
+// the signal's type.
+pub data Condition { signal: Size, allowed: List<Bool> }
+
+// With no conditions, this is every tick.
+pub data Rate { conditions: List<Condition> = [] }
+
+// In the claims, a tick gives a case for every signal.
+pub spec fn is_met(condition: Condition, tick: [Int]) -> Bool {
+  tick.get(condition.signal) is some(case) and condition.allows(case)
+}
+
+pub spec fn includes(rate: Rate, tick: [Int]) -> Bool {
+  every condition in rate.conditions { is_met(condition, tick) }
+}
+
+// Whether the tick gives each signal that the rates test one of the cases of its type.
+pub spec fn has_known_cases(tick: [Int], rates: [Rate]) -> Bool {
+  every rate in rates {
+    every condition in rate.conditions {
+      tick.get(condition.signal) is some(case) and 0 <= case < condition.allowed.size
+    }
+  }
+}
+
+pub fn Condition.allows(self, case: Int) -> Bool { 0 <= case < @allowed.size and @allowed[case] }
+
+pub fn Condition.negated(self) -> Condition {
+  Condition { signal: @signal, allowed: @allowed.map(is_allowed => not is_allowed) }
+}
+
+pub fn Condition.allows_all(self) -> Bool { @allowed.all(is_allowed => is_allowed) }
+
+fn Condition.implies(self, other: Condition) -> Bool {
+  @signal == other.signal
+    and every case in 0..@allowed.size { not @allows(case) or other.allows(case) }
+}
+
+pub fn Condition.excludes(self, other: Condition) -> Bool {
+  @signal == other.signal
+    and every case in 0..@allowed.size { not (@allows(case) and other.allows(case)) }
+}
+
+// Whether the condition holds on every tick of this rate.
+pub fn Rate.ensures(self, wanted: Condition) -> Bool {
+  claim every tick: List<Int> {
+    if result and includes(self, tick) { is_met(wanted, tick) }
+  }
+
+  @conditions.any(condition => condition.implies(wanted))
+}
+
+// Whether every tick of this rate is a tick of the other.
+pub fn Rate.is_within(self, other: Rate) -> Bool {
+  claim every tick: List<Int> {
+    if result and includes(self, tick) { includes(other, tick) }
+  }
+
+  other.conditions.all(condition => @ensures(condition))
+}
+
+pub fn Rate.is_same_as(self, other: Rate) -> Bool {
+  claim every tick: List<Int> {
+    if result { includes(self, tick) == includes(other, tick) }
+  }
+
+  @is_within(other) and other.is_within(self)
+}
+
+// Whether the two rates have no tick in common.
+pub fn Rate.excludes(self, other: Rate) -> Bool {
+  claim every tick: List<Int> {
+    if result { not (includes(self, tick) and includes(other, tick)) }
+  }
+
+  @conditions.any(mine => other.conditions.any(theirs => mine.excludes(theirs)))
+}
+
+pub fn Rate.is_empty(self) -> Bool {
+  claim every tick: List<Int> {
+    if result { not includes(self, tick) }
+  }
+
+  @conditions.any(condition => not condition.allowed.has(true))
+}
+
+// Keeps only the ticks on which the condition holds. Two conditions on one signal become one.
+pub fn Rate.narrow(edit self, condition: Condition) {
+  claim every tick: List<Int> {
+    includes(self, tick) == (includes(old self, tick) and is_met(condition, tick))
+  }
+
+  at = @conditions.find_where(mine => mine.signal == condition.signal)
+    else return @conditions.push(condition)
+  mine = @conditions[at]
+  @conditions[at].allowed =
+    List.filled_by(mine.allowed.size, case => mine.allows(case) and condition.allows(case))
+}
+
+pub fn Rate.narrowed(self, condition: Condition) -> Rate {
+  claim every tick: List<Int> {
+    includes(result, tick) == (includes(self, tick) and is_met(condition, tick))
+  }
+
+  var rate = copy self
+  rate.narrow(condition)
+  rate
+}
+
+// The ticks that are in both rates.
+pub fn Rate.intersection(self, other: Rate) -> Rate {
+  claim every tick: List<Int> {
+    includes(result, tick) == (includes(self, tick) and includes(other, tick))
+  }
+
+  var rate = copy self
+  for condition in other.conditions { rate.narrow(condition) }
+
+  rate
+}
+
+// The smallest rate that has the ticks of both. It may have others too, which `find_gap` shows.
+pub fn Rate.hull(self, other: Rate) -> Rate {
+  var rate = Rate {}
+  for mine in @conditions {
+    theirs = other.conditions.first_where(it => it.signal == mine.signal) else continue
+    allowed = List.filled_by(mine.allowed.size, case => mine.allows(case) or theirs.allows(case))
+    either = Condition { signal: mine.signal, allowed }
+    if not either.allows_all() { rate.conditions.push(either) }
+  }
+
+  rate
+}
+
+// Returns some ticks of this rate that are in none of the parts, or none if the parts cover it.
+pub fn Rate.find_gap(self, parts: [Rate]) -> Rate? {
+  claim every tick: List<Int> {
+    if result is none and includes(self, tick) and has_known_cases(tick, parts) {
+      any part in parts { includes(part, tick) }
+    }
+  }
+
+  touching = parts.first_where(it => not it.excludes(self)) else return self
+  split = try touching.conditions.first_where(condition => not @ensures(condition))
+  @narrowed(split).find_gap(parts) else @narrowed(split.negated()).find_gap(parts)
+}
