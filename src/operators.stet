@@ -1,5 +1,5 @@
 // The operators and built-in functions: which types each takes, and what it computes.
-import ./values { Type, Value }
+import ./values { Modes, Type, Value }
 
 // The types that an operator takes and gives.
 table Typing | needs: Str {
@@ -63,7 +63,15 @@ pub fn Operator.signature(self, operands: [Type]) -> Signature? {
   }
 }
 
-pub fn Operator.needs(self) -> Str { @typing.needs }
+// Says why operands of these types have no signature.
+pub fn Operator.complaint(self, operands: [Type], modes: [Modes]) -> Text {
+  given = operands.map(operand => operand.spelling(modes)).join(" and ")
+  "`{@spelling}` needs {@typing.needs}, but is given {given}"
+}
+
+pub fn Operator.apply(self, operands: [Value]) -> Value {
+  if operands is [only] { @apply_to_one(only) } else { @apply_to_two(operands[0], operands[1]) }
+}
 
 // Applies an operator to one operand, which has the type that its signature asks for.
 pub fn Operator.apply_to_one(self, operand: Value) -> Value {
