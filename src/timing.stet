@@ -1,0 +1,170 @@
+// Infers when each signal exists.
+//
+// A rate flows forward, from a signal's equations to those that read it, and never back. So using a
+// signal somewhere can't change how often it's computed.
+import ./fixpoint { settle }
+import ./network { Equation, Expr, Network, Test }
+import ./rates { Condition, Rate }
+
+pub type Timing {
+  pub readonly signals: List<Rate>,
+  pub readonly scopes: List<Rate>,
+  pub readonly equations: List<Rate>,
+  pub readonly order: List<Int>,  // This has every signal, after those that it's made from.
+  pub readonly originals: List<Size>,
+}
+
+// Every rate starts as "every tick", and is narrowed until nothing changes.
+pub fn Timing.of(network: Network) -> Timing {
+  var timing = Timing {
+    signals: List.filled(network.signals.size, Rate {}),
+    scopes: List.filled(network.scopes.size, Rate {}),
+    equations: [],
+    order: [],
+    originals: find_originals(network),
+  }
+
+  // The nodes are the signals, and then the scopes.
+  count = network.signals.size
+  order = settle(needs(network), node => {
+    found = if node < count {
+      timing.signal_rate(network, node)
+    } else {
+      timing.scope_rate(network, node - count)
+    }
+
+    edit rate = if node < count { timing.signals[node] } else { timing.scopes[node - count] }
+    is_changed = not rate.is_same_as(found)
+    rate = found
+    is_changed
+  })
+
+  timing.order = order.filter(node => node < count)
+  timing.signals = timing.signals.map(rate => timing.in_test_order(rate))
+  timing.equations = network.equations.map(it => timing.in_test_order(timing.equation_rate(it)))
+  timing
+}
+
+fn needs(network: Network) -> List<List<Int>> {
+  count = network.signals.size
+  of_signals = network.signals.map(signal => {
+    signal.equations.flat_map(index => {
+      equation = network.equations[index]
+      if equation.pace is some(pace) {
+        [count + pace]
+      } else {
+        [count + equation.scope] + equation.value.signals()
+      }
+    })
+  })
+
+  of_scopes: List<List<Int>> = network.scopes.map(scope => match scope {
+    :top => []
+    :section(parent, condition) => [count + parent, condition.condition.signal]
+    :block_use(parent, arguments) =>
+      [count + parent] + arguments.flat_map(argument => network.equations[argument].value.signals())
+  })
+
+  of_signals + of_scopes
+}
+
+fn Timing.signal_rate(self, network: Network, signal: Int) -> Rate {
+  equations = network.signals[signal].equations
+  var rate = @equation_rate(network.equations[equations[0]])
+  for other in equations[1..] { rate = rate.hull(@equation_rate(network.equations[other])) }
+
+  rate
+}
+
+fn Timing.scope_rate(self, network: Network, scope: Int) -> Rate {
+  match network.scopes[scope] {
+    :top => Rate {}
+    :section(parent, condition) => @passing(condition, @scopes[parent])
+    :block_use(parent, arguments) => {
+      var rate = @scopes[parent]
+      for argument in arguments { rate = @slowed_by(network.equations[argument].value, rate) }
+
+      rate
+    }
+  }
+}
+
+fn Timing.equation_rate(self, equation: Equation) -> Rate {
+  if equation.pace is some(pace) { return @scopes[pace] }
+
+  @slowed_by(equation.value, @scopes[equation.scope])
+}
+
+// The ticks of `rate` on which everything that the expression reads exists.
+fn Timing.slowed_by(self, expr: Expr, take rate: Rate) -> Rate {
+  match expr.form {
+    :literal(_) | :input(_) => rate
+    :read(signal) => rate.intersection(@signals[signal])
+    :previous(signal, first) => @slowed_by(first, rate.intersection(@signals[signal]))
+    :held(_, value) | :is_one_of(value, _, _) => @slowed_by(value, rate)
+    :apply(_, operands) => {
+      for operand in operands { rate = @slowed_by(operand, rate) }
+
+      rate
+    }
+    :choose(condition, if_true, if_false) =>
+      @slowed_by(if_false, @slowed_by(if_true, @slowed_by(condition, rate)))
+    :sample(value, condition) => @slowed_by(value, @passing(condition, rate))
+  }
+}
+
+// The ticks of `rate` on which the tested signal exists and passes the test.
+pub fn Timing.passing(self, tested: Test, rate: Rate) -> Rate {
+  signal = tested.condition.signal
+  existing = rate.intersection(@signals[signal])
+  if tested.condition.allows_all() { return existing }
+
+  existing.narrowed(Condition { ..tested.condition, signal: @originals[signal] })
+}
+
+// Puts each condition after those that say whether its signal exists, so that testing them from
+// first to last never reads an absent signal. Otherwise it keeps the order of the sections.
+fn Timing.in_test_order(self, rate: Rate) -> Rate {
+  var waiting = copy rate.conditions, ordered = Rate {}
+  while not waiting.is_empty() { @place(0, edit waiting, edit ordered) }
+
+  ordered
+}
+
+fn Timing.place(self, index: Size, edit waiting: List<Condition>, edit ordered: Rate) {
+  condition = waiting.remove(index)
+  for needed in @signals[condition.signal].conditions {
+    if waiting.find_where(it => it.signal == needed.signal) is some(earlier) {
+      @place(earlier, edit waiting, edit ordered)
+    }
+  }
+
+  ordered.conditions.push(condition)
+}
+
+// For a signal that's only a copy of another, as a block's input or result often is, gives that
+// other one. Conditions name the original, so that a caller and a block agree on their rates.
+fn find_originals(network: Network) -> List<Size> {
+  sources = network.signals.map(signal => {
+    [only] = signal.equations else return none
+    copied_signal(network.equations[only].value)
+  })
+
+  var originals = List.filled_by(sources.size, signal => Size(signal))
+  _ = settle(
+    sources.map(source => if source is some(signal) { [Int(signal)] } else { [] }),
+    signal => {
+      if sources[signal] is some(source) { originals[signal] = originals[source] }
+      false  // One pass is enough, since a circle of copies is a loop without a delay.
+    },
+  )
+  originals
+}
+
+fn copied_signal(expr: Expr) -> Size? {
+  match expr.form {
+    :read(signal) => signal
+    :sample(value, _) => copied_signal(value)
+    else => none
+  }
+}
