@@ -1,0 +1,79 @@
+import ./fixtures { network_of, refusal_of, with_body }
+
+// The path of the loop in this body, or "accepted".
+fn loop_in(body: Str) -> Text {
+  network = network_of(with_body(body))
+  refusal = refusal_of(() => { _ = find_needs(network, Timing.of(network)) })
+  refusal.trim_prefix("feedback loop without a delay: ")
+}
+
+test "a loop is shown in the order that values flow" {
+  expect loop_in("y = y + 1") == "y -> y"
+  expect loop_in("u = v; y = u; v = y; w = y") == "y -> v -> u -> y"
+  expect loop_in("z = sum(z); y = z") == "z -> sum#1.x -> sum#1.total -> z"
+}
+
+test "a loop may go through a condition" {
+  expect loop_in("when y > 0 \{ y = 1 } else \{ y = 2 }") == "y -> condition@5 -> y"
+  expect loop_in("c = true when c; y = 1") == "c -> c"
+  expect loop_in("z = n when c; y = hold(z, 0); c = y > 0") == "y -> c -> y"
+}
+
+test "only `prev` delays, and not its first value" {
+  expect loop_in("y = prev(y, 0) + 1") == "accepted"
+  expect loop_in("z = sum(prev(z, 0)); y = z") == "accepted"
+  expect loop_in("y = prev(y, y)") == "y -> y"
+  expect loop_in("y = hold(y, 0)") == "y -> y"
+}
+
+test "feedback through a block is allowed if the block doesn't close the loop" {
+  source = """
+    block delay(x: int) -> (y: int) \{ y = prev(x, 0) }
+    block main() -> (y: int) \{ y = delay(y) + 1 }
+    """
+  network = network_of(source)
+  expect find_needs(network, Timing.of(network)).size == 3
+}
+
+test "signals may feed each other in opposite directions in different modes" {
+  expect loop_in("when a \{ y = z; z = 1 } else \{ z = y; y = 2 }") == "accepted"
+  expect loop_in("when a \{ y = z; z = y } else \{ z = y; y = 2 }") == "y -> z -> y"
+}
+
+type Node = Int where 0 <= it <= 4
+data Wire { from: Node, to: Node, is_delayed: Bool }
+
+test "any wiring is refused just if it has a loop, and the path is one" (wires: List<Wire>) {
+  var body = "y = 0", reaches = Set<(Int, Int)>()
+  for node in 0..5 {
+    terms = wires.filter(wire => wire.to == node).map(wire => {
+      if wire.is_delayed { " + prev(v{wire.from}, 0)" } else { " + v{wire.from}" }
+    })
+
+    body += "; v{node} = 1{terms.join("")}"
+  }
+
+  for wire in wires {
+    if not wire.is_delayed { reaches.add((wire.from, wire.to)) }
+  }
+
+  for via in 0..5 {
+    for from in 0..5 {
+      for to in 0..5 {
+        if reaches.has((from, via)) and reaches.has((via, to)) { reaches.add((from, to)) }
+      }
+    }
+  }
+
+  found = loop_in(body)
+  expect (found != "accepted") == reaches.any(((from, to)) => from == to)
+  if found == "accepted" { return }
+
+  path = found.split_text(" -> ").list()
+  expect path.size >= 2 and path.first() == path.last()
+  for step in 1..path.size {
+    expect wires.any(wire => {
+      not wire.is_delayed and "v{wire.from}" == path[step - 1] and "v{wire.to}" == path[step]
+    })
+  }
+}
