@@ -1,0 +1,43 @@
+// What the compiler makes: one step function, with its memory.
+import ./operators { Operator }
+import ./rates { Condition, Rate }
+import ./values { Modes, Type, Value }
+
+pub data Function {
+  name: Text,
+  modes: List<Modes> = [],
+  signals: List<Signal>,
+  inputs: List<Size>,
+  outputs: List<Size>,
+  cells: List<Cell>,
+  body: List<Statement>,
+}
+
+pub data Signal { name: Text, kind: Type, rate: Rate = Rate {} }
+
+// A piece of memory, which belongs to one signal.
+pub data Cell { signal: Size, holds: Content, initial: Value }
+
+// `has_existed` is false until the signal's first tick has ended.
+pub type Content = last_value | has_existed
+
+// What's saved is only seen on later ticks, so a save needn't wait for those who recall the cell.
+pub type Statement =
+  | assign(signal: Size, value: Expr, line: Int)
+  | save(cell: Size)
+  | branch(Condition, body: List<Statement>, otherwise: List<Statement>)
+
+pub data Expr { kind: Type, form: Form }
+
+// Operands have just the types that their operator's signature asks for. `and`, `or` and the two
+// choices only evaluate the parts that they need.
+pub type Form =
+  | literal(Value)
+  | input(index: Size)
+  | read(signal: Size)
+  | recall(cell: Size)
+  | widen(Expr)
+  | apply(Operator, operands: List<Expr>)
+  | is_one_of(Expr, allowed: List<Bool>)
+  | choose(test: Expr, if_true: Expr, if_false: Expr)
+  | choose_by_rate(Rate, if_in: Expr, if_out: Expr)  // Its conditions are tested in order.
