@@ -1,0 +1,64 @@
+// The compiler's passes, in order.
+import scan
+import ./causality { find_needs }
+import ./globals { Globals }
+import ./grouping { arrange }
+import ./inlining { inline_block }
+import ./lowering { lower }
+import ./network { Network }
+import ./parser { parse }
+import ./presence { check_presence }
+import ./problems { Problem }
+import ./step { Function, Signal }
+import ./timing { Timing }
+import ./typing { infer_types }
+import ./wording { Wording }
+
+pub data UnknownBlock { name: Text }
+
+// Compiles the named block, or else the file's last. The blocks that it doesn't use are checked
+// too.
+pub fn compile(source: Str, block_name: Str? = none) -> Function {
+  (globals, lines) = (Globals.of(parse(source)), scan.LineIndex.new(source))
+  last = globals.blocks.keys().last()
+    else fail Problem { at: source.size, message: "the file has no block" }
+  name: Str = block_name else last
+  controller =
+    inline_block(globals.blocks.get(name) else fail UnknownBlock { name }, globals, lines)
+  function = translate(controller.network)
+
+  var checked = controller.used_blocks
+  for other in globals.blocks.keys().reversed() {
+    if checked.has(other) { continue }
+
+    unused = inline_block(globals.blocks.get(other) else panic("it's a key"), globals, lines)
+    _ = translate(unused.network)
+    checked.add_all(unused.used_blocks)
+  }
+
+  function
+}
+
+fn translate(network: Network) -> Function {
+  inferred = infer_types(network)
+  timing = Timing.of(network)
+  wording = Wording.of(network, inferred, timing)
+  check_presence(network, timing, wording)
+  needs = find_needs(network, timing)
+
+  types = inferred.map(kind => kind else panic("only a loop leaves a type unknown"))
+  lowered = lower(network, types, timing)
+  Function {
+    name: network.name,
+    modes: network.modes,
+    signals: List.filled_by(types.size, index => Signal {
+      name: network.signals[index].name,
+      kind: types[index],
+      rate: timing.signals[index],
+    }),
+    inputs: network.inputs,
+    outputs: network.outputs,
+    cells: lowered.cells,
+    body: arrange(lowered.statements, timing.equations, needs),
+  }
+}

@@ -1,0 +1,81 @@
+import ./fixtures { with_body }
+import ./machine { initial_memory, run_tick }
+import ./values { Value }
+
+// Runs the body for a tick for each letter, and lists y, with - where it's absent. The input `a` is
+// true for a T, n counts the ticks from 1, and `slow` is ten times n.
+fn outputs(body: Str, letters: Str) -> Text {
+  function = compile(with_body(body))
+  var memory = initial_memory(function), shown = List<Text>()
+  for index, letter in letters.bytes {
+    (a, n) = (letter == 'T', index + 1)
+    slow: Value? = if a { :int(10 * n) } else { none }
+    readings: List<Value?> = [:bool(a), :bool(true), :int(n), :real(0.5), :mode(0, 0), slow]
+    y = run_tick(function, edit memory, readings)[function.outputs[0]]
+    shown.push(y?.spelling([]) else "-")
+  }
+
+  shown.join(" ")
+}
+
+fn cell_count(body: Str) -> Int { compile(with_body(body)).cells.size }
+
+test "equations run in the order that they need" {
+  expect outputs("y = u * 2; u = v + x; v = n", "TT") == "3 5"
+  expect outputs("when a \{ y = z; z = 1 } else \{ z = y; y = 2 }", "TF") == "1 2"
+}
+
+test "`prev` gives the value from the signal's last tick, or the first value" {
+  expect outputs("y = prev(n, -1)", "TTT") == "-1 1 2"
+  expect outputs("y = prev(slow, 0)", "FTFFT") == "- 0 - - 20"
+  expect outputs("y = prev(slow, slow + 1)", "FTFT") == "- 21 - 20"
+  expect outputs("y = prev(n, 0.5)", "TT") == "0.5 1"
+  expect outputs("u = prev(v, 1); v = prev(u, 2); y = u", "TTT") == "1 2 1"
+}
+
+test "`hold` gives the latest value, at any rate" {
+  expect outputs("y = hold(slow, -n)", "FFTFT") == "-1 -2 30 30 50"
+  expect outputs("when not a \{ y = hold(slow, 0) }", "FTF") == "0 - 20"
+  expect outputs("y = hold(n, 0)", "TF") == "1 2"
+}
+
+test "a paused block or section resumes where it stopped" {
+  expect outputs(
+    each("when a \{ y = sum(1) }", "y = sum(1 when a)", "when a \{ y = prev(y, 0) + 1 }"),
+    "TTFFT",
+  ) == "1 2 - - 3"
+}
+
+test "a signal from outside a section goes on while the section is paused" {
+  expect outputs("when a \{ y = prev(n, 0) }", "TFFT") == "0 - - 3"
+  expect outputs("when a \{ y = 100 } else \{ y = prev(y, 0) + 1 }", "FTFF") == "1 100 101 102"
+  expect outputs("y = sum(1) when a", "TFFT") == "1 - - 4"
+}
+
+test "each use of a block has its own memory" {
+  expect outputs("y = sum(1) * 100 + sum(n)", "TTT") == "101 203 306"
+  expect outputs("when a \{ y = sum(1) } else \{ y = sum(1) }", "TTFTF") == "1 2 1 3 2"
+}
+
+test "memory is only allocated for delays, and shared within a signal" {
+  expect cell_count("y = n") == 0
+  expect cell_count("y = prev(y, 0) * prev(y, 0.0)") == 1
+  expect cell_count("y = prev(y, 0) * prev(y, -1)") == 2
+  expect cell_count("y = prev(y, x) * prev(y, n)") == 2
+}
+
+test "only the branch that's taken can fault" {
+  expect outputs("y = if n == 1 or 1 / (n - 1) > 0 and not a then 7 else 1 / 0", "TF") == "7 7"
+  expect outputs("y = 1 / 0", "T") fails machine.Stop.arithmetic(:division_by_zero, _, 5)
+}
+
+test "any block can be the controller, and unused blocks are checked" {
+  expect compile(with_body("y = 1"), "sum").name == "sum"
+  expect compile(with_body("y = 1"), "other") fails UnknownBlock { name: "other" }
+  expect compile(with_body("y = y"), "sum") fails Problem {
+    message: "feedback loop without a delay: y -> y",
+    ..,
+  }
+
+  expect compile("# Nothing.") fails Problem { message: "the file has no block", .. }
+}

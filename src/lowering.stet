@@ -1,0 +1,130 @@
+// Turns each equation into statements, and allocates the memory that its delays need.
+import ./network { Network }
+import ./operators { Operator }
+import ./rates { Rate }
+import ./step { Cell, Content, Expr, Statement }
+import ./timing { Timing }
+import ./values { Type, Value }
+
+// `statements` has a list for each equation: its assignment, and the saves of its signal.
+pub data Lowered { cells: List<Cell>, statements: List<List<Statement>> }
+
+type Lowerer {
+  network: read Network,
+  types: [Type],
+  timing: read Timing,
+  cells: List<Cell> = [],
+  cells_of: List<List<Size>>,  // Each signal's cells.
+}
+
+pub fn lower(network: Network, types: [Type], timing: Timing) -> Lowered {
+  var lowerer = Lowerer { network, types, timing, cells_of: List.filled(types.size, []) }
+  var statements = List<List<Statement>>()
+  for index, equation in network.equations {
+    value = widened(lowerer.expr(equation.value, timing.equations[index]), types[equation.target])
+    statements.push([:assign(equation.target, value, equation.line)])
+  }
+
+  // A cell is saved along with its signal and at no other time, so it's untouched during a pause.
+  for index, equation in network.equations {
+    for cell in lowerer.cells_of[equation.target] { statements[index].push(:save(cell)) }
+  }
+
+  Lowered { cells: lowerer.cells, statements }
+}
+
+// The expression is evaluated on the ticks of `rate`.
+fn Lowerer.expr(edit self, expr: network.Expr, rate: Rate) -> Expr {
+  match expr.form {
+    :literal(value) => literal(value)
+    :input(index) => Expr { kind: @types[@network.inputs[index]], form: :input(index) }
+    :read(signal) => @read(signal)
+    :previous(signal, first) => @previous(signal, @expr(first, rate))
+    :held(signal, first) => {
+      existing = @timing.signals[signal]
+      earlier = @previous(signal, @expr(first, rate))
+      if existing.excludes(rate) { return earlier }
+
+      untested = Rate { conditions: existing.conditions.filter(it => not rate.ensures(it)) }
+      now = widened(@read(signal), earlier.kind)
+      if untested.conditions.is_empty() { return now }
+
+      Expr { kind: earlier.kind, form: :choose_by_rate(untested, now, earlier) }
+    }
+    :apply(operator, operands) => applied(operator, operands.map(operand => @expr(operand, rate)))
+    :is_one_of(value, _, allowed) => Expr {
+      kind: :bool,
+      form: :is_one_of(@expr(value, rate), allowed),
+    }
+    :choose(condition, if_true, if_false) =>
+      chosen(@expr(condition, rate), @expr(if_true, rate), @expr(if_false, rate))
+    :sample(value, _) => @expr(value, rate)
+  }
+}
+
+fn Lowerer.read(self, signal: Size) -> Expr { Expr { kind: @types[signal], form: :read(signal) } }
+
+// A constant first value is just what the cell starts with. Any other takes a flag as well.
+fn Lowerer.previous(edit self, signal: Size, take first: Expr) -> Expr {
+  kind = @types[signal]
+  if first.form is :literal(value) and value.kind().fits(kind) {
+    return @recall(signal, :last_value, value.widened(kind))
+  }
+
+  chosen(
+    @recall(signal, :has_existed, :bool(false)),
+    @recall(signal, :last_value, zero(kind)),
+    first,
+  )
+}
+
+// Delays of one signal that start alike share a cell.
+fn Lowerer.recall(edit self, signal: Size, holds: Content, initial: Value) -> Expr {
+  cell = Cell { signal, holds, initial }
+  if @cells_of[signal].first_where(index => @cells[index] == cell) is some(index) {
+    return Expr { kind: initial.kind(), form: :recall(index) }
+  }
+
+  @cells_of[signal].push(@cells.size)
+  @cells.push(cell)
+  Expr { kind: initial.kind(), form: :recall(@cells.size - 1) }
+}
+
+table zero(kind: Type) -> Value {
+  :bool         => :bool(false)
+  :int          => :int(0)
+  :real         => :real(0.0)
+  :mode(family) => :mode(family, 0)
+}
+
+fn literal(value: Value) -> Expr { Expr { kind: value.kind(), form: :literal(value) } }
+
+fn widened(take expr: Expr, wanted: Type) -> Expr {
+  if expr.kind == wanted { return expr }
+  if expr.form is :literal(value) { return literal(value.widened(wanted)) }
+
+  Expr { kind: wanted, form: :widen(expr) }
+}
+
+fn chosen(take condition: Expr, take if_true: Expr, take if_false: Expr) -> Expr {
+  kind = if_true.kind.shared_with(if_false.kind) else panic("types are checked")
+  Expr { kind, form: :choose(condition, widened(if_true, kind), widened(if_false, kind)) }
+}
+
+// Arithmetic on constants, such as `-1`, is done now. If it faults, that's left for the tick that
+// reaches it, since there may be none.
+fn applied(operator: Operator, take given: List<Expr>) -> Expr {
+  signature = operator.signature(given.map(operand => operand.kind)) else panic("types are checked")
+  var operands = List<Expr>(), constants = List<Value>()
+  for operand in take given {
+    operands.push(widened(operand, signature.operand))
+    if operands[operands.size - 1].form is :literal(value) { constants.push(value) }
+  }
+
+  if constants.size == operands.size {
+    folded: Value? = operator.apply(constants) catch _ { none }
+    if folded is some(value) { return literal(value) }
+  }
+
+  Expr { kind: signature.result, form: :apply(operator, operands) }
+}
