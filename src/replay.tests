@@ -1,0 +1,67 @@
+import ./compiler { compile }
+
+const source = """
+  modes State = off | on
+  block b(fresh: bool, x: real when fresh, n: int, s: State) -> (y: real?, t: State) \{
+    y = x / n when fresh
+    t = prev(s, off)
+  }
+  """
+
+// What's printed, and then the problem if there is one.
+fn replayed(equations: Str, rows: Str, decimal_comma: Bool = false, kept: List<Text> = []) -> Text {
+  function = compile(equations)
+  layout = Layout { kept_columns: kept, shown_signals: function.outputs, decimal_comma }
+  var replay = Replay.new(function, layout), printed = ""
+  {
+    for line in rows.lines() { printed += replay.add_line(line) }
+    replay.finish()
+  } catch problem {
+    printed += "{problem.line}: {problem.message}"
+  }
+
+  printed
+}
+
+fn after_header(rows: Str) -> Text { replayed(source, "fresh,x,n,s\n{rows}").trim_prefix("y,t\n") }
+
+test "columns are found by name, and others can be kept" {
+  rows = "s, n ,time,x,fresh\non,2,\"1,\n2\", 3 ,TRUE\n\noff,1,3,,0\n"
+  expect replayed(source, rows, kept: ["time"]) == "time,y,t\n\"1,\n2\",1.5,off\n3,,on\n"
+}
+
+test "the cell of an absent input isn't looked at" {
+  expect after_header("false,ERR,0,on") == ",off\n"
+}
+
+test "a present input needs a reading of its type" {
+  expect after_header("1,1,1,on\n1,,1,on")
+    == "1,off\n3: `x` is present on this tick, but its cell is empty"
+  expect after_header("1,NaN,1,on") == "2: `x` needs real, but its cell has `NaN`"
+  expect after_header("1,1,1.5,on") == "2: `n` needs int, but its cell has `1.5`"
+  expect after_header("yes,1,1,on") == "2: `fresh` needs bool, but its cell has `yes`"
+  expect after_header("1,1,1,idle") == "2: `s` needs State, but its cell has `idle`"
+}
+
+test "a fault names the row and the equation" {
+  expect after_header("1,1,0,on") == "2: the equation for `y` on line 3 divides by zero"
+}
+
+test "a damaged table is refused" {
+  expect replayed(source, "") == "1: the table has no header"
+  expect replayed(source, "fresh,x,n") == "1: there's no column `s`"
+  expect replayed(source, "fresh,x,n,s,x") == "1: several columns are named `x`"
+  expect after_header("1,1,5,1,on") == "2: the row has 5 cells, but the header has 4"
+  expect after_header("1,1,1,\"on") == "2: a quote isn't closed"
+}
+
+test "a blank line in a table of one column is a lost reading, unless it's at the end" {
+  echo = "block b(x: int) -> (y: int) \{ y = x }"
+  expect replayed(echo, "x\n1\n\n2\n") == "y\n1\n3: the row is empty"
+  expect replayed(echo, "x\n1\n\n\n") == "y\n1\n"
+}
+
+test "with decimal commas, a point is refused" {
+  expect replayed(source, "fresh;x;n;s\n1;2,5;2;on\n1;1.500;2;on", decimal_comma: true)
+    == "y;t\n1,25;off\n3: `x` needs real, but its cell has `1.500`"
+}
