@@ -45,11 +45,11 @@ fn add_tests(edit reads: List<Read>, rate: Rate, take under: Rate) {
 fn add_reads(edit reads: List<Read>, expr: Expr, under: Rate, timing: Timing) {
   match expr.form {
     :literal(_) | :input(_) => {}
-    :read(signal) => reads.push(Read { signal, under })
+    :read(signal) => reads.push(Read { signal, under: copy under })
     :held(signal, first) => {
       rate = timing.signals[signal]
       if not rate.excludes(under) {
-        add_tests(edit reads, rate, under)
+        add_tests(edit reads, rate, copy under)
         reads.push(Read { signal, under: under.intersection(rate) })
       }
 
