@@ -1,0 +1,48 @@
+import ./compiler { compile }
+import ./fixtures { with_body }
+import ./step { Function }
+
+// Shows the branches, and the signals that each assigns. A condition is its signal and its flags.
+fn outline(statements: [Statement], function: Function) -> Text {
+  statements
+    .filter_map(statement => match statement {
+      :assign(signal, _, _) if not function.inputs.has(signal) => copy function.signals[signal].name
+      :assign(_, _, _) | :save(_) => none
+      :branch(condition, body, otherwise) => {
+        flags = condition.allowed.map(flag => if flag { "1" } else { "0" }).join("")
+        rest = if otherwise.is_empty() { "" } else { " else({outline(otherwise, function)})" }
+        "{function.signals[condition.signal].name}:{flags}({outline(body, function)}){rest}"
+      }
+    })
+    .join(" ")
+}
+
+// Leaves out the test of `a` that reading the input `slow` takes.
+fn arranged(body: Str) -> Text {
+  function = compile(with_body(body))
+  outline(function.body, function).replace("a:01() ", "")
+}
+
+test "work under one condition is done together, wherever it was written" {
+  expect arranged("u = n when b; v = 1; when b \{ w = v }; y = 2 when not b")
+    == "v b:01(u w) else(y)"
+}
+
+test "a group waits for another that part of it needs" {
+  expect arranged("when b \{ u = 1; y = hold(v, 0) }; v = 1 when s is low") == "s:010(v) b:01(u y)"
+}
+
+test "a group is only split around something that it both feeds and needs" {
+  expect arranged("when b \{ u = 1; y = v; w = 2 }; v = hold(u, 0)") == "b:01(u w) v b:01(y)"
+}
+
+test "nested conditions are shared too" {
+  expect arranged("when b \{ when s is off \{ u = 1 }; y = 1 }; v = 2 when s is off when b")
+    == "b:01(y s:100(u v))"
+}
+
+test "modes become one chain, unless they overlap" {
+  expect arranged("when s is off \{ y = 1 } else when s is low \{ y = 2 } else \{ y = 3 }")
+    == "s:100(y) else(s:010(y) else(y))"
+  expect arranged("when s is off | low \{ u = 1; when s is low \{ y = u } }") == "s:110(u) s:010(y)"
+}
