@@ -1,5 +1,6 @@
 // The compiler's passes, in order.
 import scan
+import ./audit { passes_audit }
 import ./causality { find_needs }
 import ./globals { Globals }
 import ./grouping { arrange }
@@ -19,6 +20,8 @@ pub data UnknownBlock { name: Text }
 // Compiles the named block, or else the file's last. The blocks that it doesn't use are checked
 // too.
 pub fn compile(source: Str, block_name: Str? = none) -> Function {
+  claim if succeeds { passes_audit(result) }
+
   (globals, lines) = (Globals.of(parse(source)), scan.LineIndex.new(source))
   last = globals.blocks.keys().last()
     else fail Problem { at: source.size, message: "the file has no block" }
@@ -40,6 +43,8 @@ pub fn compile(source: Str, block_name: Str? = none) -> Function {
 }
 
 fn translate(network: Network) -> Function {
+  claim if succeeds { passes_audit(result) }
+
   inferred = infer_types(network)
   timing = Timing.of(network)
   wording = Wording.of(network, inferred, timing)
@@ -48,7 +53,7 @@ fn translate(network: Network) -> Function {
 
   types = inferred.map(kind => kind else panic("only a loop leaves a type unknown"))
   lowered = lower(network, types, timing)
-  Function {
+  function = Function {
     name: network.name,
     modes: network.modes,
     signals: List.filled_by(types.size, index => Signal {
@@ -61,4 +66,8 @@ fn translate(network: Network) -> Function {
     cells: lowered.cells,
     body: arrange(lowered.statements, timing.equations, needs),
   }
+
+  if not passes_audit(function) { panic("the step function failed its audit") }
+
+  function
 }

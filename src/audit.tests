@@ -1,0 +1,53 @@
+import ./rates { Condition }
+import ./step { Cell, Form, Signal }
+
+const c_holds = Condition { signal: 0, allowed: [false, true] }
+
+fn set(signal: Size, take form: Form = :literal(:bool(true))) -> Statement {
+  :assign(signal, Expr { kind: :bool, form }, 1)
+}
+
+// Audits a function with the signals c, x and y. Only x is slow, and it has the one cell.
+fn passes(take body: List<Statement>) -> Bool {
+  passes_audit(Function {
+    name: "f",
+    signals: [
+      Signal { name: "c", kind: :bool },
+      Signal { name: "x", kind: :bool, rate: Rate { conditions: [c_holds] } },
+      Signal { name: "y", kind: :bool },
+    ],
+    inputs: [],
+    outputs: [1, 2],
+    cells: [Cell { signal: 1, holds: :last_value, initial: :bool(false) }],
+    body,
+  })
+}
+
+fn under_c(take body: List<Statement>, take otherwise: List<Statement> = []) -> Statement {
+  :branch(c_holds, body, otherwise)
+}
+
+fn by_c(take if_in: Form, take if_out: Form) -> Form {
+  (a, b) = (Expr { kind: :bool, form: if_in }, Expr { kind: :bool, form: if_out })
+  :choose_by_rate(Rate { conditions: [c_holds] }, a, b)
+}
+
+test "a sound function passes" {
+  expect passes([set(0), under_c([set(1), :save(0), set(2, :read(1))], [set(2)])])
+  expect passes([set(0), under_c([set(1), :save(0)]), set(2, by_c(:read(1), :recall(0)))])
+}
+
+test "a read of an absent signal, or one that's too early, is caught" {
+  expect not passes([set(0), under_c([set(1), :save(0)]), set(2, :read(1))])
+  expect not passes([set(0), under_c([set(1), :save(0)]), set(2, by_c(:recall(0), :read(1)))])
+  expect not passes([under_c([set(1), :save(0)]), set(0), set(2)])
+  expect not passes([set(0), under_c([:save(0), set(1)]), set(2)])
+}
+
+test "work on the wrong ticks is caught" {
+  expect not passes([set(0), set(1), under_c([:save(0)]), set(2)])
+  expect not passes([set(0), under_c([set(1)]), :save(0), set(2)])
+  expect not passes([set(0), under_c([set(1)]), set(2)])
+  expect not passes([set(0), under_c([set(1), :save(0), set(2)])])
+  expect not passes([set(0), under_c([set(1), :save(0), set(2)]), set(2)])
+}
