@@ -13,6 +13,20 @@ type Tick { signals: List<Value?>, next_memory: List<Value> }
 // What a tick reads and doesn't change.
 type Given { function: read Function, memory: [Value], readings: [Value?] }
 
+pub spec fn keeps_absent_memory(
+  function: Function,
+  signals: [Value?],
+  before: [Value],
+  after: [Value],
+) -> Bool {
+  before.size == function.cells.size
+    and after.size == before.size
+    and every index, cell in function.cells {
+      (cell.signal < signals.size and signals[cell.signal] is not none)
+        or identical(after[index], before[index])
+    }
+}
+
 pub fn initial_memory(function: Function) -> List<Value> {
   function.cells.map(cell => cell.initial)
 }
@@ -20,6 +34,12 @@ pub fn initial_memory(function: Function) -> List<Value> {
 // Takes a reading for each input, and returns the value of every signal, or none if it's absent.
 // The reading for an input that's absent on this tick isn't looked at.
 pub fn run_tick(function: Function, edit memory: List<Value>, readings: [Value?]) -> List<Value?> {
+  require memory.size == function.cells.size
+
+  // A refused tick changes nothing, and nor does a signal that's absent, as a paused block's are.
+  claim if fails { identical(memory, old memory) }
+  claim if succeeds { keeps_absent_memory(function, result, old memory, memory) }
+
   var tick = Tick { signals: List.filled(function.signals.size, none), next_memory: memory }
   tick.execute(function.body, Given { function, memory, readings })
   memory = take tick.next_memory
@@ -27,7 +47,13 @@ pub fn run_tick(function: Function, edit memory: List<Value>, readings: [Value?]
 }
 
 fn Tick.execute(edit self, statements: [Statement], given: Given) {
+  proved require keeps_absent_memory(given.function, @signals, given.memory, @next_memory)
+
+  claim keeps_absent_memory(given.function, @signals, given.memory, @next_memory)
+
   for statement in statements {
+    invariant keeps_absent_memory(given.function, @signals, given.memory, @next_memory)
+
     match statement {
       :assign(signal, value, line) => {
         @signals[signal] = @evaluate(value, given) catch Fault(fault) {
