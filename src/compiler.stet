@@ -17,8 +17,7 @@ import ./wording { Wording }
 
 pub data UnknownBlock { name: Text }
 
-// Compiles the named block, or else the file's last. The blocks that it doesn't use are checked
-// too.
+// Compiles the named block, or else the file's last. Every block has to be sound by itself.
 pub fn compile(source: Str, block_name: Str? = none) -> Function {
   claim if succeeds { passes_audit(result) }
 
@@ -26,20 +25,20 @@ pub fn compile(source: Str, block_name: Str? = none) -> Function {
   last = globals.blocks.keys().last()
     else fail Problem { at: source.size, message: "the file has no block" }
   name: Str = block_name else last
-  controller =
-    inline_block(globals.blocks.get(name) else fail UnknownBlock { name }, globals, lines)
-  function = translate(controller.network)
+  if not globals.blocks.has(name) { fail UnknownBlock { name } }
 
-  var checked = controller.used_blocks
-  for other in globals.blocks.keys().reversed() {
-    if checked.has(other) { continue }
+  // A block is checked alone before any that uses it, which is bound to use more blocks in all.
+  var blocks = globals.blocks.map((_, block) => inline_block(block, globals, lines))
+  blocks.sort_by(block => block.used_blocks.size)
+  var controller: Function? = none
+  for block in take blocks {
+    invariant if controller is some(function) { passes_audit(function) }
 
-    unused = inline_block(globals.blocks.get(other) else panic("it's a key"), globals, lines)
-    _ = translate(unused.network)
-    checked.add_all(unused.used_blocks)
+    translated = translate(block.network)
+    if translated.name == name { controller = translated }
   }
 
-  function
+  controller else panic("the block is in the file")
 }
 
 fn translate(network: Network) -> Function {

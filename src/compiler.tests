@@ -79,3 +79,25 @@ test "any block can be the controller, and unused blocks are checked" {
 
   expect compile("# Nothing.") fails Problem { message: "the file has no block", .. }
 }
+
+test "a sound block can be used where some of its sections never run" {
+  source = """
+    block pick(c: bool, x: int when c) -> (y: int) \{
+      when c \{ y = x } else \{ y = prev(y, 0) + waited; waited = prev(waited, 0) + 1 }
+    }
+    block main(c: bool) -> (y: int) \{ when c \{ y = pick(c, 7) } else \{ y = pick(c, 7) } }
+    """
+  function = compile(source)
+  var memory = initial_memory(function)
+  expect [true, false, false].map(
+    c => run_tick(function, edit memory, [:bool(c)])[function.outputs[0]]
+  ) == [:int(7), :int(1), :int(3)]
+}
+
+test "a mistake in a block is reported in its own words, wherever it's used" {
+  source = """
+    block main(c: bool) -> (y: int) \{ y = mix(c, 1) }
+    block mix(c: bool, x: int when c) -> (y: int) \{ y = x }
+    """
+  expect compile(source) fails Problem { message: "the output `y` only exists when c", .. }
+}

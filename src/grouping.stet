@@ -31,7 +31,8 @@ pub fn arrange(
   rates: [Rate],
   needs: [List<Int>],
 ) -> List<Statement> {
-  arrange_level(Work { statements, rates, needs }, List.filled_by(rates.size, index => index), 0)
+  running = List.filled_by(rates.size, index => index).filter(index => not rates[index].is_empty())
+  arrange_level(Work { statements, rates, needs }, running, 0)
 }
 
 fn arrange_level(work: Work, equations: [Int], depth: Size) -> List<Statement> {

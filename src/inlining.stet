@@ -289,5 +289,16 @@ fn Inliner.add_equation(
   pace: Size? = none,
 ) {
   @network.signals[target].equations.push(@network.equations.size)
-  @network.equations.push(Equation { at, line: @lines.line_at(at), target, value, scope, pace })
+
+  // An argument is written in the caller, which is one block further out.
+  is_inlined = @open_blocks.size > if pace is none { 1 } else { 2 }
+  @network.equations.push(Equation {
+    at,
+    line: @lines.line_at(at),
+    target,
+    value,
+    scope,
+    is_inlined,
+    pace,
+  })
 }

@@ -6,7 +6,8 @@ import ./step { Cell, Content, Expr, Statement }
 import ./timing { Timing }
 import ./values { Type, Value }
 
-// `statements` has a list for each equation: its assignment, and the saves of its signal.
+// `statements` has a list for each equation: its assignment, and the saves of its signal. The
+// list is empty if the equation never runs.
 pub data Lowered { cells: List<Cell>, statements: List<List<Statement>> }
 
 type Lowerer {
@@ -19,14 +20,18 @@ type Lowerer {
 
 pub fn lower(network: Network, types: [Type], timing: Timing) -> Lowered {
   var lowerer = Lowerer { network, types, timing, cells_of: List.filled(types.size, []) }
-  var statements = List<List<Statement>>()
+  var statements = List.filled(network.equations.size, List<Statement>())
   for index, equation in network.equations {
+    if timing.equations[index].is_empty() { continue }
+
     value = widened(lowerer.expr(equation.value, timing.equations[index]), types[equation.target])
-    statements.push([:assign(equation.target, value, equation.line)])
+    statements[index].push(:assign(equation.target, value, equation.line))
   }
 
   // A cell is saved along with its signal and at no other time, so it's untouched during a pause.
   for index, equation in network.equations {
+    if statements[index].is_empty() { continue }
+
     for cell in lowerer.cells_of[equation.target] { statements[index].push(:save(cell)) }
   }
 

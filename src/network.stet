@@ -41,6 +41,7 @@ pub data Equation {
   target: Size,
   value: Expr,
   scope: Size,
+  is_inlined: Bool,    // It's written inside a block that the outermost one uses.
   pace: Size? = none,  // An input's equation runs just when this scope does.
 }
 

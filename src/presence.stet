@@ -10,25 +10,20 @@ type Checker { network: read Network, timing: read Timing, wording: read Wording
 
 const rate_advice = "sample the faster one with `when`, or keep the slower one with `hold`"
 
+// Checks what's written in the outermost block. The blocks that it uses have been checked alone,
+// and here some of their sections may never run, because of what they're given.
+//
 // Signals are checked before their readers, so that a mistake is reported and not its effects.
 pub fn check_presence(network: Network, timing: Timing, wording: Wording) {
   checker = Checker { network, timing, wording }
-  checker.check_sections()
   for signal in timing.order {
-    for equation in network.signals[signal].equations { checker.check_equation(equation) }
+    for equation in network.signals[signal].equations {
+      if not network.equations[equation].is_inlined { checker.check_equation(equation) }
+    }
 
-    checker.check_one_value(signal)
-    checker.check_promise(signal)
-  }
-}
-
-fn Checker.check_sections(self) {
-  for index, scope in @network.scopes {
-    :section(parent, tested) = scope else continue
-    has_earlier_cause =
-      @timing.scopes[parent].is_empty() or @timing.signals[tested.condition.signal].is_empty()
-    if @timing.scopes[index].is_empty() and not has_earlier_cause {
-      fail Problem { at: tested.at, message: "this condition leaves a section that never runs" }
+    if network.signals[signal].depth == 0 {
+      checker.check_one_value(signal)
+      checker.check_promise(signal)
     }
   }
 }
@@ -44,10 +39,6 @@ fn Checker.check_equation(self, index: Size) {
       message: "`{name}` needs a value {@wording.rate(wanted)}, but this exists {@wording.rate(found)}",
       notes: [Note { at: equation.value.at, message: rate_advice }],
     }
-  }
-
-  if wanted.is_empty() {
-    fail Problem { at: equation.at, message: "`{name}` never exists" }
   }
 }
 
@@ -110,6 +101,10 @@ fn Checker.check_one_value(self, signal: Int) {
   equations = @network.signals[signal].equations.map(index => @network.equations[index].at)
   rates = @network.signals[signal].equations.map(index => copy @timing.equations[index])
   for later, rate in rates {
+    if rate.is_empty() {
+      fail Problem { at: equations[later], message: "this equation for `{name}` can never run" }
+    }
+
     earlier = rates[..later].find_where(other => not other.excludes(rate)) else continue
     fail Problem {
       at: equations[later],

@@ -58,9 +58,8 @@ test "a signal has exactly one equation on each of its ticks" {
 }
 
 test "what can never run is refused" {
-  expect refusal("when a \{ when not a \{ y = 1 } }")
-    == "this condition leaves a section that never runs"
-  expect refusal("y = 1 when b when not b") == "`y` never exists"
+  expect refusal("when a \{ when not a \{ y = 1 } }") == "this equation for `y` can never run"
+  expect refusal("y = 1 when b when not b") == "this equation for `y` can never run"
 }
 
 test "an output may only be absent if it says so" {

@@ -58,7 +58,7 @@ pub fn Rate.is_within(self, other: Rate) -> Bool {
     if result and includes(self, tick) { includes(other, tick) }
   }
 
-  other.conditions.all(condition => @ensures(condition))
+  @is_empty() or other.conditions.all(condition => @ensures(condition))
 }
 
 pub fn Rate.is_same_as(self, other: Rate) -> Bool {
@@ -75,7 +75,9 @@ pub fn Rate.excludes(self, other: Rate) -> Bool {
     if result { not (includes(self, tick) and includes(other, tick)) }
   }
 
-  @conditions.any(mine => other.conditions.any(theirs => mine.excludes(theirs)))
+  @is_empty()
+    or other.is_empty()
+    or @conditions.any(mine => other.conditions.any(theirs => mine.excludes(theirs)))
 }
 
 pub fn Rate.is_empty(self) -> Bool {
@@ -123,6 +125,9 @@ pub fn Rate.intersection(self, other: Rate) -> Rate {
 
 // The smallest rate that has the ticks of both. It may have others too, which `find_gap` shows.
 pub fn Rate.hull(self, other: Rate) -> Rate {
+  if @is_empty() { return other }
+  if other.is_empty() { return self }
+
   var rate = Rate {}
   for mine in @conditions {
     theirs = other.conditions.first_where(it => it.signal == mine.signal) else continue
@@ -141,6 +146,8 @@ pub fn Rate.find_gap(self, parts: [Rate]) -> Rate? {
       any part in parts { includes(part, tick) }
     }
   }
+
+  if @is_empty() { return none }
 
   touching = parts.first_where(it => not it.excludes(self)) else return self
   split = try touching.conditions.first_where(condition => not @ensures(condition))

@@ -1,7 +1,7 @@
 // These tests list the ticks of a small world, which has three signals with three cases each.
 
 // The cases that each signal may have, as a bit for each. With all three, there's no condition.
-type Mask = Int where 1 <= it <= 7
+type Mask = Int where 0 <= it <= 7
 data Drawn { first: Mask, second: Mask, third: Mask }
 
 fn Drawn.rate(self) -> Rate {
