@@ -101,3 +101,30 @@ test "a mistake in a block is reported in its own words, wherever it's used" {
     """
   expect compile(source) fails Problem { message: "the output `y` only exists when c", .. }
 }
+
+const turbine: [u8] = embed "../examples/turbine.sig"
+
+table Damage | text: Str {
+  nothing    | ""
+  minus      | "-"
+  negate     | "not "
+  sample     | " when fresh "
+  state      | " state "
+  pitch      | " pitch "
+  bracket    | "("
+  line       | "\n"
+}
+
+test "a damaged file is compiled or reported, and never crashes" (
+  place: u16,
+  cut: u8,
+  damage: Damage,
+) {
+  start = Int(place) % turbine.size
+  end = min(start + Int(cut) % 12, turbine.size)
+  source = concat([turbine[..start], damage.text, turbine[end..]]).utf8_lossy()
+  _ = compile(source) catch Problem(problem) {
+    expect problem.report("f", source).starts_with("f:")
+    return
+  }
+}
