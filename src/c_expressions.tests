@@ -1,0 +1,32 @@
+import ./compiler { compile }
+import ./fixtures { with_body }
+
+// The C for the value of z.
+fn in_c(value: Str) -> Text {
+  function = compile(with_body("y = 0; z = {value}"))
+  names = Names.of(function, [])
+  var writer = ExprWriter.new(function, names)
+  for statement in function.body {
+    if statement is :assign(signal, expr, line) and function.signals[signal].name == "z" {
+      return writer.value(expr, line)
+    }
+  }
+
+  panic("z is assigned on every tick")
+}
+
+test "a formula on reals is checked once, and so is each divisor" {
+  expect in_c("x - -2 * x") == "main_finite(x - ((-2.0) * x), 5, &fault)"
+  expect in_c("(x + 1) / (x * n)")
+    == "main_finite((x + 1.0) / main_finite(x * (double)n, 5, &fault), 5, &fault)"
+  expect in_c("x * x > 1e300") == "main_finite(x * x, 5, &fault) > 1e+300"
+}
+
+test "each operation on ints is checked" {
+  expect in_c("-n div 2") == "main_quotient(main_negate(n, 5, &fault), 2, 5, &fault)"
+}
+
+test "modes, logic and held signals" {
+  expect in_c("s is low | high and not a") == "((s == main_low) || (s == main_high)) && (!a)"
+  expect in_c("hold(slow, 0)") == "a ? slow : memory->last_slow"
+}
