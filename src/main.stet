@@ -1,6 +1,7 @@
 // The command line. Only this module reads files and prints.
 import cli
 import io
+import ./c_file { c_file }
 import ./compiler { UnknownBlock, compile }
 import ./problems { Problem }
 import ./replay { Layout, Replay, TableProblem }
@@ -13,6 +14,7 @@ data Options {
 }
 
 type Action =
+  | compile(equations: cli.File)                                    // print the step function in C
   | run(equations: cli.File, readings: cli.FileOrDash, RunOptions)  // run against a CSV table
 
 data RunOptions {
@@ -48,10 +50,13 @@ fn report(exit_code: u8, message: Str) -> u8 {
 
 fn perform(options: Options) {
   match options.command {
+    :compile(equations) => print(c_file(load(equations, options.block)))
     :run(equations, readings, run_options) =>
       run(load(equations, options.block), readings, run_options)
   }
 }
+
+fn print(text: Str) { io.with_stdout(add => add(text)) }
 
 fn load(file: cli.File, block: Str?) -> Function {
   source = io.read_text(file.path())

@@ -101,3 +101,14 @@ test "a reader that goes away ends the tool with 141" with scenarios {
     expect process.wait_for_exit(1m) == 141
   })
 }
+
+test "the step function is printed in C" with scenarios {
+  with_tool(() => {
+    result = run_command("compile turbine.sig")
+    expect result.exit_code == 0
+      and result.stdout.contains("int turbine_step(turbine_memory *memory")
+    expect result.stdout.count("if (fresh)") == 1
+    expect result.stdout.contains("} else if (was == turbine_storm) \{")
+    expect not result.stdout.contains("turbine_multiply")
+  })
+}

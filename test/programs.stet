@@ -135,7 +135,7 @@ fn Maker.term(edit self, known: [Known], pace: Gate?, depth: Int) -> Term {
 
   suitable = @rng.choice(numbers.filter(it => it.is_at(pace)))
   if pace is some(gate) and (suitable is none or @rng.chance(0.2)) {
-    return :sampled(@term(known, none, depth), gate)
+    return :sampled(@term(known, none, depth), copy gate)
   }
 
   name = (suitable else panic("x exists in every section")).name

@@ -1,0 +1,178 @@
+// Writes a step function as one file of C99, which allocates nothing and has no global state.
+import ./c_expressions { ExprWriter }
+import ./c_names { Names }
+import ./step { Function, Statement }
+
+// Each paragraph is one function, which may call those above it.
+const helpers_source: Str = embed "helpers.c"
+
+data Helper { name: Str, code: Str }
+
+fn helpers() -> List<Helper> {
+  helpers_source.trim().split_text("\n\n").map(code => {
+    (_, some(rest)) = code.cut_text("PREFIX_") else panic("a helper's name has the prefix")
+    Helper { name: rest.cut('(').0, code }
+  })
+}
+
+pub fn names_of(function: Function) -> Names {
+  own: List<Text> = ["inputs", "outputs", "memory", "reset", "step"]
+  Names.of(function, own + helpers().map(helper => Text(helper.name)))
+}
+
+pub fn c_file(function: Function) -> Text {
+  names = names_of(function)
+  var writer = ExprWriter.new(function, names)
+  functions = [reset_function(function, names, writer), step_function(function, names, edit writer)]
+  heading = """
+    // Made by sigstep from the block {function.name}. Change the equations, and not this file.
+    // To get the numbers that `sigstep run` does, build it with -ffp-contract=off and no -ffast-math.
+    #include <math.h>
+    #include <stdbool.h>
+    #include <stdint.h>
+    """
+  paragraphs =
+    [heading] + types(function, names) + used_helpers(names.prefix, functions[1]) + functions
+  "{paragraphs.join("\n\n")}\n"
+}
+
+fn used_helpers(prefix: Str, step: Str) -> List<Text> {
+  var used = List<Text>()
+  for _, helper in reverse helpers() {
+    call = "{prefix}_{helper.name}("
+    if step.contains(call) or used.any(code => code.contains(call)) {
+      used.insert(0, helper.code.replace("PREFIX", prefix))
+    }
+  }
+
+  used
+}
+
+fn types(function: Function, names: Names) -> List<Text> {
+  enums = List.filled_by(function.modes.size, family => {
+    "typedef enum \{ {names.mode_cases[family].join(", ")} } {names.mode_types[family]};"
+  })
+
+  inputs = function.inputs.map(input => field(input, function, names))
+
+  var outputs = List<Text>()
+  for output in function.outputs {
+    if names.presence_flags.get(output) is some(flag) { outputs.push("bool {flag};") }
+    outputs.push(field(output, function, names))
+  }
+
+  cells = List.filled_by(function.cells.size, cell => {
+    "{names.of_type(function.cells[cell].initial.kind())} {names.cells[cell]};"
+  })
+
+  prefix = names.prefix
+  enums + [
+    record("{prefix}_inputs", inputs),
+    record("{prefix}_outputs", outputs),
+    record("{prefix}_memory", cells),
+  ]
+}
+
+// Declares an input or an output, with a comment if it's been renamed or can be absent.
+fn field(index: Size, function: Function, names: Names) -> Text {
+  signal = function.signals[index]
+  var remarks = List<Text>(), writer = ExprWriter.new(function, names)
+  if signal.name != names.signals[index] { remarks.push("This is {signal.name}.") }
+  if names.presence_flags.get(index) is some(flag) {
+    remarks.push("Only set if {flag}.")
+  } else if not signal.rate.conditions.is_empty() {
+    remarks.push("Only read if {writer.rate(signal.rate)}.")
+  }
+
+  declaration = "{names.of_type(signal.kind)} {names.signals[index]};"
+  if remarks.is_empty() { declaration } else { "{declaration}  // {remarks.join(" ")}" }
+}
+
+fn record(name: Str, take fields: List<Text>) -> Text {
+  if fields.is_empty() { fields.push("char unused;  // C has no empty structs.") }
+
+  "typedef struct \{\n{indented(fields).join("\n")}\n} {name};"
+}
+
+fn reset_function(function: Function, names: Names, writer: ExprWriter) -> Text {
+  var lines = List.filled_by(function.cells.size, cell => {
+    "memory->{names.cells[cell]} = {writer.literal(function.cells[cell].initial)};"
+  })
+
+  if lines.is_empty() { lines.push("memory->unused = 0;") }
+
+  """
+    // Call this before the first tick.
+    void {names.prefix}_reset({names.prefix}_memory *memory) \{
+    {indented(lines).join("\n")}
+    }
+    """
+}
+
+// New memory is collected in `next`, so that a fault anywhere can still leave the old untouched.
+fn step_function(function: Function, names: Names, edit writer: ExprWriter) -> Text {
+  prefix = names.prefix
+  work = statements(function.body, function, names, edit writer)
+
+  var ending: List<Text> = ["if (fault) return fault;", "*memory = next;"]
+  for output in function.outputs {
+    store = "out->{names.signals[output]} = {writer.signal(output)};"
+    if names.presence_flags.get(output) is some(flag) {
+      ending.push("out->{flag} = {writer.rate(function.signals[output].rate)};")
+      ending.push("if (out->{flag}) {store}")
+    } else {
+      ending.push(store)
+    }
+  }
+
+  var locals: List<Text> = ["{prefix}_memory next = *memory;", "int fault = 0;"]
+  if function.inputs.is_empty() { locals.push("(void)in;") }
+  for index, signal in function.signals {
+    if signal.rate.is_empty() { continue }
+
+    locals.push("{names.of_type(signal.kind)} {names.signals[index]} = 0;")
+    if not writer.read_signals.has(index) { locals.push("(void){names.signals[index]};") }
+  }
+
+  """
+    // Runs one tick, and returns 0. If a reading is invalid, or some arithmetic has no answer, it
+    // changes nothing and returns the line of that input or equation.
+    int {prefix}_step({prefix}_memory *memory, const {prefix}_inputs *in, {prefix}_outputs *out) \{
+    {[locals, work, ending + ["return 0;"]].map(lines => indented(lines).join("\n")).join("\n\n")}
+    }
+    """
+}
+
+fn statements(
+  body: [Statement],
+  function: Function,
+  names: Names,
+  edit writer: ExprWriter,
+) -> List<Text> {
+  var lines = List<Text>()
+  for statement in body {
+    match statement {
+      :assign(signal, value, line) =>
+        lines.push("{names.signals[signal]} = {writer.value(value, line)};")
+      :save(index) => {
+        cell = function.cells[index]
+        value = if cell.holds is :last_value { writer.signal(cell.signal) } else { "true" }
+        lines.push("next.{names.cells[index]} = {value};")
+      }
+      :branch(condition, taken, otherwise) => {
+        lines.push("if ({writer.condition(condition)}) \{")
+        lines.append(indented(statements(taken, function, names, edit writer)))
+        rest = statements(otherwise, function, names, edit writer)
+        lines.append(match otherwise {
+          [] => ["}"]
+          [:branch(_, _, _)] => ["} else {rest[0]}"] + rest[1..]
+          else => ["} else \{"] + indented(rest) + ["}"]
+        })
+      }
+    }
+  }
+
+  lines
+}
+
+fn indented(lines: [Text]) -> List<Text> { lines.map(line => "  {line}") }
