@@ -59,6 +59,7 @@ fn translate(network: Network) -> Function {
       name: network.signals[index].name,
       kind: types[index],
       rate: timing.signals[index],
+      rate_in_words: wording.rate(timing.signals[index]),
     }),
     inputs: network.inputs,
     outputs: network.outputs,

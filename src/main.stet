@@ -6,6 +6,7 @@ import ./compiler { UnknownBlock, compile }
 import ./problems { Problem }
 import ./replay { Layout, Replay, TableProblem }
 import ./step { Function }
+import ./summary { summary }
 
 // Compiles equations over signals into one step function.
 data Options {
@@ -14,7 +15,8 @@ data Options {
 }
 
 type Action =
-  | compile(equations: cli.File)                                    // print the step function in C
+  | check(equations: cli.File)  // show each signal's type, rate and memory
+  | compile(equations: cli.File)  // print the step function in C
   | run(equations: cli.File, readings: cli.FileOrDash, RunOptions)  // run against a CSV table
 
 data RunOptions {
@@ -50,6 +52,7 @@ fn report(exit_code: u8, message: Str) -> u8 {
 
 fn perform(options: Options) {
   match options.command {
+    :check(equations) => print(summary(load(equations, options.block)))
     :compile(equations) => print(c_file(load(equations, options.block)))
     :run(equations, readings, run_options) =>
       run(load(equations, options.block), readings, run_options)

@@ -112,3 +112,30 @@ test "the step function is printed in C" with scenarios {
     expect not result.stdout.contains("turbine_multiply")
   })
 }
+
+test "check shows what was inferred" with scenarios {
+  stdout = """
+    signal         type   exists                   memory
+    wind           real   on every tick
+    rotor          real   on every tick
+    fresh          bool   on every tick
+    gearbox        real   when fresh
+    state          State  on every tick            last value
+    pitch          real   on every tick
+    hot            bool   on every tick
+    report         real   when every#1.tick
+    mean_wind      real   on every tick
+    too_warm       bool   when fresh               last value
+    wanted_pitch   real   on every tick
+    was            State  on every tick
+    low_pass#1.y   real   on every tick            first-tick flag, last value
+    low_pass#2.y   real   when fresh               first-tick flag, last value
+    pi#1.integral  real   when state is producing  last value
+    condition@46   bool   on every tick
+    every#1.count  int    on every tick            last value
+
+    """
+  with_tool(() => {
+    expect run_command("check turbine.sig") == CommandResult { stdout }
+  })
+}

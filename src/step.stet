@@ -13,7 +13,12 @@ pub data Function {
   body: List<Statement>,
 }
 
-pub data Signal { name: Text, kind: Type, rate: Rate = Rate {} }
+pub data Signal {
+  name: Text,
+  kind: Type,
+  rate: Rate = Rate {},
+  rate_in_words: Text = "on every tick",
+}
 
 // A piece of memory, which belongs to one signal.
 pub data Cell { signal: Size, holds: Content, initial: Value }
