@@ -1,0 +1,77 @@
+// Throws small programs at the compiler that are wired with no thought at all, so that rates and
+// conditions feed back into themselves. Each has to be refused, or else pass its audit and run
+// without reading an absent signal. Either failure would be a panic.
+import random { Rng }
+import /src/compiler { compile }
+import /src/machine { initial_memory, run_tick }
+import /src/values { Value }
+
+const library = """
+  modes M = off | low | high
+  block keep(c: bool, x: bool when c) -> (y: bool) \{ y = hold(x, false) }
+  block halve(x: bool) -> (y: bool?) \{ odd = not prev(odd, false); y = x when odd }
+  block both(c: bool, d: bool) -> (y: bool?) \{ when c \{ when d \{ y = prev(y, c) } else \{ y = false } } }
+  """
+
+fn pick(options: Str, edit rng: Rng) -> Text {
+  rng.choice(options.split(',').map(it => Text(it))) else panic("there are options")
+}
+
+fn name(edit rng: Rng) -> Text { pick("a,a,b,b,slow,u,v,y", edit rng) }
+
+fn condition(edit rng: Rng) -> Text {
+  pick("a,not a,b,not b,slow,u,not u,v,not v,y,m is off,m is low | high,m is off | low", edit rng)
+}
+
+fn expression(depth: Int, edit rng: Rng) -> Text {
+  if depth == 0 {
+    return if rng.chance(0.4) { "true" } else { name(edit rng) }
+  }
+
+  (x, first, second) =
+    (name(edit rng), expression(depth - 1, edit rng), expression(rng.below(depth), edit rng))
+  match rng.below(10) {
+    0 | 1 => "prev({x}, {first})"
+    2 => "hold({x}, {first})"
+    3 => "({first} != {second})"
+    4 | 5 => "({first} when {condition(edit rng)})"
+    6 => "keep({x}, {first} when {x})"
+    7 => "halve({first})"
+    8 => "both({x}, {first})"
+    else => first
+  }
+}
+
+fn definition(target: Str, depth: Int, edit rng: Rng) -> Text {
+  if depth == 0 or rng.chance(0.5) { return "{target} = {expression(rng.below(3), edit rng)}" }
+
+  section = "when {condition(edit rng)} \{ {definition(target, depth - 1, edit rng)} }"
+  if rng.chance(0.3) {
+    section
+  } else {
+    "{section} else \{ {definition(target, depth - 1, edit rng)} }"
+  }
+}
+
+// Returns whether the program was accepted.
+fn try_tangle(seed: Int) -> Bool {
+  var rng = random.new(seed)
+  body = ["u", "v", "y"].map(target => definition(target, 2, edit rng)).join("\n")
+  source =
+    "{library}\nblock main(a: bool, b: bool, slow: bool when a, m: M) -> (y: bool?) \{\n{body}\n}"
+  function = compile(source) catch _ { return false }
+
+  var memory = initial_memory(function)
+  for _ in 0..40 {
+    (a, b) = (rng.chance(0.5), rng.chance(0.5))
+    slow: Value? = if a { :bool(rng.chance(0.5)) } else { none }
+    _ = run_tick(function, edit memory, [:bool(a), :bool(b), slow, :mode(0, rng.below(3))])
+  }
+
+  true
+}
+
+test "a tangled program is refused or runs safely" {
+  set_time_limit(120s)
+  expect List.filled_by(2000, seed => try_tangle(seed)).count(it => it) >= 100
+}
