@@ -1,5 +1,5 @@
 #!/bin/sh
-# Runs the built program, $PROGRAM, on a long table that arrives through a pipe.
+# Runs the built program, $PROGRAM, on a long table and on a large controller.
 set -eu
 
 cat > count.sig <<'END'
@@ -14,3 +14,18 @@ END
 { echo n; seq 1000000; } | "$PROGRAM" run count.sig - > out
 test "$(wc -l < out)" -eq 1000001
 test "$(tail -n 1 out)" = 250000000000,250000500000
+
+# This chain of 50,000 equations is written backward, and every other one is in a section.
+{
+  echo 'block chain(v0: int, on: bool) -> (v50000: int) {'
+  seq 50000 -1 1 | awk '
+    $1 % 2 { print "v" $1 " = v" $1 - 1 " + 1"; next }
+    { print "when on { v" $1 " = v" $1 - 1 " + 1 } else { v" $1 " = prev(v" $1 ", 0) }" }'
+  echo '}'
+} > chain.sig
+printf 'v0,on\n1,true\n7,false\n' | "$PROGRAM" run chain.sig - > out
+test "$(echo $(cat out))" = 'v50000 50001 50001'
+"$PROGRAM" check chain.sig > out
+test "$(grep -c 'last value' out)" -eq 25000
+"$PROGRAM" compile chain.sig > out
+grep -q 'int chain_step' out

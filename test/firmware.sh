@@ -1,0 +1,37 @@
+#!/bin/sh
+# Uses the C from the built program, $PROGRAM, as firmware would: with two controllers in one file,
+# and with readings that no table could hold.
+set -eu
+
+cat > plant.sig <<'END'
+modes Gear = low | high
+block sum(x: real) -> (total: real) { total = prev(total, 0) + x }
+block meter(gear: Gear,
+            x: real when gear is high) -> (total: real?) { total = sum(x) }
+END
+"$PROGRAM" compile plant.sig > meter.c
+"$PROGRAM" compile plant.sig --block sum > sum.c
+
+cat > firmware.c <<'END'
+#include <assert.h>
+#include "meter.c"
+#include "sum.c"
+
+int main(void) {
+  meter_memory memory;
+  meter_outputs out;
+  meter_reset(&memory);
+  assert(meter_step(&memory, &(meter_inputs){meter_high, 2}, &out) == 0 && out.total == 2);
+
+  // An absent reading is ignored, whatever it holds.
+  assert(meter_step(&memory, &(meter_inputs){meter_low, NAN}, &out) == 0 && !out.has_total);
+
+  // A bad reading gives its input's line, and changes nothing.
+  assert(meter_step(&memory, &(meter_inputs){meter_high, NAN}, &out) == 4 && !out.has_total);
+  assert(meter_step(&memory, &(meter_inputs){meter_high, INFINITY}, &out) == 4);
+  assert(meter_step(&memory, &(meter_inputs){7, 1}, &out) == 3);
+  assert(meter_step(&memory, &(meter_inputs){meter_high, 3}, &out) == 0 && out.total == 5);
+}
+END
+cc -std=c99 -Wall -Wextra -Werror -O2 firmware.c -o firmware -lm
+./firmware
