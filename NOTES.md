@@ -20,3 +20,26 @@
 5. The step function computes what my equations say, in whatever order I wrote them, and the C
    gives the same numbers as a run against a table.
 6. A wrapped, infinite or undefined number never reaches an output or the memory.
+
+## Other rules
+
+- Every block in a file has to be sound by itself, even if the controller doesn't use it. Only the
+  first mistake is reported.
+- An equation that can never run is a mistake, unless that's only so in one use of its block.
+- Using a signal never changes its rate. One that reads only constants and its own past runs
+  whenever its section does.
+- The compiler knows that two conditions are the same only if they test the same signal, or a plain
+  copy of it. To use `wind > 25` for one rate in two places, give it a name.
+- If a section's condition is absent on a tick, neither the section nor its `else` runs.
+- A loop may pass through a block whose output only needs its input's past, and two signals may feed
+  each other in opposite directions in sections that exclude each other. An `if` doesn't break a
+  loop, and nor does `hold`.
+- A signal that's defined in several sections is one signal, with one memory.
+- A signal that no output needs is still computed, and can fault. `if`, `and` and `or` only evaluate
+  the side that they need.
+- The names of modes and constants belong to the whole file, so two kinds of mode can't share one,
+  and no signal can have one. A constant can use only the constants above it.
+- In a table, a bool is `true`, `false` (in any case), `1` or `0`, and spaces around a cell are
+  dropped. Blank lines are skipped, except between the rows of a table with one column, where one is
+  a missing reading. With `--decimal-comma`, a real with a point is refused.
+- In the C, names are lower-case ASCII, and get a number if they would clash.
