@@ -96,9 +96,25 @@ pub fn Operator.apply_to_one(self, operand: Value) -> Value {
   }
 }
 
+pub spec fn exact_answer(operator: Operator, a: Int, b: Int) -> Int? {
+  match operator {
+    :add => a + b
+    :subtract => a - b
+    :multiply => a * b
+    else => none
+  }
+}
+
 // Applies an operator to two operands, which have the type that its signature asks for.
 pub fn Operator.apply_to_two(self, left: Value, right: Value) -> Value {
   claim if succeeds and result is :real(answer) { answer.is_finite() }
+  claim if left is :int(a) and right is :int(b) and exact_answer(self, a, b) is some(exact) {
+    if Int.min_value() <= exact <= Int.max_value() {
+      succeeds and result is :int(answer) and answer == exact
+    } else {
+      fails
+    }
+  }
 
   match (self, left, right) {
     (:equal, _, _) => :bool(left == right)
@@ -123,17 +139,8 @@ fn is_ordered(operator: Operator, is_less: Bool, is_greater: Bool) -> Bool {
   }
 }
 
-spec fn fits_an_int(exact: Int) -> Bool { Int.min_value() <= exact <= Int.max_value() }
-
 // `div` rounds down, so `mod` has the sign of the divisor.
 fn whole_arithmetic(operator: Operator, a: Int, b: Int) -> Int {
-  claim if succeeds and operator is :add { result == a + b }
-  claim if succeeds and operator is :subtract { result == a - b }
-  claim if succeeds and operator is :multiply { result == a * b }
-  claim if operator is :add { fails == not fits_an_int(a + b) }
-  claim if operator is :subtract { fails == not fits_an_int(a - b) }
-  claim if operator is :multiply { fails == not fits_an_int(a * b) }
-
   match operator {
     :add => a.checked_add(b) else fail Fault.overflow
     :subtract => a.checked_sub(b) else fail Fault.overflow
