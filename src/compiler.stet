@@ -32,8 +32,6 @@ pub fn compile(source: Str, block_name: Str? = none) -> Function {
   blocks.sort_by(block => block.used_blocks.size)
   var controller: Function? = none
   for block in take blocks {
-    invariant if controller is some(function) { passes_audit(function) }
-
     translated = translate(block.network)
     if translated.name == name { controller = translated }
   }

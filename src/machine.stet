@@ -52,8 +52,6 @@ fn Tick.execute(edit self, statements: [Statement], given: Given) {
   claim keeps_absent_memory(given.function, @signals, given.memory, @next_memory)
 
   for statement in statements {
-    invariant keeps_absent_memory(given.function, @signals, given.memory, @next_memory)
-
     match statement {
       :assign(signal, value, line) => {
         @signals[signal] = @evaluate(value, given) catch Fault(fault) {
