@@ -1,4 +1,4 @@
-import ./fixtures { with_body }
+import ./fixtures { network_of, refusal_of, with_body }
 import ./machine { initial_memory, run_tick }
 import ./values { Value }
 
@@ -67,6 +67,26 @@ test "memory is only allocated for delays, and shared within a signal" {
 test "only the branch that's taken can fault" {
   expect outputs("y = if n == 1 or 1 / (n - 1) > 0 and not a then 7 else 1 / 0", "TF") == "7 7"
   expect outputs("y = 1 / 0", "T") fails machine.Stop.arithmetic(:division_by_zero, _, 5)
+}
+
+test "a literal that no number can hold is refused, wherever it's written" {
+  literal = each("1e999", "9223372036854775808")
+  source = each(
+    with_body("y = {literal}"),
+    with_body("y = prev(y, {literal})"),
+    "const big = {literal}\n{with_body("y = big")}",
+  )
+  expect refusal_of(() => { _ = network_of(source) })
+    == "`{literal}` isn't a number that an int or a real can hold"
+}
+
+test "constants that overflow aren't folded into an output or a cell's first value" {
+  sum = each("1e308 * 10", "9223372036854775807 + 1", "floor(1e19)")
+  expect outputs(each("y = {sum}", "y = prev(y, {sum})"), "T") fails machine.Stop.arithmetic(
+    :overflow,
+    _,
+    5,
+  )
 }
 
 test "any block can be the controller, and unused blocks are checked" {

@@ -27,6 +27,10 @@ pub spec fn keeps_absent_memory(
     }
 }
 
+pub spec fn is_finite(value: Value) -> Bool {
+  if value is :real(number) { number.is_finite() } else { true }
+}
+
 pub fn initial_memory(function: Function) -> List<Value> {
   function.cells.map(cell => cell.initial)
 }
@@ -39,6 +43,15 @@ pub fn run_tick(function: Function, edit memory: List<Value>, readings: [Value?]
   // A refused tick changes nothing, and nor does a signal that's absent, as a paused block's are.
   claim if fails { identical(memory, old memory) }
   claim if succeeds { keeps_absent_memory(function, result, old memory, memory) }
+
+  // No signal or cell is ever infinite or undefined, wherever its number came from. That follows
+  // from the type Real, and is claimed here so that the type can't be loosened.
+  claim every value in memory { is_finite(value) }
+  claim if succeeds {
+    every signal in result {
+      if signal is some(value) { is_finite(value) }
+    }
+  }
 
   var tick = Tick { signals: List.filled(function.signals.size, none), next_memory: memory }
   tick.execute(function.body, Given { function, memory, readings })

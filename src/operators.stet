@@ -168,7 +168,4 @@ fn real_arithmetic(operator: Operator, a: F64, b: F64) -> Value {
   })
 }
 
-fn finite(number: F64) -> Value {
-  if not number.is_finite() { fail Fault.overflow }
-  :real(number)
-}
+fn finite(number: F64) -> Value { Value.of_float(number) else fail Fault.overflow }

@@ -110,9 +110,9 @@ fn Replay.reading(self, cell: Str, kind: Type) -> Value? {
     :bool if cell == "0" or cell.equals_no_case_ascii("false") => :bool(false)
     :bool => none
     :int => :int(try cell.to_int())
-    :real if not @layout.decimal_comma => :real(try cell.to_float())
+    :real if not @layout.decimal_comma => Value.parse_real(cell)
     :real if cell.has('.') => none  // Beside decimal commas, 1.500 could be one and a half or 1500.
-    :real => :real(try cell.replace(",", ".").to_float())
+    :real => Value.parse_real(cell.replace(",", "."))
     :mode(family) =>
       :mode(family, try @function.modes[family].cases.find_where(case => case == cell))
   }

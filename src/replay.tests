@@ -43,6 +43,32 @@ test "a present input needs a reading of its type" {
   expect after_header("1,1,1,idle") == "2: `s` needs State, but its cell has `idle`"
 }
 
+test "a reading that no number can hold reaches neither an output nor the memory" {
+  value = each("x", "prev(x, 0)")
+  (kind, cell) = each(
+    ("real", "inf"),
+    ("real", "-Infinity"),
+    ("real", "nan"),
+    ("real", "1e999"),
+    ("real", "-18e307"),
+    ("int", "9223372036854775808"),
+    ("int", "-9223372036854775809"),
+  )
+  equations = "block b(x: {kind}) -> (y: {kind}) \{ y = {value} }"
+  expect replayed(equations, "x\n{cell}\n1", decimal_comma: each(false, true))
+    == "y\n2: `x` needs {kind}, but its cell has `{cell}`"
+}
+
+test "the largest readings go through the memory unchanged" {
+  (kind, cell) = each(
+    ("real", "-1.7976931348623157e+308"),
+    ("int", "9223372036854775807"),
+    ("int", "-9223372036854775808"),
+  )
+  equations = "block b(x: {kind}) -> (y: {kind}) \{ y = prev(x, 0) }"
+  expect replayed(equations, "x\n{cell}\n1") == "y\n0\n{cell}\n"
+}
+
 test "a fault names the row and the equation" {
   expect after_header("1,1,0,on") == "2: the equation for `y` on line 3 divides by zero"
 }

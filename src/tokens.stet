@@ -87,7 +87,7 @@ fn read_number(edit input: scan.Scanner) -> Value {
 
   text = input.text_since(at)
   number: Value? = if has_fraction or has_exponent {
-    text.to_float().map(real => Value.real(real))
+    Value.parse_real(text)
   } else {
     text.to_int().map(int => Value.int(int))
   }

@@ -6,8 +6,10 @@ pub data Modes { name: Text, cases: List<Text> }
 // A mode's `family` is the position of its declaration among the file's Modes.
 pub type Type = bool | int | real | mode(family: Int)
 
-// A real is always finite, since the parsers and the operators refuse anything else.
-pub type Value = bool(Bool) | int(Int) | real(F64) | mode(family: Int, case: Int)
+// Readings, literals, signals and memory are all Values, so none can be infinite or undefined.
+pub type Real = F64 where it.is_finite()
+
+pub type Value = bool(Bool) | int(Int) | real(Real) | mode(family: Int, case: Int)
 
 pub fn Type.is_number(self) -> Bool { self is :int | :real }
 
@@ -30,6 +32,23 @@ pub fn Type.spelling(self, modes: [Modes]) -> Text {
   }
 }
 
+// Returns none for an infinity or a NaN.
+pub fn Value.of_float(number: F64) -> Value? {
+  claim never panics
+  claim (result is not none) == number.is_finite()
+  claim if result is some(value) { value is :real(same) and identical(F64(same), number) }
+
+  if number.is_finite() { :real(number) } else { none }
+}
+
+// Reads a literal or a reading. Returns none for text such as `inf` or `1e999`.
+pub fn Value.parse_real(text: Str) -> Value? {
+  claim never panics
+  claim if result is some(value) { value is :real(number) and number.is_finite() }
+
+  Value.of_float(try text.to_float())
+}
+
 pub fn Value.kind(self) -> Type {
   match self {
     :bool(_) => :bool
@@ -41,7 +60,12 @@ pub fn Value.kind(self) -> Type {
 
 // Converts an int to a real if that's what is wanted.
 pub fn Value.widened(self, wanted: Type) -> Value {
-  if self is :int(number) and wanted is :real { :real(F64(number)) } else { self }
+  claim never panics
+
+  (:int(number), :real) = (self, wanted) else return self
+
+  prove F64(number).is_finite() by { cases Int.min_value() < number < Int.max_value() }
+  :real(F64(number))
 }
 
 // The position of a mode among its family's cases. False is case 0, and true is case 1.
