@@ -73,19 +73,38 @@ pub fn Operator.apply(self, operands: [Value]) -> Value {
   if operands is [only] { @apply_to_one(only) } else { @apply_to_two(operands[0], operands[1]) }
 }
 
+// Every int is under this, and none is under its negative.
+const two_to_the_63 = 9223372036854775808.0
+
 // Applies an operator to one operand, which has the type that its signature asks for.
 pub fn Operator.apply_to_one(self, operand: Value) -> Value {
   claim if succeeds and result is :real(answer) { answer.is_finite() }
+
+  // Negation and `abs` are exact. Only the smallest int has an answer that doesn't fit.
+  claim if self is :negate | :absolute and operand is :int(a) {
+    if a == Int.min_value() {
+      fails :overflow
+    } else {
+      succeeds
+        and result is :int(answer)
+        and answer == if self is :negate { -a } else { max(a, -a) }
+    }
+  }
+
+  // `floor` rounds down to a whole number, and faults just when that doesn't fit.
+  claim if self is :floor and operand is :real(a) {
+    if -two_to_the_63 <= a < two_to_the_63 {
+      succeeds and result is :int(answer) and F64(answer) == a.floor() and F64(answer) <= a
+    } else {
+      fails :overflow
+    }
+  }
 
   match (self, operand) {
     (:invert, :bool(truth)) => :bool(not truth)
     (:negate, :int(number)) => :int(whole_arithmetic(:subtract, 0, number))
     (:negate, :real(number)) => finite(-number)
-    (:absolute, :int(number)) => if number < 0 {
-      Operator.negate.apply_to_one(operand)
-    } else {
-      operand
-    }
+    (:absolute, :int(number)) => :int(max(number, whole_arithmetic(:subtract, 0, number)))
     (:absolute, :real(number)) => finite(number.abs())
     (:square_root, :real(number)) => {
       if number < 0.0 { fail Fault.negative_root }
@@ -101,6 +120,10 @@ pub spec fn exact_answer(operator: Operator, a: Int, b: Int) -> Int? {
     :add => a + b
     :subtract => a - b
     :multiply => a * b
+    :quotient if b != 0 => a.floor_div(b)
+    :remainder if b != 0 => a.floor_mod(b)
+    :minimum => min(a, b)
+    :maximum => max(a, b)
     else => none
   }
 }
@@ -112,8 +135,12 @@ pub fn Operator.apply_to_two(self, left: Value, right: Value) -> Value {
     if Int.min_value() <= exact <= Int.max_value() {
       succeeds and result is :int(answer) and answer == exact
     } else {
-      fails
+      fails :overflow
     }
+  }
+
+  claim if self is :quotient | :remainder and left is :int(_) and right is :int(0) {
+    fails :division_by_zero
   }
 
   match (self, left, right) {
@@ -126,6 +153,16 @@ pub fn Operator.apply_to_two(self, left: Value, right: Value) -> Value {
     (_, :int(a), :int(b)) => :int(whole_arithmetic(self, a, b))
     (_, :real(a), :real(b)) => real_arithmetic(self, a, b)
     else => panic("operands are type-checked")
+  }
+}
+
+// Whole division loses nothing, and leaves less than one divisor over, on the divisor's side of
+// zero.
+pub proof fn division_adds_up(a: Int, b: Int) {
+  claim if Operator.quotient.apply_to_two(:int(a), :int(b)) returns :int(times) {
+    Operator.remainder.apply_to_two(:int(a), :int(b)) is :int(rest)
+      and times * b + rest == a
+      and (0 <= rest < b or b < rest <= 0)
   }
 }
 

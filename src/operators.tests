@@ -28,6 +28,13 @@ test "`div`, `mod` and `floor` round down" {
   expect Operator.floor.apply_to_one(:real(-0.5)) == :int(-1)
 }
 
+test "answers at the very ends of an int's range are given" {
+  expect Operator.negate.apply_to_one(:int(largest)) == :int(smallest + 1)
+  expect Operator.absolute.apply_to_one(:int(each(largest, smallest + 1))) == :int(largest)
+  expect Operator.floor.apply_to_one(:real(-9223372036854775808.0)) == :int(smallest)
+  expect Operator.floor.apply_to_one(:real(9223372036854774784.0)) == :int(largest - 1023)
+}
+
 test "comparisons tell a tie from an order" {
   operators: List<Operator> = [:less, :less_or_equal, :greater, :greater_or_equal, :equal, :unequal]
   expect operators.map(it => on_ints(it, 1, 1).case()) == [0, 1, 0, 1, 1, 0]
