@@ -1,54 +1,73 @@
 // Checks the finished step function, without trusting the passes that made it. The C has no way to
 // notice that it's reading an absent signal, so a bug in the compiler has to be caught here.
-import ./rates { Rate, has_known_cases, includes }
+import ./rates { Condition, Rate, has_known_cases, includes, is_met }
+import ./soundness {
+  can_evaluate, can_test, dry_run, dry_step, is_possible, is_present, is_sound, is_sound_on,
+}
 import ./step { Expr, Function, Statement }
 
-// What the function does with one signal, in order. Each rate is the ticks that reach that place.
-type History { writes: List<Rate> = [], reads: List<Read> = [] }
-
-data Read { under: Rate, earlier_writes: Size }
-
-type Auditor { function: read Function, histories: List<History>, saves: List<List<Rate>> }
+// Lists the places so far where each signal is assigned and each cell is saved. A place is known by
+// the ticks that reach it, which the methods call `under`.
+type Auditor { writes: List<List<Rate>>, saves: List<List<Rate>> }
 
 // Whether every signal is assigned on just its own ticks and before it's read, and every cell is
 // saved on just its signal's ticks.
 pub fn passes_audit(function: Function) -> Bool {
+  claim if result { is_sound(function) }
+
   var auditor = Auditor {
-    function,
-    histories: List.filled(function.signals.size, History {}),
+    writes: List.filled(function.signals.size, []),
     saves: List.filled(function.cells.size, []),
   }
 
-  auditor.visit(function.body, Rate {})
-
-  // The C ends by finding out which outputs exist.
-  for output in function.outputs {
-    _ = auditor.visit_tests(function.signals[output].rate, Rate {})
+  prove every tick: List<Int> {
+    written(auditor.writes, tick) == function.signals.map(_ => false)
   }
 
-  for index, history in auditor.histories {
-    if not history.is_written_before_read() { return false }
-    if not is_once_a_tick(history.writes, function.signals[index].rate) { return false }
-  }
-
-  every index, cell in function.cells {
-    is_once_a_tick(auditor.saves[index], function.signals[cell.signal].rate)
-  }
+  auditor.visit_all(function, function.body, Rate {}) and auditor.is_finished(function)
 }
 
-fn History.is_written_before_read(self) -> Bool {
-  // On any tick that reaches a read, an earlier write was reached too.
+fn Auditor.is_finished(self, function: Function) -> Bool {
   claim every tick: List<Int> {
-    if result and has_known_cases(tick, @writes) {
-      every one in @reads {
-        if includes(one.under, tick) {
-          any write in @writes.first_items(one.earlier_writes) { includes(write, tick) }
-        }
+    if result and is_possible(tick, function) {
+      every index, signal in function.signals {
+        is_present(index, written(@writes, tick)) == includes(signal.rate, tick)
       }
     }
   }
 
-  @reads.all(one => one.under.find_gap(@writes.first_items(one.earlier_writes)) is none)
+  claim every tick: List<Int> {
+    if result and is_possible(tick, function) {
+      every output in function.outputs {
+        function.signals.get(output) is some(signal)
+          and can_test(signal.rate, tick, written(@writes, tick))
+      }
+    }
+  }
+
+  for output in function.outputs {
+    if @after_tests(function, function.signals[output].rate, Rate {}) is none { return false }
+  }
+
+  for index, signal in function.signals {
+    if not (are_well_typed(@writes[index], function)
+        and is_once_a_tick(@writes[index], signal.rate)) {
+      return false
+    }
+  }
+
+  every index, cell in function.cells {
+    is_once_a_tick(@saves[index], function.signals[cell.signal].rate)
+  }
+}
+
+// For each signal, whether the tick reaches one of its writes.
+spec fn written(writes: [List<Rate>], tick: [Int]) -> [Bool] {
+  writes.map(places => is_reached(places, tick))
+}
+
+spec fn is_reached(places: [Rate], tick: [Int]) -> Bool {
+  any place in places { includes(place, tick) }
 }
 
 // Whether one of the places is reached on each tick of `rate`, and none on any other tick.
@@ -74,55 +93,157 @@ fn is_once_a_tick(places: [Rate], rate: Rate) -> Bool {
     }
 }
 
-fn Auditor.visit(edit self, statements: [Statement], under: Rate) {
-  for statement in statements {
-    match statement {
-      :assign(signal, value, _) => {
-        @visit_expr(value, under)
-        @histories[signal].writes.push(copy under)
-      }
-      :save(cell) => {
-        @note_read(@function.cells[cell].signal, under)
-        @saves[cell].push(copy under)
-      }
-      :branch(condition, body, otherwise) => {
-        @note_read(condition.signal, under)
-        @visit(body, under.narrowed(condition))
-        @visit(otherwise, under.narrowed(condition.negated()))
+// On a tick that reaches the statements, the writes keep step with a dry run.
+fn Auditor.visit_all(edit self, function: Function, statements: [Statement], under: Rate) -> Bool {
+  claim every tick: List<Int> {
+    if result and is_possible(tick, function) {
+      if includes(under, tick) {
+        dry_run(function, statements, 0, tick, written(old @writes, tick)) == written(@writes, tick)
+      } else {
+        written(old @writes, tick) == written(@writes, tick)
       }
     }
   }
+
+  for at, statement in statements {
+    invariant every tick: List<Int> {
+      if is_possible(tick, function) {
+        if includes(under, tick) {
+          dry_run(function, statements, 0, tick, written(old @writes, tick))
+            == dry_run(function, statements, at, tick, written(@writes, tick))
+        } else {
+          written(old @writes, tick) == written(@writes, tick)
+        }
+      }
+    }
+
+    if not @visit(function, statement, under) { return false }
+  }
+
+  true
 }
 
-fn Auditor.visit_expr(edit self, expr: Expr, under: Rate) {
+fn Auditor.visit(edit self, function: Function, statement: Statement, under: Rate) -> Bool {
+  claim every tick: List<Int> {
+    if result and is_possible(tick, function) {
+      if includes(under, tick) {
+        dry_step(function, statement, tick, written(old @writes, tick)) == written(@writes, tick)
+      } else {
+        written(old @writes, tick) == written(@writes, tick)
+      }
+    }
+  }
+
+  match statement {
+    :assign(signal, value, _) => @allows_expr(function, value, under) and @add_write(signal, under)
+    :save(cell) => {
+      @saves[cell].push(copy under)
+      @allows_read(function, function.cells[cell].signal, under)
+    }
+    :branch(condition, body, otherwise) => is_well_typed(condition, function)
+      and @allows_read(function, condition.signal, under)
+      and @visit_all(function, body, under.narrowed(condition))
+      and @visit_all(function, otherwise, under.narrowed(condition.negated()))
+  }
+}
+
+// Returns false if some tick would assign the signal twice.
+fn Auditor.add_write(edit self, signal: Size, under: Rate) -> Bool {
+  claim signal < (old @writes).size
+  claim every tick: List<Int> {
+    if result and includes(under, tick) { not written(old @writes, tick)[signal] }
+  }
+
+  claim every tick: List<Int> {
+    written(@writes, tick)
+      == if includes(under, tick) {
+        written(old @writes, tick).with_item_at(signal, true)
+      } else {
+        written(old @writes, tick)
+      }
+  }
+
+  is_first = @writes[signal].all(earlier => earlier.excludes(under))
+  @writes[signal].push(copy under)
+  is_first
+}
+
+fn Auditor.allows_expr(self, function: Function, expr: Expr, under: Rate) -> Bool {
+  claim every tick: List<Int> {
+    if result and is_possible(tick, function) and includes(under, tick) {
+      can_evaluate(expr, tick, written(@writes, tick))
+    }
+  }
+
   match expr.form {
-    :literal(_) | :input(_) | :recall(_) => {}
-    :read(signal) => @note_read(signal, under)
-    :widen(value) | :is_one_of(value, _) => @visit_expr(value, under)
-    :apply(_, operands) => for operand in operands { @visit_expr(operand, under) }
-    :choose(condition, if_true, if_false) => {
-      @visit_expr(condition, under)
-      @visit_expr(if_true, under)
-      @visit_expr(if_false, under)
-    }
-    :choose_by_rate(rate, if_in, if_out) => {
-      @visit_expr(if_in, @visit_tests(rate, copy under))
-      @visit_expr(if_out, under)
-    }
+    :literal(_) | :input(_) | :recall(_) => true
+    :read(signal) => @allows_read(function, signal, under)
+    :widen(value) | :is_one_of(value, _) => @allows_expr(function, value, under)
+    :apply(_, operands) => operands.all(operand => @allows_expr(function, operand, under))
+    :choose(condition, if_true, if_false) => @allows_expr(function, condition, under)
+      and @allows_expr(function, if_true, under)
+      and @allows_expr(function, if_false, under)
+    :choose_by_rate(rate, if_in, if_out) => @after_tests(function, rate, under) is some(passing)
+      and @allows_expr(function, if_in, passing)
+      and @allows_expr(function, if_out, under)
   }
 }
 
-// Returns the ticks of `under` that pass all of the rate's conditions.
-fn Auditor.visit_tests(edit self, rate: Rate, take under: Rate) -> Rate {
-  for condition in rate.conditions {
-    @note_read(condition.signal, under)
-    under.narrow(condition)
+// Returns the ticks of `under` that pass all of the rate's conditions, or none if testing them
+// could read an absent signal.
+fn Auditor.after_tests(self, function: Function, rate: Rate, under: Rate) -> Rate? {
+  claim every tick: List<Int> {
+    if result is some(passing) and is_possible(tick, function) and includes(under, tick) {
+      can_test(rate, tick, written(@writes, tick))
+        and includes(passing, tick) == includes(rate, tick)
+    }
   }
 
-  under
+  var passing = copy under
+  for at, condition in rate.conditions {
+    invariant every tick: List<Int> {
+      if is_possible(tick, function) and includes(under, tick) {
+        includes(passing, tick) == every earlier in 0..at { is_met(rate.conditions[earlier], tick) }
+      }
+    }
+
+    invariant every tick: List<Int> {
+      if is_possible(tick, function) and includes(under, tick) {
+        every done in 0..at {
+          is_present(rate.conditions[done].signal, written(@writes, tick))
+            or any earlier in 0..done { not is_met(rate.conditions[earlier], tick) }
+        }
+      }
+    }
+
+    if not @allows_read(function, condition.signal, passing) { return none }
+    passing.narrow(condition)
+  }
+
+  passing
 }
 
-fn Auditor.note_read(edit self, signal: Size, under: Rate) {
-  edit history = @histories[signal]
-  history.reads.push(Read { under, earlier_writes: history.writes.size })
+fn Auditor.allows_read(self, function: Function, signal: Size, under: Rate) -> Bool {
+  // On any tick that reaches the read, an earlier write was reached too.
+  claim every tick: List<Int> {
+    if result and is_possible(tick, function) and includes(under, tick) {
+      is_present(signal, written(@writes, tick))
+    }
+  }
+
+  are_well_typed(@writes[signal], function) and under.find_gap(@writes[signal]) is none
+}
+
+fn are_well_typed(places: [Rate], function: Function) -> Bool {
+  claim every tick: List<Int> {
+    if result and is_possible(tick, function) { has_known_cases(tick, places) }
+  }
+
+  places.all(place => place.conditions.all(condition => is_well_typed(condition, function)))
+}
+
+// With too few flags, a case would be left out of both the condition and its negation.
+fn is_well_typed(condition: Condition, function: Function) -> Bool {
+  condition.signal < function.signals.size
+    and condition.allowed.size == function.case_count(condition.signal)
 }

@@ -42,6 +42,9 @@ test "a read of an absent signal, or one that's too early, is caught" {
   expect not passes([set(0), under_c([set(1), :save(0)]), set(2, by_c(:recall(0), :read(1)))])
   expect not passes([under_c([set(1), :save(0)]), set(0), set(2)])
   expect not passes([set(0), under_c([:save(0), set(1)]), set(2)])
+
+  test_of_x = Statement.branch(Condition { ..c_holds, signal: 1 }, [], [])
+  expect not passes([set(0), under_c([set(1), :save(0)]), test_of_x, set(2)])
 }
 
 test "work on the wrong ticks is caught" {
@@ -50,4 +53,9 @@ test "work on the wrong ticks is caught" {
   expect not passes([set(0), under_c([set(1)]), set(2)])
   expect not passes([set(0), under_c([set(1), :save(0), set(2)])])
   expect not passes([set(0), under_c([set(1), :save(0), set(2)]), set(2)])
+}
+
+test "a condition needs a flag for each case of its signal" {
+  too_many = Condition { signal: 0, allowed: [false, true, true] }
+  expect not passes([set(0), under_c([set(1), :save(0)]), :branch(too_many, [], []), set(2)])
 }

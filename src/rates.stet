@@ -28,6 +28,12 @@ pub spec fn has_known_cases(tick: [Int], rates: [Rate]) -> Bool {
 pub fn Condition.allows(self, case: Int) -> Bool { 0 <= case < @allowed.size and @allowed[case] }
 
 pub fn Condition.negated(self) -> Condition {
+  claim every tick: List<Int> {
+    if tick.get(@signal) is some(case) and 0 <= case < @allowed.size {
+      is_met(result, tick) != is_met(self, tick)
+    }
+  }
+
   Condition { signal: @signal, allowed: @allowed.map(is_allowed => not is_allowed) }
 }
 

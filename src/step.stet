@@ -13,6 +13,15 @@ pub data Function {
   body: List<Statement>,
 }
 
+// How many cases a test of the signal tells apart. A number can't be tested, and counts as one.
+pub fn Function.case_count(self, signal: Int) -> Size {
+  match @signals.get(signal)?.kind {
+    some(:bool) => 2
+    some(:mode(family)) if @modes.get(family) is some(modes) => modes.cases.size
+    else => 1
+  }
+}
+
 pub data Signal {
   name: Text,
   kind: Type,

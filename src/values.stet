@@ -1,7 +1,7 @@
 // The values that a signal can carry, and their types.
 
 // A declaration such as `modes State = parked | running`.
-pub data Modes { name: Text, cases: List<Text> }
+pub data Modes { name: Text, cases: List<Text> } where cases.size > 0
 
 // A mode's `family` is the position of its declaration among the file's Modes.
 pub type Type = bool | int | real | mode(family: Int)
