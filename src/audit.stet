@@ -1,9 +1,7 @@
 // Checks the finished step function, without trusting the passes that made it. The C has no way to
 // notice that it's reading an absent signal, so a bug in the compiler has to be caught here.
 import ./rates { Condition, Rate, has_known_cases, includes, is_met }
-import ./soundness {
-  can_evaluate, can_test, dry_run, dry_step, is_possible, is_present, is_sound, is_sound_on,
-}
+import ./soundness { can_evaluate, can_test, dry_run, dry_step, is_possible, is_present, is_sound }
 import ./step { Expr, Function, Statement }
 
 // Lists the places so far where each signal is assigned and each cell is saved. A place is known by
@@ -18,10 +16,6 @@ pub fn passes_audit(function: Function) -> Bool {
   var auditor = Auditor {
     writes: List.filled(function.signals.size, []),
     saves: List.filled(function.cells.size, []),
-  }
-
-  prove every tick: List<Int> {
-    written(auditor.writes, tick) == function.signals.map(_ => false)
   }
 
   auditor.visit_all(function, function.body, Rate {}) and auditor.is_finished(function)
@@ -200,22 +194,7 @@ fn Auditor.after_tests(self, function: Function, rate: Rate, under: Rate) -> Rat
   }
 
   var passing = copy under
-  for at, condition in rate.conditions {
-    invariant every tick: List<Int> {
-      if is_possible(tick, function) and includes(under, tick) {
-        includes(passing, tick) == every earlier in 0..at { is_met(rate.conditions[earlier], tick) }
-      }
-    }
-
-    invariant every tick: List<Int> {
-      if is_possible(tick, function) and includes(under, tick) {
-        every done in 0..at {
-          is_present(rate.conditions[done].signal, written(@writes, tick))
-            or any earlier in 0..done { not is_met(rate.conditions[earlier], tick) }
-        }
-      }
-    }
-
+  for condition in rate.conditions {
     if not @allows_read(function, condition.signal, passing) { return none }
     passing.narrow(condition)
   }

@@ -10,6 +10,7 @@ import ./network { Network }
 import ./parser { parse }
 import ./presence { check_presence }
 import ./problems { Problem }
+import ./soundness { is_sound }
 import ./step { Function, Signal }
 import ./timing { Timing }
 import ./typing { infer_types }
@@ -19,7 +20,7 @@ pub data UnknownBlock { name: Text }
 
 // Compiles the named block, or else the file's last. Every block has to be sound by itself.
 pub fn compile(source: Str, block_name: Str? = none) -> Function {
-  claim if succeeds { passes_audit(result) }
+  claim if succeeds { passes_audit(result) and is_sound(result) }
 
   (globals, lines) = (Globals.of(parse(source)), scan.LineIndex.new(source))
   last = globals.blocks.keys().last()

@@ -1,6 +1,7 @@
 // Runs a step function, one tick at a time.
 import ./operators { Fault }
-import ./rates { Condition }
+import ./rates { Condition, Rate, includes, is_met }
+import ./soundness { can_evaluate, can_test, dry_run, dry_step, is_possible, is_present, is_sound }
 import ./step { Expr, Function, Statement }
 import ./values { Value }
 
@@ -31,6 +32,36 @@ pub spec fn is_finite(value: Value) -> Bool {
   if value is :real(number) { number.is_finite() } else { true }
 }
 
+// Whether this could be the tick that gave the signals. It may give an absent one any case.
+pub spec fn describes(tick: [Int], function: Function, signals: [Value?]) -> Bool {
+  signals.size == function.signals.size
+    and is_possible(tick, function)
+    and every index, signal in signals {
+      signal is none or tick[index] == case_of(signal, function.case_count(index))
+    }
+}
+
+// Anything that has no case under `count` counts as case 0.
+pub spec fn case_of(signal: Value?, count: Int) -> Int {
+  case = match signal {
+    some(:bool(true)) => 1
+    some(:mode(_, position)) => position
+    else => 0
+  }
+
+  if 0 <= case < count { case } else { 0 }
+}
+
+// One of the ticks that could have given the signals. So there always is one.
+spec fn tick_of(function: Function, signals: [Value?]) -> [Int] {
+  claim if signals.size == function.signals.size { describes(result, function, signals) }
+
+  range_list(0, function.signals.size)
+    .map(index => case_of(signals.get(index) else none, function.case_count(index)))
+}
+
+spec fn presence(signals: [Value?]) -> [Bool] { signals.map(signal => signal is not none) }
+
 pub fn initial_memory(function: Function) -> List<Value> {
   function.cells.map(cell => cell.initial)
 }
@@ -39,6 +70,16 @@ pub fn initial_memory(function: Function) -> List<Value> {
 // The reading for an input that's absent on this tick isn't looked at.
 pub fn run_tick(function: Function, edit memory: List<Value>, readings: [Value?]) -> List<Value?> {
   require memory.size == function.cells.size
+  proved require is_sound(function)
+
+  // A signal is present on just the ticks of its rate.
+  claim every tick: List<Int> {
+    if succeeds and describes(tick, function, result) {
+      every index, signal in function.signals {
+        (result[index] is not none) == includes(signal.rate, tick)
+      }
+    }
+  }
 
   // A refused tick changes nothing, and nor does a signal that's absent, as a paused block's are.
   claim if fails { identical(memory, old memory) }
@@ -53,40 +94,94 @@ pub fn run_tick(function: Function, edit memory: List<Value>, readings: [Value?]
     }
   }
 
-  var tick = Tick { signals: List.filled(function.signals.size, none), next_memory: memory }
-  tick.execute(function.body, Given { function, memory, readings })
-  memory = take tick.next_memory
-  tick.signals
+  var running = Tick { signals: List.filled(function.signals.size, none), next_memory: memory }
+  running.execute_all(function.body, Given { function, memory, readings })
+  memory = take running.next_memory
+  running.signals
 }
 
-fn Tick.execute(edit self, statements: [Statement], given: Given) {
-  proved require keeps_absent_memory(given.function, @signals, given.memory, @next_memory)
+spec fn Tick.is_consistent(self, given: Given) -> Bool {
+  @signals.size == given.function.signals.size
+    and keeps_absent_memory(given.function, @signals, given.memory, @next_memory)
+}
 
-  claim keeps_absent_memory(given.function, @signals, given.memory, @next_memory)
+// The tick isn't fully known until it ends. So the claims are about each one that's still possible.
+fn Tick.execute_all(edit self, statements: [Statement], given: Given) {
+  proved require @is_consistent(given)
+  proved require every tick: List<Int> {
+    if describes(tick, given.function, @signals) {
+      dry_run(given.function, statements, 0, tick, presence(@signals)) is not none
+    }
+  }
 
-  for statement in statements {
-    match statement {
-      :assign(signal, value, line) => {
-        @signals[signal] = @evaluate(value, given) catch Fault(fault) {
-          fail Stop.arithmetic(fault, signal, line)
-        }
+  claim @is_consistent(given)
+  claim every tick: List<Int> {
+    if succeeds and describes(tick, given.function, @signals) {
+      describes(tick, given.function, old @signals)
+        and dry_run(given.function, statements, 0, tick, presence(old @signals))
+          == presence(@signals)
+    }
+  }
+
+  for at, statement in statements {
+    invariant every tick: List<Int> {
+      if describes(tick, given.function, @signals) {
+        describes(tick, given.function, old @signals)
+          and dry_run(given.function, statements, 0, tick, presence(old @signals))
+            == dry_run(given.function, statements, at, tick, presence(@signals))
       }
-      :save(index) => {
-        cell = given.function.cells[index]
-        value = @read(cell.signal)
-        @next_memory[index] = match cell.holds {
-          :last_value => value
-          :has_existed => :bool(true)
-        }
+    }
+
+    @execute(statement, given)
+  }
+}
+
+fn Tick.execute(edit self, statement: Statement, given: Given) {
+  proved require @is_consistent(given)
+  proved require every tick: List<Int> {
+    if describes(tick, given.function, @signals) {
+      dry_step(given.function, statement, tick, presence(@signals)) is not none
+    }
+  }
+
+  claim @is_consistent(given)
+  claim every tick: List<Int> {
+    if succeeds and describes(tick, given.function, @signals) {
+      describes(tick, given.function, old @signals)
+        and dry_step(given.function, statement, tick, presence(old @signals)) == presence(@signals)
+    }
+  }
+
+  prove dry_step(given.function, statement, tick_of(given.function, @signals), presence(@signals))
+    is not none
+  match statement {
+    :assign(signal, value, line) => {
+      @signals[signal] = @evaluate(value, given) catch Fault(fault) {
+        fail Stop.arithmetic(fault, signal, line)
       }
-      :branch(condition, body, otherwise) => {
-        if @meets(condition) { @execute(body, given) } else { @execute(otherwise, given) }
+    }
+    :save(index) => {
+      cell = given.function.cells[index]
+      value = @read(cell.signal)
+      @next_memory[index] = match cell.holds {
+        :last_value => value
+        :has_existed => :bool(true)
+      }
+    }
+    :branch(condition, body, otherwise) => {
+      if @meets(condition, given.function) {
+        @execute_all(body, given)
+      } else {
+        @execute_all(otherwise, given)
       }
     }
   }
 }
 
 fn Tick.evaluate(self, expr: Expr, given: Given) -> Value {
+  proved require @signals.size == given.function.signals.size
+  proved require can_evaluate(expr, tick_of(given.function, @signals), presence(@signals))
+
   match expr.form {
     :literal(value) => value
     :input(index) => given.readings[index] else fail Stop.no_reading(index)
@@ -106,16 +201,44 @@ fn Tick.evaluate(self, expr: Expr, given: Given) -> Value {
       if is_true { @evaluate(if_true, given) } else { @evaluate(if_false, given) }
     }
     :choose_by_rate(rate, if_in, if_out) => {
-      is_in = rate.conditions.all(condition => @meets(condition))
+      is_in = @is_in(rate, given.function)
       if is_in { @evaluate(if_in, given) } else { @evaluate(if_out, given) }
     }
   }
 }
 
-fn Tick.meets(self, condition: Condition) -> Bool {
-  condition.allows(@read(condition.signal).case())
+fn Tick.is_in(self, rate: Rate, function: Function) -> Bool {
+  proved require @signals.size == function.signals.size
+  proved require can_test(rate, tick_of(function, @signals), presence(@signals))
+
+  claim result == includes(rate, tick_of(function, @signals))
+
+  for condition in rate.conditions {
+    if not @meets(condition, function) { return false }
+  }
+
+  true
+}
+
+fn Tick.meets(self, condition: Condition, function: Function) -> Bool {
+  proved require @signals.size == function.signals.size
+  proved require is_present(condition.signal, presence(@signals))
+
+  claim result == is_met(condition, tick_of(function, @signals))
+
+  case = @read(condition.signal).case()
+  if not 0 <= case < function.case_count(condition.signal) {
+    panic("a signal's value has the signal's type")
+  }
+
+  condition.allows(case)
 }
 
 fn Tick.read(self, signal: Size) -> Value {
+  // A signal is never read on a tick when it's absent.
+  proved require signal < @signals.size and @signals[signal] is not none
+
+  claim never panics
+
   @signals[signal] else panic("the compiler let a signal be read while it's absent")
 }

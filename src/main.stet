@@ -5,6 +5,7 @@ import ./c_file { c_file }
 import ./compiler { UnknownBlock, compile }
 import ./problems { Problem }
 import ./replay { Layout, Replay, TableProblem }
+import ./soundness { is_sound }
 import ./step { Function }
 import ./summary { summary }
 
@@ -73,6 +74,8 @@ fn load(file: cli.File, block: Str?) -> Function {
 
 // Rows are printed as they're read, so a table can be any length.
 fn run(function: Function, readings: cli.FileOrDash, options: RunOptions) {
+  proved require is_sound(function)
+
   shown = options.show.map(name => {
     Size(
       function.signals.find_where(signal => signal.name == name)

@@ -9,7 +9,9 @@ pub data Rate { conditions: List<Condition> = [] }
 
 // In the claims, a tick gives a case for every signal.
 pub spec fn is_met(condition: Condition, tick: [Int]) -> Bool {
-  tick.get(condition.signal) is some(case) and condition.allows(case)
+  tick.get(condition.signal) is some(case)
+    and 0 <= case < condition.allowed.size
+    and condition.allowed[case]
 }
 
 pub spec fn includes(rate: Rate, tick: [Int]) -> Bool {

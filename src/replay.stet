@@ -2,6 +2,7 @@
 import csv
 import system
 import ./machine { Stop, initial_memory, run_tick }
+import ./soundness { is_sound }
 import ./step { Function }
 import ./values { Type, Value }
 
@@ -25,8 +26,11 @@ pub unique type Replay {
   columns: Columns? = none,
   first_blank_line: Int? = none,
 }
+  claim is_sound(@function)
 
 pub fn Replay.new(function: Function, take layout: Layout) -> Replay {
+  proved require is_sound(function)
+
   separator: csv.Separator = if layout.decimal_comma { ';' } else { ',' }
   var reader = csv.line_reader(separator)
   reader.max_row_bytes = system.no_limit

@@ -7,6 +7,7 @@ import ./rates { Rate, includes, is_met }
 import ./step { Expr, Function, Statement }
 
 pub spec fn is_sound(function: Function) -> Bool {
+  opaque
   every tick: List<Int> {
     if is_possible(tick, function) { is_sound_on(tick, function) }
   }

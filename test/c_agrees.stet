@@ -7,6 +7,7 @@ import /src/c_expressions { ExprWriter }
 import /src/c_file { c_file, names_of }
 import /src/compiler { compile }
 import /src/machine { initial_memory, run_tick }
+import /src/soundness { is_sound }
 import /src/step { Function }
 import /src/values { Type, Value }
 import ./programs { make_program }
@@ -66,7 +67,8 @@ const edge_reals: List<F64> = [
   F64.min_value(),
 ]
 
-data Trial { function: Function, ticks: List<List<Value>> }
+type Trial { function: Function, ticks: List<List<Value>> }
+  claim is_sound(@function)
 
 fn edge_trial(formula: Str, a: Type, b: Type) -> Trial {
   inputs = "a: {a.spelling([])}, b: {b.spelling([])}"
@@ -105,13 +107,14 @@ fn random_trial(source: Str, count: Size, edit rng: Rng) -> Trial {
 }
 
 // The controller's C, and a function that checks it against tables of what the machine did.
-fn Trial.in_c(self) -> Text {
-  (function, names) = (@function, names_of(@function))
+fn Trial.in_c(self, name: Str) -> Text {
+  function = Function { ..@function, name }
+  names = names_of(function)
   (writer, prefix) = (ExprWriter.new(function, names), names.prefix)
   var memory = initial_memory(function), rows = List<Text>(), comparisons: List<Text> = []
   for readings in @ticks {
     var fault = 0, outputs = List<Text>()
-    signals = run_tick(function, edit memory, readings.map(it => some(it))) catch stop {
+    signals = run_tick(@function, edit memory, readings.map(it => some(it))) catch stop {
       :arithmetic(_, _, line) = stop else panic("every input has a reading")
       fault = line
       List.filled<Value?>(function.signals.size, none)
@@ -175,8 +178,7 @@ fn trials() -> List<Trial> {
 fn main() {
   var text = "#include <assert.h>\n", calls = ""
   for index, trial in trials() {
-    renamed = Trial { ..trial, function: Function { ..trial.function, name: "trial{index}" } }
-    text += "{renamed.in_c()}\n"
+    text += "{trial.in_c("trial{index}")}\n"
     calls += "check_trial{index}();\n"
   }
 
