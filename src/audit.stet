@@ -1,7 +1,10 @@
 // Checks the finished step function, without trusting the passes that made it. The C has no way to
 // notice that it's reading an absent signal, so a bug in the compiler has to be caught here.
 import ./rates { Condition, Rate, has_known_cases, includes, is_met }
-import ./soundness { can_evaluate, can_test, dry_run, dry_step, is_possible, is_present, is_sound }
+import ./soundness {
+  can_evaluate, can_test, dry_run, dry_step, is_possible, is_present, is_sound, is_paused,
+  pauses_whole_uses,
+}
 import ./step { Expr, Function, Statement }
 
 // Lists the places so far where each signal is assigned and each cell is saved. A place is known by
@@ -9,7 +12,7 @@ import ./step { Expr, Function, Statement }
 type Auditor { writes: List<List<Rate>>, saves: List<List<Rate>> }
 
 // Whether every signal is assigned on just its own ticks and before it's read, and every cell is
-// saved on just its signal's ticks.
+// saved on just its signal's ticks, none of which is in a pause of its block.
 pub fn passes_audit(function: Function) -> Bool {
   claim if result { is_sound(function) }
 
@@ -18,7 +21,31 @@ pub fn passes_audit(function: Function) -> Bool {
     saves: List.filled(function.cells.size, []),
   }
 
-  auditor.visit_all(function, function.body, Rate {}) and auditor.is_finished(function)
+  are_rates_nested(function)
+    and auditor.visit_all(function, function.body, Rate {})
+    and auditor.is_finished(function)
+}
+
+// Whether each signal only exists while its use runs, and each use only runs while its caller does.
+fn are_rates_nested(function: Function) -> Bool {
+  claim every tick: List<Int> {
+    if result { pauses_whole_uses(tick, function) }
+  }
+
+  for index, block_use in function.uses {
+    invariant every tick: List<Int> {
+      every earlier in 0..index {
+        is_paused(function, earlier, tick) != includes(function.uses[earlier].rate, tick)
+      }
+    }
+
+    caller = block_use.caller else continue
+    if not (caller < index and block_use.rate.is_within(function.uses[caller].rate)) {
+      return false
+    }
+  }
+
+  function.signals.all(signal => signal.rate.is_within(function.uses[signal.owner].rate))
 }
 
 fn Auditor.is_finished(self, function: Function) -> Bool {

@@ -1,5 +1,5 @@
 import ./rates { Condition }
-import ./step { Cell, Form, Signal }
+import ./step { BlockUse, Cell, Form, Signal }
 
 const c_holds = Condition { signal: 0, allowed: [false, true] }
 
@@ -7,9 +7,11 @@ fn set(signal: Size, take form: Form = :literal(:bool(true))) -> Statement {
   :assign(signal, Expr { kind: :bool, form }, 1)
 }
 
-// Audits a function with the signals c, x and y. Only x is slow, and it has the one cell.
-fn passes(take body: List<Statement>) -> Bool {
-  passes_audit(Function {
+fn passes(take body: List<Statement>) -> Bool { passes_audit(function_of(body)) }
+
+// A function with the signals c, x and y. Only x is slow, and it has the one cell.
+fn function_of(take body: List<Statement>) -> Function {
+  Function {
     name: "f",
     signals: [
       Signal { name: "c", kind: :bool },
@@ -20,7 +22,7 @@ fn passes(take body: List<Statement>) -> Bool {
     outputs: [1, 2],
     cells: [Cell { signal: 1, holds: :last_value, initial: :bool(false) }],
     body,
-  })
+  }
 }
 
 fn under_c(take body: List<Statement>, take otherwise: List<Statement> = []) -> Statement {
@@ -58,4 +60,22 @@ test "work on the wrong ticks is caught" {
 test "a condition needs a flag for each case of its signal" {
   too_many = Condition { signal: 0, allowed: [false, true, true] }
   expect not passes([set(0), under_c([set(1), :save(0)]), :branch(too_many, [], []), set(2)])
+}
+
+// Audits a sound body in which x belongs to the last of these uses.
+fn passes_with(inner_uses: [BlockUse]) -> Bool {
+  var function = function_of([set(0), under_c([set(1), :save(0)]), set(2)])
+  function.uses.extend(inner_uses)
+  function.signals[1].owner = inner_uses.size
+  passes_audit(function)
+}
+
+test "a signal or a use that goes on while the block around it is paused is caught" {
+  when_c = BlockUse { caller: 0, rate: Rate { conditions: [c_holds] } }
+  when_not_c = BlockUse { caller: 0, rate: Rate { conditions: [c_holds.negated()] } }
+  expect passes_with([when_c]) and not passes_with([when_not_c])
+
+  nested = BlockUse { ..when_c, caller: 1 }
+  expect passes_with([when_c, nested]) and not passes_with([when_not_c, nested])
+  expect not passes_with([nested])
 }

@@ -11,7 +11,7 @@ import ./parser { parse }
 import ./presence { check_presence }
 import ./problems { Problem }
 import ./soundness { is_sound }
-import ./step { Function, Signal }
+import ./step { BlockUse, Function, Signal }
 import ./timing { Timing }
 import ./typing { infer_types }
 import ./wording { Wording }
@@ -54,9 +54,11 @@ fn translate(network: Network) -> Function {
   function = Function {
     name: network.name,
     modes: network.modes,
+    uses: network.uses.map(it => BlockUse { caller: it.caller, rate: timing.scopes[it.scope] }),
     signals: List.filled_by(types.size, index => Signal {
       name: network.signals[index].name,
       kind: types[index],
+      owner: network.signals[index].owner,
       rate: timing.signals[index],
       rate_in_words: wording.rate(timing.signals[index]),
     }),

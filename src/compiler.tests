@@ -46,6 +46,19 @@ test "a paused block or section resumes where it stopped" {
   ) == "1 2 - - 3"
 }
 
+test "each use is listed with its caller and the ticks that it runs on" {
+  function = compile("""
+    block inner(x: int) -> (y: int) \{ y = x }
+    block outer(c: bool) -> (y: int?) \{ y = inner(1 when c) }
+    block main(a: bool, b: bool) -> (y: int?) \{ when a \{ y = outer(b) } }
+    """)
+  expect function.uses.map(it => it.caller) == [none, 0, 1]
+  expect function.uses.map(
+    it => it.rate.conditions.map(test => copy function.signals[test.signal].name).join(" ")
+  ) == ["", "a", "a b"]
+  expect function.signals.map(signal => signal.owner) == [0, 0, 0, 1, 1, 2, 2]
+}
+
 test "a signal from outside a section goes on while the section is paused" {
   expect outputs("when a \{ y = prev(n, 0) }", "TFFT") == "0 - - 3"
   expect outputs("when a \{ y = 100 } else \{ y = prev(y, 0) + 1 }", "FTFF") == "1 100 101 102"

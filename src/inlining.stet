@@ -2,7 +2,7 @@
 // That is why no two uses can share memory.
 import scan
 import ./globals { Globals, already_taken, check_count, function_named }
-import ./network { Equation, Expr, Form, Network, Scope, Signal, Test }
+import ./network { BlockUse, Equation, Expr, Form, Network, Scope, Signal, Test }
 import ./problems { Problem }
 import ./rates { Condition }
 import ./syntax { Block, Name, Statement }
@@ -15,8 +15,13 @@ type Inliner {
   used_blocks: Set<Text> = Set(),
 }
 
-// One use of a block.
-type Instance { prefix: Text, signals: Map<Text, Size> = Map(), use_counts: Map<Text, Int> = Map() }
+// One use of a block, and its index among the network's uses.
+type Instance {
+  index: Size,
+  prefix: Text,
+  signals: Map<Text, Size> = Map(),
+  use_counts: Map<Text, Int> = Map(),
+}
 
 pub data Inlined { network: Network, used_blocks: Set<Text> }
 
@@ -30,7 +35,7 @@ pub fn inline_block(block: Block, globals: Globals, lines: scan.LineIndex) -> In
     form: :input(index),
   })
 
-  outputs = inliner.instantiate(block, "", readings, top_scope)
+  outputs = inliner.instantiate(block, "", readings, top_scope, none)
 
   // Inputs are declared first.
   inputs = List.filled_by(block.inputs.size, index => Size(index))
@@ -40,21 +45,24 @@ pub fn inline_block(block: Block, globals: Globals, lines: scan.LineIndex) -> In
   }
 }
 
-// Adds a copy of the block, whose arguments are written in the scope `caller`. Returns its outputs.
+// Adds a copy of the block, whose arguments are written in the scope `caller`, which is a part of
+// `calling_use`. Returns its outputs.
 fn Inliner.instantiate(
   edit self,
   block: Block,
   prefix: Str,
   arguments: [Expr],
   caller: Size,
+  calling_use: Size?,
 ) -> List<Size> {
   @open_blocks.push(block.name.text)
   @used_blocks.add(block.name.text)
-  var instance = Instance { prefix }
+  var instance = Instance { index: @network.uses.size, prefix }
   inputs = block.inputs.map(input => @declare(edit instance, input.name, input.type_name))
   outputs = block.outputs.map(output => @declare(edit instance, output.name, output.type_name))
 
   scope = @add_scope(:block_use(caller, []))
+  @network.uses.push(BlockUse { caller: calling_use, scope })
   var pacing = List<Size>()
   for index, input in block.inputs {
     var pace = scope
@@ -85,7 +93,7 @@ fn Inliner.instantiate(
 fn Inliner.declare(edit self, edit instance: Instance, name: Name, type_name: Name?) -> Size {
   if instance.signals.has(name.text) or @globals.values.has(name.text) { fail already_taken(name) }
 
-  signal = @add_signal("{instance.prefix}{name.text}", name.at)
+  signal = @add_signal(instance, name.text, name.at)
   @network.signals[signal].declared = type_name.map(it => @globals.type_named(it))
   instance.signals[name.text] = signal
   signal
@@ -163,7 +171,7 @@ fn Inliner.values(
       instance.use_counts.increment(name)
       prefix = "{instance.prefix}{name}#{instance.use_counts.get(name) else panic("just added")}."
       given = arguments.map(argument => @value(edit instance, argument, scope))
-      @instantiate(block, prefix, given, scope)
+      @instantiate(block, prefix, given, scope, instance.index)
         .map(output => Expr { at: expr.at, form: :read(output) })
     }
     else => [Expr { at: expr.at, form: @form(edit instance, expr, scope) }]
@@ -226,7 +234,7 @@ fn Inliner.test_of(edit self, edit instance: Instance, written: syntax.Expr, sco
   if @direct_test(condition) is some(direct) { return direct }
 
   at = condition.at
-  signal = @add_signal("{instance.prefix}condition@{@lines.line_at(at)}", at)
+  signal = @add_signal(instance, "condition@{@lines.line_at(at)}", at)
   @add_equation(at, signal, condition, scope)
   truth_test(at, signal)
 }
@@ -270,8 +278,14 @@ fn truth_test(at: Size, signal: Size) -> Test {
   Test { at, kind: :bool, condition: Condition { signal, allowed: [false, true] } }
 }
 
-fn Inliner.add_signal(edit self, name: Str, at: Size) -> Size {
-  @network.signals.push(Signal { name, at, depth: @open_blocks.size - 1 })
+fn Inliner.add_signal(edit self, instance: Instance, name: Str, at: Size) -> Size {
+  @network.signals.push(Signal {
+    name: "{instance.prefix}{name}",
+    at,
+    owner: instance.index,
+    depth: @open_blocks.size - 1,
+  })
+
   @network.signals.size - 1
 }
 

@@ -1,7 +1,9 @@
 // Runs a step function, one tick at a time.
 import ./operators { Fault }
 import ./rates { Condition, Rate, includes, is_met }
-import ./soundness { can_evaluate, can_test, dry_run, dry_step, is_possible, is_present, is_sound }
+import ./soundness {
+  can_evaluate, can_test, dry_run, dry_step, is_paused, is_possible, is_present, is_sound,
+}
 import ./step { Expr, Function, Statement }
 import ./values { Value }
 
@@ -81,9 +83,21 @@ pub fn run_tick(function: Function, edit memory: List<Value>, readings: [Value?]
     }
   }
 
-  // A refused tick changes nothing, and nor does a signal that's absent, as a paused block's are.
+  // A refused tick changes nothing, and nor does a signal that's absent.
   claim if fails { identical(memory, old memory) }
   claim if succeeds { keeps_absent_memory(function, result, old memory, memory) }
+
+  // A paused block keeps its memory unchanged, and so do the blocks inside it.
+  claim every tick: List<Int> {
+    if succeeds and describes(tick, function, result) {
+      every index, cell in function.cells {
+        if function.signals.get(cell.signal) is some(signal)
+            and is_paused(function, signal.owner, tick) {
+          identical(memory[index], (old memory)[index])
+        }
+      }
+    }
+  }
 
   // No signal or cell is ever infinite or undefined, wherever its number came from. That follows
   // from the type Real, and is claimed here so that the type can't be loosened.

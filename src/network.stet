@@ -11,13 +11,18 @@ pub data Network {
   outputs: List<Size> = [],
   signals: List<Signal> = [],
   scopes: List<Scope> = [],
+  uses: List<BlockUse> = [],
   equations: List<Equation> = [],
 }
+
+// The outermost block is the first use, and has no caller. Every other comes after its caller.
+pub data BlockUse { caller: Size?, scope: Size }
 
 // An inlined signal's name says which use it belongs to, as in `low_pass#2.y`.
 pub data Signal {
   name: Text,
   at: Size,
+  owner: Size,  // The use that it belongs to.
   depth: Size,  // How many uses of blocks are around it.
   declared: Type? = none,
   promised_scope: Size? = none,  // An output without a `?` has to exist whenever this scope runs.

@@ -9,7 +9,9 @@ import ./step { Expr, Function, Statement }
 pub spec fn is_sound(function: Function) -> Bool {
   opaque
   every tick: List<Int> {
-    if is_possible(tick, function) { is_sound_on(tick, function) }
+    if is_possible(tick, function) {
+      is_sound_on(tick, function) and pauses_whole_uses(tick, function)
+    }
   }
 }
 
@@ -29,6 +31,22 @@ pub spec fn is_sound_on(tick: [Int], function: Function) -> Bool {
     and every output in function.outputs {
       function.signals.get(output) is some(signal) and can_test(signal.rate, tick, present)
     }
+}
+
+// No signal of a paused use exists.
+pub spec fn pauses_whole_uses(tick: [Int], function: Function) -> Bool {
+  every signal in function.signals {
+    if is_paused(function, signal.owner, tick) { not includes(signal.rate, tick) }
+  }
+}
+
+// A use is paused outside its rate, and whenever its caller is.
+pub spec fn is_paused(function: Function, index: Size, tick: [Int]) -> Bool {
+  decreases index
+
+  block_use = function.uses.get(index) else return true
+  not includes(block_use.rate, tick)
+    or (block_use.caller is some(caller) and (caller >= index or is_paused(function, caller, tick)))
 }
 
 // Runs the statements that start at `from`. Returns none if one of them reads an absent signal, or

@@ -6,6 +6,7 @@ import ./values { Modes, Type, Value }
 pub data Function {
   name: Text,
   modes: List<Modes> = [],
+  uses: List<BlockUse> = [BlockUse {}],
   signals: List<Signal>,
   inputs: List<Size>,
   outputs: List<Size>,
@@ -22,9 +23,14 @@ pub fn Function.case_count(self, signal: Int) -> Size {
   }
 }
 
+// One use of a block, which is paused except on the ticks of its rate. The controller is the first,
+// and every other comes after the use that it's written in.
+pub data BlockUse { caller: Size? = none, rate: Rate = Rate {} }
+
 pub data Signal {
   name: Text,
   kind: Type,
+  owner: Size = 0,  // The use that it belongs to.
   rate: Rate = Rate {},
   rate_in_words: Text = "on every tick",
 }
