@@ -2,8 +2,8 @@
 // notice that it's reading an absent signal, so a bug in the compiler has to be caught here.
 import ./rates { Condition, Rate, has_known_cases, includes, is_met }
 import ./soundness {
-  can_evaluate, can_test, dry_run, dry_step, is_possible, is_present, is_sound, is_paused,
-  pauses_whole_uses,
+  can_evaluate, can_test, dry_run, dry_step, is_in_reach, is_possible, is_present, is_sound,
+  is_paused, pauses_whole_uses,
 }
 import ./step { Expr, Function, Statement }
 
@@ -12,7 +12,8 @@ import ./step { Expr, Function, Statement }
 type Auditor { writes: List<List<Rate>>, saves: List<List<Rate>> }
 
 // Whether every signal is assigned on just its own ticks and before it's read, and every cell is
-// saved on just its signal's ticks, none of which is in a pause of its block.
+// saved on just its signal's ticks, none of which is in a pause of its block. No equation may
+// touch the signals or the memory of another use, apart from the outputs of those that it calls.
 pub fn passes_audit(function: Function) -> Bool {
   claim if result { is_sound(function) }
 
@@ -156,7 +157,8 @@ fn Auditor.visit(edit self, function: Function, statement: Statement, under: Rat
   }
 
   match statement {
-    :assign(signal, value, _) => @allows_expr(function, value, under) and @add_write(signal, under)
+    :assign(signal, value, _) =>
+      @allows_expr(function, signal, value, under) and @add_write(signal, under)
     :save(cell) => {
       @saves[cell].push(copy under)
       @allows_read(function, function.cells[cell].signal, under)
@@ -189,24 +191,25 @@ fn Auditor.add_write(edit self, signal: Size, under: Rate) -> Bool {
   is_first
 }
 
-fn Auditor.allows_expr(self, function: Function, expr: Expr, under: Rate) -> Bool {
+fn Auditor.allows_expr(self, function: Function, target: Size, expr: Expr, under: Rate) -> Bool {
   claim every tick: List<Int> {
     if result and is_possible(tick, function) and includes(under, tick) {
-      can_evaluate(expr, tick, written(@writes, tick))
+      can_evaluate(function, target, expr, tick, written(@writes, tick))
     }
   }
 
   match expr.form {
-    :literal(_) | :input(_) | :recall(_) => true
-    :read(signal) => @allows_read(function, signal, under)
-    :widen(value) | :is_one_of(value, _) => @allows_expr(function, value, under)
-    :apply(_, operands) => operands.all(operand => @allows_expr(function, operand, under))
-    :choose(condition, if_true, if_false) => @allows_expr(function, condition, under)
-      and @allows_expr(function, if_true, under)
-      and @allows_expr(function, if_false, under)
+    :literal(_) | :input(_) => true
+    :read(signal) => @allows_read(function, signal, under) and may_name(function, target, signal)
+    :recall(cell) => may_name(function, target, function.cells[cell].signal)
+    :widen(value) | :is_one_of(value, _) => @allows_expr(function, target, value, under)
+    :apply(_, operands) => operands.all(operand => @allows_expr(function, target, operand, under))
+    :choose(condition, if_true, if_false) => @allows_expr(function, target, condition, under)
+      and @allows_expr(function, target, if_true, under)
+      and @allows_expr(function, target, if_false, under)
     :choose_by_rate(rate, if_in, if_out) => @after_tests(function, rate, under) is some(passing)
-      and @allows_expr(function, if_in, passing)
-      and @allows_expr(function, if_out, under)
+      and @allows_expr(function, target, if_in, passing)
+      and @allows_expr(function, target, if_out, under)
   }
 }
 
@@ -238,6 +241,17 @@ fn Auditor.allows_read(self, function: Function, signal: Size, under: Rate) -> B
   }
 
   are_well_typed(@writes[signal], function) and under.find_gap(@writes[signal]) is none
+}
+
+fn may_name(function: Function, target: Size, signal: Size) -> Bool {
+  claim result == is_in_reach(function, target, signal)
+
+  defined = function.signals[target]
+  named = function.signals[signal]
+  var author = defined.owner
+  if defined.role is :input { author = function.uses[author].caller else return false }
+
+  named.owner == author or (named.role is :output and function.uses[named.owner].caller == author)
 }
 
 fn are_well_typed(places: [Rate], function: Function) -> Bool {

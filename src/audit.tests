@@ -1,5 +1,5 @@
 import ./rates { Condition }
-import ./step { BlockUse, Cell, Form, Signal }
+import ./step { BlockUse, Cell, Form, Role, Signal }
 
 const c_holds = Condition { signal: 0, allowed: [false, true] }
 
@@ -78,4 +78,33 @@ test "a signal or a use that goes on while the block around it is paused is caug
   nested = BlockUse { ..when_c, caller: 1 }
   expect passes_with([when_c, nested]) and not passes_with([when_not_c, nested])
   expect not passes_with([nested])
+}
+
+// The controller is use 0. It makes the uses 1 and 2, and use 1 makes use 3. Here y takes the value
+// of x or its past, and each is given its use and its role.
+fn can_take(y: (Size, Role), x: (Size, Role), form: Form) -> Bool {
+  var function = function_of([set(0), under_c([set(1), :save(0), set(2, form)], [set(2)])])
+  function.uses.extend([BlockUse { caller: 0 }, BlockUse { caller: 0 }, BlockUse { caller: 1 }])
+  (function.signals[1].owner, function.signals[1].role) = x
+  (function.signals[2].owner, function.signals[2].role) = y
+  passes_audit(function)
+}
+
+test "a use sees its own signals and the outputs of its calls, and can pass either on" {
+  form = each(Form.recall(0), Form.read(1))
+  expect can_take((1, :output), (1, :local), form) and can_take((1, :local), (1, :input), form)
+  expect can_take((0, :local), (1, :output), form)
+  expect can_take((1, :input), (0, :local), form) and can_take((2, :input), (1, :output), form)
+}
+
+test "a use that reaches into another's memory or signals is caught" {
+  form = each(Form.recall(0), Form.read(1))
+  expect not can_take((2, :local), (1, :local), form)
+  expect not can_take((2, :output), (1, :output), form)
+  expect not can_take((1, :local), (0, :output), form)
+  expect not can_take((0, :local), (1, :local), form)
+    and not can_take((0, :local), (1, :input), form)
+  expect not can_take((0, :local), (3, :output), form)
+  expect not can_take((1, :input), (1, :local), form)
+    and not can_take((0, :input), (0, :output), form)
 }

@@ -59,6 +59,7 @@ fn translate(network: Network) -> Function {
       name: network.signals[index].name,
       kind: types[index],
       owner: network.signals[index].owner,
+      role: network.signals[index].role,
       rate: timing.signals[index],
       rate_in_words: wording.rate(timing.signals[index]),
     }),

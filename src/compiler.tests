@@ -70,6 +70,11 @@ test "each use of a block has its own memory" {
   expect outputs("when a \{ y = sum(1) } else \{ y = sum(1) }", "TTFTF") == "1 2 1 3 2"
 }
 
+test "a caller can delay a block's result, and pass on its own past" {
+  expect outputs("y = prev(sum(n), {each("0", "n - 1")})", "TTT") == "0 1 3"
+  expect outputs("y = sum(prev(sum(1), 0) + prev(n, 0))", "TTT") == "0 2 6"
+}
+
 test "memory is only allocated for delays, and shared within a signal" {
   expect cell_count("y = n") == 0
   expect cell_count("y = prev(y, 0) * prev(y, 0.0)") == 1

@@ -5,6 +5,7 @@ import ./globals { Globals, already_taken, check_count, function_named }
 import ./network { BlockUse, Equation, Expr, Form, Network, Scope, Signal, Test }
 import ./problems { Problem }
 import ./rates { Condition }
+import ./step { Role }
 import ./syntax { Block, Name, Statement }
 
 type Inliner {
@@ -58,8 +59,9 @@ fn Inliner.instantiate(
   @open_blocks.push(block.name.text)
   @used_blocks.add(block.name.text)
   var instance = Instance { index: @network.uses.size, prefix }
-  inputs = block.inputs.map(input => @declare(edit instance, input.name, input.type_name))
-  outputs = block.outputs.map(output => @declare(edit instance, output.name, output.type_name))
+  inputs = block.inputs.map(input => @declare(edit instance, input.name, :input, input.type_name))
+  outputs =
+    block.outputs.map(output => @declare(edit instance, output.name, :output, output.type_name))
 
   scope = @add_scope(:block_use(caller, []))
   @network.uses.push(BlockUse { caller: calling_use, scope })
@@ -90,10 +92,16 @@ fn Inliner.instantiate(
   outputs
 }
 
-fn Inliner.declare(edit self, edit instance: Instance, name: Name, type_name: Name?) -> Size {
+fn Inliner.declare(
+  edit self,
+  edit instance: Instance,
+  name: Name,
+  role: Role,
+  type_name: Name?,
+) -> Size {
   if instance.signals.has(name.text) or @globals.values.has(name.text) { fail already_taken(name) }
 
-  signal = @add_signal(instance, name.text, name.at)
+  signal = @add_signal(instance, name.text, role, name.at)
   @network.signals[signal].declared = type_name.map(it => @globals.type_named(it))
   instance.signals[name.text] = signal
   signal
@@ -116,7 +124,9 @@ fn Inliner.declare_targets(
           }
         }
 
-        if not instance.signals.has(target.text) { _ = @declare(edit instance, target, none) }
+        if not instance.signals.has(target.text) {
+          _ = @declare(edit instance, target, :local, none)
+        }
       }
       :section(_, body, otherwise) => {
         @declare_targets(edit instance, block, body)
@@ -234,7 +244,7 @@ fn Inliner.test_of(edit self, edit instance: Instance, written: syntax.Expr, sco
   if @direct_test(condition) is some(direct) { return direct }
 
   at = condition.at
-  signal = @add_signal(instance, "condition@{@lines.line_at(at)}", at)
+  signal = @add_signal(instance, "condition@{@lines.line_at(at)}", :local, at)
   @add_equation(at, signal, condition, scope)
   truth_test(at, signal)
 }
@@ -278,11 +288,12 @@ fn truth_test(at: Size, signal: Size) -> Test {
   Test { at, kind: :bool, condition: Condition { signal, allowed: [false, true] } }
 }
 
-fn Inliner.add_signal(edit self, instance: Instance, name: Str, at: Size) -> Size {
+fn Inliner.add_signal(edit self, instance: Instance, name: Str, role: Role, at: Size) -> Size {
   @network.signals.push(Signal {
     name: "{instance.prefix}{name}",
     at,
     owner: instance.index,
+    role,
     depth: @open_blocks.size - 1,
   })
 

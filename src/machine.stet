@@ -2,7 +2,8 @@
 import ./operators { Fault }
 import ./rates { Condition, Rate, includes, is_met }
 import ./soundness {
-  can_evaluate, can_test, dry_run, dry_step, is_paused, is_possible, is_present, is_sound,
+  can_evaluate, can_test, dry_run, dry_step, is_in_reach, is_paused, is_possible, is_present,
+  is_sound,
 }
 import ./step { Expr, Function, Statement }
 import ./values { Value }
@@ -27,6 +28,24 @@ pub spec fn keeps_absent_memory(
     and every index, cell in function.cells {
       (cell.signal < signals.size and signals[cell.signal] is not none)
         or identical(after[index], before[index])
+    }
+}
+
+// A cell is only ever changed to what its own signal puts there.
+pub spec fn saves_own_signals(
+  function: Function,
+  signals: [Value?],
+  before: [Value],
+  after: [Value],
+) -> Bool {
+  before.size == function.cells.size
+    and after.size == before.size
+    and every index, cell in function.cells {
+      identical(after[index], before[index]) or match cell.holds {
+        :last_value =>
+          signals.get(cell.signal) is some(some(value)) and identical(after[index], value)
+        :has_existed => after[index] is :bool(true)
+      }
     }
 }
 
@@ -99,6 +118,9 @@ pub fn run_tick(function: Function, edit memory: List<Value>, readings: [Value?]
     }
   }
 
+  // No use writes to another's memory.
+  claim if succeeds { saves_own_signals(function, result, old memory, memory) }
+
   // No signal or cell is ever infinite or undefined, wherever its number came from. That follows
   // from the type Real, and is claimed here so that the type can't be loosened.
   claim every value in memory { is_finite(value) }
@@ -117,6 +139,7 @@ pub fn run_tick(function: Function, edit memory: List<Value>, readings: [Value?]
 spec fn Tick.is_consistent(self, given: Given) -> Bool {
   @signals.size == given.function.signals.size
     and keeps_absent_memory(given.function, @signals, given.memory, @next_memory)
+    and saves_own_signals(given.function, @signals, given.memory, @next_memory)
 }
 
 // The tick isn't fully known until it ends. So the claims are about each one that's still possible.
@@ -170,7 +193,7 @@ fn Tick.execute(edit self, statement: Statement, given: Given) {
     is not none
   match statement {
     :assign(signal, value, line) => {
-      @signals[signal] = @evaluate(value, given) catch Fault(fault) {
+      @signals[signal] = @evaluate(value, proof_only(signal), given) catch Fault(fault) {
         fail Stop.arithmetic(fault, signal, line)
       }
     }
@@ -192,31 +215,38 @@ fn Tick.execute(edit self, statement: Statement, given: Given) {
   }
 }
 
-fn Tick.evaluate(self, expr: Expr, given: Given) -> Value {
+// The expression is part of an equation for `target`.
+fn Tick.evaluate(self, expr: Expr, target: ProofOnly<Size>, given: Given) -> Value {
   proved require @signals.size == given.function.signals.size
-  proved require can_evaluate(expr, tick_of(given.function, @signals), presence(@signals))
+  proved require can_evaluate(
+    given.function,
+    target,
+    expr,
+    tick_of(given.function, @signals),
+    presence(@signals),
+  )
 
   match expr.form {
     :literal(value) => value
     :input(index) => given.readings[index] else fail Stop.no_reading(index)
     :read(signal) => @read(signal)
-    :recall(cell) => given.memory[cell]
-    :widen(value) => @evaluate(value, given).widened(:real)
+    :recall(cell) => given.recall(cell, target)
+    :widen(value) => @evaluate(value, target, given).widened(:real)
     :apply(operator, operands) => {
-      first = @evaluate(operands[0], given)
+      first = @evaluate(operands[0], target, given)
       if operands.size == 1 { return operator.apply_to_one(first) }
       if (operator, first) is (:both, :bool(false)) | (:either, :bool(true)) { return first }
 
-      operator.apply_to_two(first, @evaluate(operands[1], given))
+      operator.apply_to_two(first, @evaluate(operands[1], target, given))
     }
-    :is_one_of(value, allowed) => :bool(allowed[@evaluate(value, given).case()])
+    :is_one_of(value, allowed) => :bool(allowed[@evaluate(value, target, given).case()])
     :choose(condition, if_true, if_false) => {
-      is_true = @evaluate(condition, given) is :bool(true)
-      if is_true { @evaluate(if_true, given) } else { @evaluate(if_false, given) }
+      is_true = @evaluate(condition, target, given) is :bool(true)
+      if is_true { @evaluate(if_true, target, given) } else { @evaluate(if_false, target, given) }
     }
     :choose_by_rate(rate, if_in, if_out) => {
       is_in = @is_in(rate, given.function)
-      if is_in { @evaluate(if_in, given) } else { @evaluate(if_out, given) }
+      if is_in { @evaluate(if_in, target, given) } else { @evaluate(if_out, target, given) }
     }
   }
 }
@@ -255,4 +285,12 @@ fn Tick.read(self, signal: Size) -> Value {
   claim never panics
 
   @signals[signal] else panic("the compiler let a signal be read while it's absent")
+}
+
+fn Given.recall(self, index: Size, target: ProofOnly<Size>) -> Value {
+  // No equation sees inside the memory of another use.
+  proved require @function.cells.get(index) is some(cell)
+    and is_in_reach(@function, target, cell.signal)
+
+  @memory[index]
 }

@@ -2,6 +2,7 @@
 // Each `at` is a byte offset in the source.
 import ./operators { Operator }
 import ./rates { Condition }
+import ./step { Role }
 import ./values { Modes, Type, Value }
 
 pub data Network {
@@ -23,6 +24,7 @@ pub data Signal {
   name: Text,
   at: Size,
   owner: Size,  // The use that it belongs to.
+  role: Role,
   depth: Size,  // How many uses of blocks are around it.
   declared: Type? = none,
   promised_scope: Size? = none,  // An output without a `?` has to exist whenever this scope runs.

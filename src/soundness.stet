@@ -49,8 +49,8 @@ pub spec fn is_paused(function: Function, index: Size, tick: [Int]) -> Bool {
     or (block_use.caller is some(caller) and (caller >= index or is_paused(function, caller, tick)))
 }
 
-// Runs the statements that start at `from`. Returns none if one of them reads an absent signal, or
-// assigns one that's present already.
+// Runs the statements that start at `from`. Returns none if one of them reads an absent signal,
+// assigns one that's present already, or reaches into another use of a block.
 pub spec fn dry_run(
   function: Function,
   statements: [Statement],
@@ -77,7 +77,10 @@ pub spec fn dry_step(
 ) -> [Bool]? {
   match statement {
     :assign(signal, value, _) => {
-      if present.get(signal) != false or not can_evaluate(value, tick, present) { return none }
+      if present.get(signal) != false or not can_evaluate(function, signal, value, tick, present) {
+        return none
+      }
+
       present.with_item_at(signal, true)
     }
     :save(index) => if is_present((try function.cells.get(index)).signal, present) {
@@ -96,23 +99,54 @@ pub spec fn dry_step(
   }
 }
 
-// With no values to go by, both sides of an `if`, an `and` or an `or` count as read.
-pub spec fn can_evaluate(expr: Expr, tick: [Int], present: [Bool]) -> Bool {
+// The expression is part of an equation for `target`. With no values to go by, both sides of an
+// `if`, an `and` or an `or` count as read.
+pub spec fn can_evaluate(
+  function: Function,
+  target: Size,
+  expr: Expr,
+  tick: [Int],
+  present: [Bool],
+) -> Bool {
   match expr.form {
-    :literal(_) | :input(_) | :recall(_) => true
-    :read(signal) => is_present(signal, present)
-    :widen(value) | :is_one_of(value, _) => can_evaluate(value, tick, present)
-    :apply(_, operands) => every operand in operands { can_evaluate(operand, tick, present) }
-    :choose(condition, if_true, if_false) => can_evaluate(condition, tick, present)
-      and can_evaluate(if_true, tick, present)
-      and can_evaluate(if_false, tick, present)
+    :literal(_) | :input(_) => true
+    :read(signal) => is_present(signal, present) and is_in_reach(function, target, signal)
+    :recall(index) =>
+      function.cells.get(index) is some(cell) and is_in_reach(function, target, cell.signal)
+    :widen(value) | :is_one_of(value, _) => can_evaluate(function, target, value, tick, present)
+    :apply(_, operands) => every operand in operands {
+      can_evaluate(function, target, operand, tick, present)
+    }
+    :choose(condition, if_true, if_false) => can_evaluate(
+      function, target, condition, tick, present,
+    )
+      and can_evaluate(function, target, if_true, tick, present)
+      and can_evaluate(function, target, if_false, tick, present)
     :choose_by_rate(rate, if_in, if_out) => can_test(rate, tick, present)
       and if includes(rate, tick) {
-        can_evaluate(if_in, tick, present)
+        can_evaluate(function, target, if_in, tick, present)
       } else {
-        can_evaluate(if_out, tick, present)
+        can_evaluate(function, target, if_out, tick, present)
       }
   }
+}
+
+// An equation can reach the signals of the use that it's written in, and the outputs of the uses
+// that are written there too. An input's equation is its argument, which the caller writes.
+pub spec fn is_in_reach(function: Function, target: Size, signal: Size) -> Bool {
+  defined = function.signals.get(target) else return false
+  named = function.signals.get(signal) else return false
+  author = (if defined.role is :input {
+    caller_of(function, defined.owner)
+  } else {
+    some(defined.owner)
+  }) else return false
+
+  named.owner == author or (named.role is :output and caller_of(function, named.owner) == author)
+}
+
+pub spec fn caller_of(function: Function, index: Size) -> Size? {
+  (try function.uses.get(index)).caller
 }
 
 // A rate's conditions are tested in order, until one isn't met.

@@ -31,9 +31,13 @@ pub data Signal {
   name: Text,
   kind: Type,
   owner: Size = 0,  // The use that it belongs to.
+  role: Role = :local,
   rate: Rate = Rate {},
   rate_in_words: Text = "on every tick",
 }
+
+// What a signal is to its own block.
+pub type Role = input | output | local
 
 // A piece of memory, which belongs to one signal.
 pub data Cell { signal: Size, holds: Content, initial: Value }
