@@ -10,6 +10,7 @@ import /src/machine { initial_memory, run_tick }
 import /src/soundness { is_sound }
 import /src/step { Function }
 import /src/values { Type, Value }
+import ./listing { Listing }
 import ./programs { make_program }
 
 const turbine: Str = embed "../examples/turbine.sig"
@@ -161,7 +162,7 @@ fn trials() -> List<Trial> {
   all.push(random_trial(turbine, 2000, edit rng))
   for source in awkward { all.push(random_trial(source, 50, edit rng)) }
   for seed in 0..100 {
-    all.push(random_trial(make_program(seed, false).source(seed), 40, edit rng))
+    all.push(random_trial(Listing.of(make_program(seed, false), seed).source, 40, edit rng))
   }
 
   for formula in formulas.replace("\n", ";").split(';') {

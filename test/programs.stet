@@ -169,46 +169,3 @@ fn Maker.new_name(edit self) -> Text {
   @names_made += 1
   "v{@names_made}"
 }
-
-pub fn Program.source(self, seed: Int) -> Text {
-  var rng = random.new(seed), text = "modes M = off | low | high\n"
-  for index, body in @blocks {
-    text += "block b{index}(c: bool, x: int, z: int when c) -> (y: int?) {written(body, edit rng)}\n"
-  }
-
-  text
-}
-
-fn written(statements: [Statement], edit rng: Rng) -> Text {
-  var lines = statements.map(statement => match statement {
-    :define(name, :number, term) => "{name} = {term.source()}"
-    :define(name, :truth, term) => "{name} = {term.source()} mod 2 == 1"
-    :define(name, :mode, term) => "{name}_ = {term.source()} mod 3\n{name} = if {name}_ == 0 then off else if {name}_ == 1 then low else high"
-    :section(gate, body, otherwise) =>
-      "when {gate.source()} {written(body, edit rng)} else {written(otherwise, edit rng)}"
-  })
-
-  rng.shuffle(edit lines)
-  "\{\n{lines.join("\n")}\n}"
-}
-
-fn Gate.source(self) -> Text {
-  if @sort is :truth {
-    return if @cases == [1] { @name } else { "not {@name}" }
-  }
-
-  "{@name} is {@cases.map(case => Text(["off", "low", "high"][case])).join(" | ")}"
-}
-
-fn Term.source(self) -> Text {
-  match self {
-    :constant(number) => "{number}"
-    :signal(name) => name
-    :previous(name, first) => "prev({name}, {first.source()})"
-    :held(name, first) => "hold({name}, {first.source()})"
-    :mix(a, b) => "((3 * {a.source()} + {b.source()}) mod 97)"
-    :pick(a, b) => "(if {a.source()} < 40 then 7 else {b.source()})"
-    :sampled(value, gate) => "({value.source()} when {gate.source()})"
-    :block_use(block, _, arguments) => "b{block}({arguments.map(it => it.source()).join(", ")})"
-  }
-}

@@ -1,0 +1,59 @@
+// Writes out a made-up program, with its statements shuffled.
+import random { Rng }
+import ./programs { Gate, Program, Statement, Term }
+
+// Uses are numbered in the order that they're written. `labels` has each id's, such as "b0#2".
+pub data Listing { source: Text, labels: Map<Int, Text> }
+
+type Writer { rng: Rng, labels: Map<Int, Text> = Map(), use_counts: Map<Int, Int> = Map() }
+
+pub fn Listing.of(program: Program, seed: Int) -> Listing {
+  var writer = Writer { rng: random.new(seed) }, source = "modes M = off | low | high\n"
+  for index, body in program.blocks {
+    writer.use_counts = Map()
+    source += "block b{index}(c: bool, x: int, z: int when c) -> (y: int?) {writer.body(body)}\n"
+  }
+
+  Listing { source, labels: writer.labels }
+}
+
+fn Writer.body(edit self, statements: [Statement]) -> Text {
+  var shuffled = copy statements
+  @rng.shuffle(edit shuffled)
+  "\{\n{shuffled.map(statement => @statement(statement)).join("\n")}\n}"
+}
+
+fn Writer.statement(edit self, statement: Statement) -> Text {
+  match statement {
+    :define(name, :number, term) => "{name} = {@term(term)}"
+    :define(name, :truth, term) => "{name} = {@term(term)} mod 2 == 1"
+    :define(name, :mode, term) => "{name}_ = {@term(term)} mod 3\n{name} = if {name}_ == 0 then off else if {name}_ == 1 then low else high"
+    :section(gate, body, otherwise) =>
+      "when {condition(gate)} {@body(body)} else {@body(otherwise)}"
+  }
+}
+
+fn Writer.term(edit self, term: Term) -> Text {
+  match term {
+    :constant(number) => "{number}"
+    :signal(name) => name
+    :previous(name, first) => "prev({name}, {@term(first)})"
+    :held(name, first) => "hold({name}, {@term(first)})"
+    :mix(a, b) => "((3 * {@term(a)} + {@term(b)}) mod 97)"
+    :pick(a, b) => "(if {@term(a)} < 40 then 7 else {@term(b)})"
+    :sampled(value, gate) => "({@term(value)} when {condition(gate)})"
+    :block_use(block, id, arguments) => {
+      @use_counts.increment(block)
+      @labels[id] = "b{block}#{@use_counts.get(block) else panic("just added")}"
+      "b{block}({arguments.map(it => @term(it)).join(", ")})"
+    }
+  }
+}
+
+fn condition(gate: Gate) -> Text {
+  if gate.sort is :truth {
+    return if gate.cases == [1] { gate.name } else { "not {gate.name}" }
+  }
+
+  "{gate.name} is {gate.cases.map(case => Text(["off", "low", "high"][case])).join(" | ")}"
+}
