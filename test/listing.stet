@@ -37,7 +37,7 @@ fn Writer.term(edit self, term: Term) -> Text {
   match term {
     :constant(number) => "{number}"
     :signal(name) => name
-    :previous(name, first) => "prev({name}, {@term(first)})"
+    :previous(name, first) | :feedback(name, first) => "prev({name}, {@term(first)})"
     :held(name, first) => "hold({name}, {@term(first)})"
     :mix(a, b) => "((3 * {@term(a)} + {@term(b)}) mod 97)"
     :pick(a, b) => "(if {@term(a)} < 40 then 7 else {@term(b)})"

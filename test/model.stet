@@ -3,7 +3,7 @@
 import ./listing { Listing }
 import ./programs { Gate, Program, Statement, Term }
 
-// A constant, a held value or a signal's own past has no rate of its own, and is `loose`.
+// A constant, a held value or a past that's fed back has no rate of its own, and is `loose`.
 type Sample = absent | present(Int) | loose(Int)
 
 // The model met a value and an absence that would have to be combined.
@@ -16,9 +16,6 @@ pub type Model {
   past: Map<Text, Int> = Map(),
   now: Map<Text, Int?> = Map(),
 }
-
-// The use that a term is in, and the signal that it defines.
-data Place { path: Text, own: Text }
 
 pub fn Model.new(program: Program, listing: Listing) -> Model {
   Model { program, labels: copy listing.labels }
@@ -48,7 +45,7 @@ fn Model.run(edit self, statements: [Statement], path: Str) {
   for statement in statements {
     match statement {
       :define(name, sort, term) => {
-        number = @sample(term, Place { path, own: name }).number()
+        number = @sample(term, path).number()
         @now["{path}{name}"] = match sort {
           :number => number
           :truth => number?.floor_mod(2)
@@ -63,37 +60,32 @@ fn Model.run(edit self, statements: [Statement], path: Str) {
   }
 }
 
-fn Model.sample(edit self, term: Term, place: Place) -> Sample {
+fn Model.sample(edit self, term: Term, path: Str) -> Sample {
   match term {
     :constant(number) => :loose(number)
-    :signal(name) => if @value("{place.path}{name}") is some(number) {
-      :present(number)
-    } else {
-      :absent
-    }
-    :previous(name, first) => {
-      full_name = "{place.path}{name}"
-      start = @sample(first, place)
-      now = if name == place.own { :loose(0) } else { @sample(:signal(name), place) }
+    :signal(name) => if @value("{path}{name}") is some(number) { :present(number) } else { :absent }
+    :previous(name, first) | :feedback(name, first) => {
+      full_name = "{path}{name}"
+      start = @sample(first, path)
+      now = if term is :feedback(_, _) { :loose(0) } else { @sample(:signal(name), path) }
       together(now, start, (_, number) => @past.get(full_name) else number)
     }
     :held(name, first) => {
-      full_name = "{place.path}{name}"
-      start = @sample(first, place)
+      full_name = "{path}{name}"
+      start = @sample(first, path)
       together(
         :loose(0),
         start,
         (_, number) => @value(full_name) else @past.get(full_name) else number,
       )
     }
-    :mix(a, b) =>
-      together(@sample(a, place), @sample(b, place), (m, n) => (3 * m + n).floor_mod(97))
+    :mix(a, b) => together(@sample(a, path), @sample(b, path), (m, n) => (3 * m + n).floor_mod(97))
     :pick(a, b) =>
-      together(@sample(a, place), @sample(b, place), (m, n) => if m < 40 { 7 } else { n })
+      together(@sample(a, path), @sample(b, path), (m, n) => if m < 40 { 7 } else { n })
     :sampled(value, gate) => {
       // Blocks inside a sample run whether it's taken or not, but nothing else is looked at.
-      is_taken = @passes(gate, place.path)
-      inner = @sample(value, place) catch Mismatch(e) {
+      is_taken = @passes(gate, path)
+      inner = @sample(value, path) catch Mismatch(e) {
         if is_taken { fail e }
         :absent
       }
@@ -101,11 +93,11 @@ fn Model.sample(edit self, term: Term, place: Place) -> Sample {
       if is_taken and inner.number() is some(number) { :present(number) } else { :absent }
     }
     :block_use(block, id, arguments) => {
-      [c, x, z] = arguments.map(argument => @sample(argument, place)) else panic("three inputs")
+      [c, x, z] = arguments.map(argument => @sample(argument, path)) else panic("three inputs")
       if together(c, x, (_, _) => 0) is :absent { return :absent }
       if (c.number() == 1) != (z is not :absent) { fail Mismatch {} }
 
-      y = @run_block(block, "{place.path}{@labels.get(id) else panic("every use is written")}.", [
+      y = @run_block(block, "{path}{@labels.get(id) else panic("every use is written")}.", [
         c.number(),
         x.number(),
         z.number(),

@@ -13,6 +13,7 @@ pub type Term =
   | constant(Int)
   | signal(Text)
   | previous(Text, first: Term)
+  | feedback(Text, first: Term)  // The past of a signal at this rate that isn't defined yet.
   | held(Text, first: Term)
   | mix(Term, Term)   // (3 * a + b) mod 97
   | pick(Term, Term)  // if a < 40 then 7 else b
@@ -65,10 +66,28 @@ fn Maker.statements(
       continue
     }
 
-    (name, sort) = (@new_name(), @rng.choice([Sort.number, :number, :truth, :mode]) else :number)
     pace = if @rng.chance(0.3) { gate } else { none }
+    if @rng.chance(0.15) {
+      statements.append(@circle(edit known, pace))
+      continue
+    }
+
+    (name, sort) = (@new_name(), @rng.choice([Sort.number, :number, :truth, :mode]) else :number)
     statements.push(:define(name, sort, @definition(known, name, sort, pace)))
     known.push(Known { name, sort, pace })
+  }
+
+  statements
+}
+
+// Two or three signals, of which each feeds the next, and the last one's past feeds the first.
+fn Maker.circle(edit self, edit known: List<Known>, pace: Gate?) -> List<Statement> {
+  names = List.filled_by(2 + @rng.below(2), _ => @new_name())
+  var statements = List<Statement>(), link = Term.feedback(names[names.size - 1], @constant())
+  for name in names {
+    statements.push(:define(name, :number, :mix(@term(known, pace, 1), link)))
+    known.push(Known { name, sort: :number, pace })
+    link = if @rng.chance(0.7) { :signal(name) } else { :previous(name, @constant()) }
   }
 
   statements
@@ -121,7 +140,7 @@ fn Known.is_at(self, pace: Gate?) -> Bool { not @is_elsewhere and @pace == pace 
 fn Maker.definition(edit self, known: [Known], name: Str, sort: Sort, pace: Gate?) -> Term {
   value = @term(known, pace, 2)
   if sort is :number and @rng.chance(0.5) {
-    :mix(value, :previous(name, @constant()))
+    :mix(value, :feedback(name, @constant()))
   } else {
     value
   }
