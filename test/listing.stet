@@ -1,6 +1,6 @@
 // Writes out a made-up program, with its statements shuffled.
 import random { Rng }
-import ./programs { Gate, Program, Statement, Term }
+import ./programs { Call, Gate, Program, Statement, Term, has_all_outputs }
 
 // Uses are numbered in the order that they're written. `labels` has each id's, such as "b0#2".
 pub data Listing { source: Text, labels: Map<Int, Text> }
@@ -11,7 +11,8 @@ pub fn Listing.of(program: Program, seed: Int) -> Listing {
   var writer = Writer { rng: random.new(seed) }, source = "modes M = off | low | high\n"
   for index, body in program.blocks {
     writer.use_counts = Map()
-    source += "block b{index}(c: bool, x: int, z: int when c) -> (y: int?) {writer.body(body)}\n"
+    outputs = if has_all_outputs(index) { "y: int?, ok: bool, w: int?" } else { "y: int?" }
+    source += "block b{index}(c: bool, x: int, z: int when c) -> ({outputs}) {writer.body(body)}\n"
   }
 
   Listing { source, labels: writer.labels }
@@ -28,6 +29,7 @@ fn Writer.statement(edit self, statement: Statement) -> Text {
     :define(name, :number, term) => "{name} = {@term(term)}"
     :define(name, :truth, term) => "{name} = {@term(term)} mod 2 == 1"
     :define(name, :mode, term) => "{name}_ = {@term(term)} mod 3\n{name} = if {name}_ == 0 then off else if {name}_ == 1 then low else high"
+    :unpack(names, call) => "{names.join(", ")} = {@call(call)}"
     :section(gate, body, otherwise) =>
       "when {condition(gate)} {@body(body)} else {@body(otherwise)}"
   }
@@ -42,12 +44,14 @@ fn Writer.term(edit self, term: Term) -> Text {
     :mix(a, b) => "((3 * {@term(a)} + {@term(b)}) mod 97)"
     :pick(a, b) => "(if {@term(a)} < 40 then 7 else {@term(b)})"
     :sampled(value, gate) => "({@term(value)} when {condition(gate)})"
-    :block_use(block, id, arguments) => {
-      @use_counts.increment(block)
-      @labels[id] = "b{block}#{@use_counts.get(block) else panic("just added")}"
-      "b{block}({arguments.map(it => @term(it)).join(", ")})"
-    }
+    :block_use(call) => @call(call)
   }
+}
+
+fn Writer.call(edit self, call: Call) -> Text {
+  @use_counts.increment(call.block)
+  @labels[call.id] = "b{call.block}#{@use_counts.get(call.block) else panic("just added")}"
+  "b{call.block}({call.arguments.map(it => @term(it)).join(", ")})"
 }
 
 fn condition(gate: Gate) -> Text {

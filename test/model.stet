@@ -1,7 +1,7 @@
 // A plain model of the language, for made-up programs. It has no rates, inlining or ordering. It
 // runs statements from top to bottom, and finds out as it goes which values are there.
 import ./listing { Listing }
-import ./programs { Gate, Program, Statement, Term }
+import ./programs { Call, Gate, Program, Statement, Term, all_outputs }
 
 // A constant, a held value or a past that's fed back has no rate of its own, and is `loose`.
 type Sample = absent | present(Int) | loose(Int)
@@ -24,7 +24,7 @@ pub fn Model.new(program: Program, listing: Listing) -> Model {
 // Returns the signals that are present.
 pub fn Model.tick(edit self, c: Bool, x: Int, z: Int) -> Map<Text, Int> {
   @now = Map()
-  _ = @run_block(@program.blocks.size - 1, "", [if c { 1 } else { 0 }, x, if c { z } else { none }])
+  @run_block(@program.blocks.size - 1, "", [if c { 1 } else { 0 }, x, if c { z } else { none }])
   var present = Map<Text, Int>()
   for name, value in @now {
     if value is some(number) { (@past[name], present[name]) = (number, number) }
@@ -33,12 +33,11 @@ pub fn Model.tick(edit self, c: Bool, x: Int, z: Int) -> Map<Text, Int> {
   present
 }
 
-fn Model.run_block(edit self, block: Int, path: Str, inputs: [Int?]) -> Int? {
+fn Model.run_block(edit self, block: Int, path: Str, inputs: [Int?]) {
   for index, name in ["c", "x", "z"] { @now["{path}{name}"] = inputs[index] }
 
   program = @program
   @run(program.blocks[block], path)
-  @value("{path}y")
 }
 
 fn Model.run(edit self, statements: [Statement], path: Str) {
@@ -51,6 +50,10 @@ fn Model.run(edit self, statements: [Statement], path: Str) {
           :truth => number?.floor_mod(2)
           :mode => number?.floor_mod(3)
         }
+      }
+      :unpack(names, call) => {
+        inner = @call(call, path)
+        for index, name in names { @now["{path}{name}"] = @value("{inner}{all_outputs[index]}") }
       }
       :section(gate, body, otherwise) => {
         if @passes(gate, path) { @run(body, path) }
@@ -92,19 +95,22 @@ fn Model.sample(edit self, term: Term, path: Str) -> Sample {
 
       if is_taken and inner.number() is some(number) { :present(number) } else { :absent }
     }
-    :block_use(block, id, arguments) => {
-      [c, x, z] = arguments.map(argument => @sample(argument, path)) else panic("three inputs")
-      if together(c, x, (_, _) => 0) is :absent { return :absent }
-      if (c.number() == 1) != (z is not :absent) { fail Mismatch {} }
-
-      y = @run_block(block, "{path}{@labels.get(id) else panic("every use is written")}.", [
-        c.number(),
-        x.number(),
-        z.number(),
-      ])
-      if y is some(number) { :present(number) } else { :absent }
+    :block_use(call) => {
+      inner = @call(call, path)
+      @sample(:signal("y"), inner)
     }
   }
+}
+
+// Runs the block if its arguments are there, and returns the path of its signals.
+fn Model.call(edit self, call: Call, path: Str) -> Text {
+  inner = "{path}{@labels.get(call.id) else panic("every use is written")}."
+  [c, x, z] = call.arguments.map(argument => @sample(argument, path)) else panic("three inputs")
+  if together(c, x, (_, _) => 0) is :absent { return inner }
+  if (c.number() == 1) != (z is not :absent) { fail Mismatch {} }
+
+  @run_block(call.block, inner, [c.number(), x.number(), z.number()])
+  inner
 }
 
 fn Model.value(self, name: Str) -> Int? { try @now.get(name) }

@@ -1,7 +1,8 @@
 // Makes up programs for the tests, in a form of their own that owes nothing to the compiler.
 //
-// Every block has the inputs `c: bool, x: int, z: int when c` and the output `y: int?`. Statements
-// are in an order that can be run from top to bottom, and are shuffled when they're written out.
+// Every block has the inputs `c: bool, x: int, z: int when c` and the output `y: int?`. Some also
+// have the outputs `ok: bool` and `w: int?`, which only exists when ok. Statements are in an order
+// that can be run from top to bottom, and are shuffled when they're written out.
 import random { Rng }
 
 pub type Sort = number | truth | mode
@@ -18,15 +19,22 @@ pub type Term =
   | mix(Term, Term)   // (3 * a + b) mod 97
   | pick(Term, Term)  // if a < 40 then 7 else b
   | sampled(Term, Gate)
-  | block_use(block: Int, id: Int, arguments: List<Term>)
+  | block_use(Call)
+
+pub data Call { block: Int, id: Int, arguments: List<Term> }
 
 // A truth or a mode is made from what's left when its term is divided by 2 or 3.
 pub type Statement =
   | define(name: Text, Sort, Term)
+  | unpack(names: List<Text>, Call)  // There's a name for each of `all_outputs`.
   | section(Gate, body: List<Statement>, otherwise: List<Statement>)
 
 // The last block is the controller.
 pub data Program { blocks: List<List<Statement>> }
+
+pub const all_outputs: List<Text> = ["y", "ok", "w"]
+
+pub fn has_all_outputs(block: Int) -> Bool { block % 2 == 1 }
 
 // A signal that's already been defined. It exists all through the current section, or only when
 // `pace` passes. If it belongs to some other section, it can only be held.
@@ -37,15 +45,21 @@ type Maker { rng: Rng, is_careless: Bool, block: Int = 0, names_made: Int = 0 }
 // A careless program sometimes reads a signal with no thought for when it exists.
 pub fn make_program(seed: Int, is_careless: Bool) -> Program {
   var maker = Maker { rng: random.new(seed), is_careless }, blocks = List<List<Statement>>()
-  for block in 0..3 {
+  for block in 0..4 {
     maker.block = block
     var known: List<Known> = [
       Known { name: "c", sort: :truth },
       Known { name: "x", sort: :number },
-      Known { name: "z", sort: :number, pace: Gate { name: "c", sort: :truth, cases: [1] } },
+      Known { name: "z", sort: :number, pace: is_true("c") },
     ]
-    body = maker.statements(edit known, [], 3 + maker.rng.below(5))
-    blocks.push(body + [:define("y", :number, maker.term(known, none, 2))])
+    var body = maker.statements(edit known, [], 3 + maker.rng.below(5))
+    body.push(:define("y", :number, maker.term(known, none, 2)))
+    if has_all_outputs(block) {
+      body.push(:define("ok", :truth, maker.term(known, none, 1)))
+      body.push(:define("w", :number, maker.definition(known, "w", :number, is_true("ok"))))
+    }
+
+    blocks.push(body)
   }
 
   Program { blocks }
@@ -66,6 +80,11 @@ fn Maker.statements(
       continue
     }
 
+    if @block > 1 and @rng.chance(0.15) {
+      statements.push(@unpack(edit known))
+      continue
+    }
+
     pace = if @rng.chance(0.3) { gate } else { none }
     if @rng.chance(0.15) {
       statements.append(@circle(edit known, pace))
@@ -78,6 +97,15 @@ fn Maker.statements(
   }
 
   statements
+}
+
+fn Maker.unpack(edit self, edit known: List<Known>) -> Statement {
+  call = @call(known, none, 1, with_all_outputs: true)
+  (y, ok, w) = (@new_name(), @new_name(), @new_name())
+  known.push(Known { name: y, sort: :number })
+  known.push(Known { name: ok, sort: :truth })
+  known.push(Known { name: w, sort: :number, pace: is_true(ok) })
+  :unpack([y, ok, w], call)
 }
 
 // Two or three signals, of which each feeds the next, and the last one's past feeds the first.
@@ -120,6 +148,8 @@ fn Known.seen_from(self, section: Gate) -> Known {
 
   Known { ..self, is_elsewhere: @is_elsewhere or pace.name == section.name }
 }
+
+fn is_true(name: Str) -> Gate { Gate { name, sort: :truth, cases: [1] } }
 
 pub fn Gate.opposite(self) -> Gate {
   all: List<Int> = if @sort is :mode { [0, 1, 2] } else { [0, 1] }
@@ -165,21 +195,23 @@ fn Maker.term(edit self, known: [Known], pace: Gate?, depth: Int) -> Term {
     3 => :mix(:signal(name), :held(any_number, @constant()))
     4 => :held(any_number, @term(known, pace, depth - 1))
     5 => :pick(@term(known, pace, depth - 1), @term(known, pace, depth - 1))
-    6 if @block > 0 => @block_use(known, pace, depth - 1)
+    6 if @block > 0 => :block_use(@call(known, pace, depth - 1, with_all_outputs: false))
     else => :mix(@term(known, pace, depth - 1), @term(known, pace, depth - 1))
   }
 }
 
 // The condition may be one that a section around it tests, so that part of the block never runs.
-fn Maker.block_use(edit self, known: [Known], pace: Gate?, depth: Int) -> Term {
+fn Maker.call(edit self, known: [Known], pace: Gate?, depth: Int, with_all_outputs: Bool) -> Call {
   truth = (@rng.choice(known.filter(it => it.sort is :truth and it.is_at(none)))
     else panic("c is known")).name
   c: Term = if pace is some(gate) { :sampled(:signal(truth), gate) } else { :signal(truth) }
   fast: Term = if pace is some(gate) { :sampled(:signal("x"), gate) } else { :signal("x") }
-  z = Term.sampled(fast, Gate { name: truth, sort: :truth, cases: [1] })
+  z = Term.sampled(fast, is_true(truth))
   @names_made += 1
   id = @names_made
-  :block_use(@rng.below(@block), id, [c, @term(known, pace, depth), z])
+  blocks = List.filled_by(@block, it => it).filter(it => has_all_outputs(it) == with_all_outputs)
+  block = @rng.choice(blocks) else panic("there's such a block above this one")
+  Call { block, id, arguments: [c, @term(known, pace, depth), z] }
 }
 
 fn Maker.constant(edit self) -> Term { :constant(@rng.between(-5, 20)) }
