@@ -98,6 +98,7 @@ fn ExprWriter.operation(edit self, operator: Operator, operands: [Expr]) -> Code
     :absolute if is_real => Code { text: "fabs({arguments})" }
     :minimum if is_real => Code { text: "fmin({arguments})" }
     :maximum if is_real => Code { text: "fmax({arguments})" }
+    :floor if not is_real => parts[0]
     :square_root => Code { text: "sqrt({arguments})" }
     :minimum | :maximum => Code { text: "{@names.prefix}_{operator.name}({arguments})" }
     :add | :subtract | :multiply | :quotient | :remainder | :negate | :absolute | :floor =>

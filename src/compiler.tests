@@ -107,6 +107,11 @@ test "constants that overflow aren't folded into an output or a cell's first val
   )
 }
 
+test "`floor` leaves an int alone, even one that no real can hold" {
+  number = each("9007199254740993", "9223372036854775807")
+  expect outputs("y = floor({number} * n) - {number}", "T") == "0"
+}
+
 test "any block can be the controller, and unused blocks are checked" {
   expect compile(with_body("y = 1"), "sum").name == "sum"
   expect compile(with_body("y = 1"), "other") fails UnknownBlock { name: "other" }

@@ -56,7 +56,7 @@ pub fn Operator.signature(self, operands: [Type]) -> Signature? {
     :arithmetic if operand.is_number() => Signature { operand, result: operand }
     :real if operand.is_number() => Signature { operand: :real, result: :real }
     :whole if operand is :int => Signature { operand, result: :int }
-    :rounding if operand.is_number() => Signature { operand: :real, result: :int }
+    :rounding if operand.is_number() => Signature { operand, result: :int }
     :ordering if operand.is_number() => Signature { operand, result: :bool }
     :equality => Signature { operand, result: :bool }
     else => none
@@ -92,6 +92,7 @@ pub fn Operator.apply_to_one(self, operand: Value) -> Value {
   }
 
   // `floor` rounds down to a whole number, and faults just when that doesn't fit.
+  claim if self is :floor and operand is :int(_) { succeeds and result == operand }
   claim if self is :floor and operand is :real(a) {
     if -two_to_the_63 <= a < two_to_the_63 {
       succeeds and result is :int(answer) and F64(answer) == a.floor() and F64(answer) <= a
@@ -110,6 +111,7 @@ pub fn Operator.apply_to_one(self, operand: Value) -> Value {
       if number < 0.0 { fail Fault.negative_root }
       finite(number.sqrt())
     }
+    (:floor, :int(_)) => operand
     (:floor, :real(number)) => :int(number.floor().to_int() else fail Fault.overflow)
     else => panic("operands are type-checked")
   }
