@@ -10,6 +10,7 @@ import /src/machine { initial_memory, run_tick }
 import /src/soundness { is_sound }
 import /src/step { Function }
 import /src/values { Type, Value }
+import ./edges { edge_values }
 import ./listing { Listing }
 import ./programs { make_program }
 
@@ -34,40 +35,6 @@ const formulas = """
   b != 0 and a / b > 1; b == 0 or a / b > 1; if b == 0 then 0 else a / b; prev(a, b) * b
   """
 
-const edge_ints: List<Int> = [
-  0,
-  1,
-  -1,
-  2,
-  -2,
-  7,
-  -7,
-  3037000500,
-  -3037000500,
-  9007199254740993,
-  1 << 62,
-  -(1 << 62),
-  Int.max_value(),
-  Int.min_value(),
-]
-
-const edge_reals: List<F64> = [
-  0.0,
-  -0.0,
-  1.0,
-  -1.0,
-  0.1,
-  -2.5,
-  5e-324,
-  1e21,
-  1e200,
-  -1e200,
-  9223372036854775808.0,
-  -9223372036854775808.0,
-  F64.max_value(),
-  F64.min_value(),
-]
-
 type Trial { function: Function, ticks: List<List<Value>> }
   claim is_sound(@function)
 
@@ -79,18 +46,13 @@ fn edge_trial(formula: Str, a: Type, b: Type) -> Trial {
     compile("{header}int{body}") catch _ { compile("{header}real{body}") }
   }
 
-  Trial { function, ticks: edges(a).flat_map(first => edges(b).map(second => pair(first, second))) }
+  Trial {
+    function,
+    ticks: edge_values(a).flat_map(first => edge_values(b).map(second => pair(first, second))),
+  }
 }
 
 fn pair(first: Value, second: Value) -> List<Value> { [first, second] }
-
-fn edges(kind: Type) -> List<Value> {
-  if kind is :int {
-    edge_ints.map(it => Value.int(it))
-  } else {
-    edge_reals.map(it => Value.real(it))
-  }
-}
 
 fn random_trial(source: Str, count: Size, edit rng: Rng) -> Trial {
   function = compile(source)
