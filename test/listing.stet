@@ -11,8 +11,8 @@ pub fn Listing.of(program: Program, seed: Int) -> Listing {
   var writer = Writer { rng: random.new(seed) }, source = "modes M = off | low | high\n"
   for index, body in program.blocks {
     writer.use_counts = Map()
-    outputs = if has_all_outputs(index) { "y: int?, ok: bool, w: int?" } else { "y: int?" }
-    source += "block b{index}(c: bool, x: int, z: int when c) -> ({outputs}) {writer.body(body)}\n"
+    outputs = if has_all_outputs(index) { "y: int?, ok: bool, w: real?" } else { "y: int?" }
+    source += "block b{index}(c: bool, x: int, r: real, z: int when c) -> ({outputs}) {writer.body(body)}\n"
   }
 
   Listing { source, labels: writer.labels }
@@ -26,7 +26,7 @@ fn Writer.body(edit self, statements: [Statement]) -> Text {
 
 fn Writer.statement(edit self, statement: Statement) -> Text {
   match statement {
-    :define(name, :number, term) => "{name} = {@term(term)}"
+    :define(name, :number | :amount, term) => "{name} = {@term(term)}"
     :define(name, :truth, term) => "{name} = {@term(term)} mod 2 == 1"
     :define(name, :mode, term) => "{name}_ = {@term(term)} mod 3\n{name} = if {name}_ == 0 then off else if {name}_ == 1 then low else high"
     :unpack(names, call) => "{names.join(", ")} = {@call(call)}"
@@ -37,12 +37,12 @@ fn Writer.statement(edit self, statement: Statement) -> Text {
 
 fn Writer.term(edit self, term: Term) -> Text {
   match term {
-    :constant(number) => "{number}"
+    :constant(number) => number.written()
     :signal(name) => name
     :previous(name, first) | :feedback(name, first) => "prev({name}, {@term(first)})"
     :held(name, first) => "hold({name}, {@term(first)})"
-    :mix(a, b) => "((3 * {@term(a)} + {@term(b)}) mod 97)"
-    :pick(a, b) => "(if {@term(a)} < 40 then 7 else {@term(b)})"
+    :apply(op, operands) => op.written(operands.map(it => @term(it)))
+    :choose(condition, a, b) => "(if {@term(condition)} then {@term(a)} else {@term(b)})"
     :sampled(value, gate) => "({@term(value)} when {condition(gate)})"
     :block_use(call) => @call(call)
   }

@@ -1,59 +1,109 @@
 // A plain model of the language, for made-up programs. It has no rates, inlining or ordering. It
 // runs statements from top to bottom, and finds out as it goes which values are there.
+import /src/operators { Fault }
+import ./arithmetic { Answer }
 import ./listing { Listing }
 import ./programs { Call, Gate, Program, Statement, Term, all_outputs }
 
 // A constant, a held value or a past that's fed back has no rate of its own, and is `loose`.
-type Sample = absent | present(Int) | loose(Int)
+type Sample = absent | present(Answer) | loose(Answer)
 
 // The model met a value and an absence that would have to be combined.
 pub type Mismatch {}
+
+// The signals that are present on a tick. If any of them has a fault, the tick is refused.
+pub data Outcome { signals: Map<Text, Answer> = Map(), faults: Map<Text, Fault> = Map() }
 
 // Signals are named by the path of uses that leads to them, as in "b1#2.b0#1.x".
 pub type Model {
   program: read Program,
   labels: Map<Int, Text>,
-  past: Map<Text, Int> = Map(),
-  now: Map<Text, Int?> = Map(),
+  reals: Set<Text>,  // These names have no paths, since a name has one type in every block.
+  past: Map<Text, Answer> = Map(),
+  now: Outcome = Outcome {},
 }
 
 pub fn Model.new(program: Program, listing: Listing) -> Model {
-  Model { program, labels: copy listing.labels }
-}
-
-// Returns the signals that are present.
-pub fn Model.tick(edit self, c: Bool, x: Int, z: Int) -> Map<Text, Int> {
-  @now = Map()
-  @run_block(@program.blocks.size - 1, "", [if c { 1 } else { 0 }, x, if c { z } else { none }])
-  var present = Map<Text, Int>()
-  for name, value in @now {
-    if value is some(number) { (@past[name], present[name]) = (number, number) }
+  var reals = Set<Text>.of(["r", "w"]), count = 0
+  while count < reals.size {
+    count = reals.size
+    for body in program.blocks { add_reals(edit reals, body) }
   }
 
-  present
+  Model { program, labels: copy listing.labels, reals }
 }
 
-fn Model.run_block(edit self, block: Int, path: Str, inputs: [Int?]) {
-  for index, name in ["c", "x", "z"] { @now["{path}{name}"] = inputs[index] }
+fn add_reals(edit reals: Set<Text>, statements: [Statement]) {
+  for statement in statements {
+    match statement {
+      :define(name, _, term) => if is_real(term, reals) { reals.add(name) }
+      :unpack(names, _) => for index, name in names {
+        if reals.has(all_outputs[index]) { reals.add(name) }
+      }
+      :section(_, body, otherwise) => {
+        add_reals(edit reals, body)
+        add_reals(edit reals, otherwise)
+      }
+    }
+  }
+}
+
+fn is_real(term: Term, reals: Set<Text>) -> Bool {
+  match term {
+    :constant(number) => number is :real(_)
+    :signal(name) => reals.has(name)
+    :previous(name, first) | :feedback(name, first) | :held(name, first) =>
+      reals.has(name) or is_real(first, reals)
+    :apply(:over | :root, _) => true
+    :apply(:plus | :minus | :times | :least | :most | :negative | :abs, operands) =>
+      operands.any(it => is_real(it, reals))
+    :choose(_, a, b) => is_real(a, reals) or is_real(b, reals)
+    :sampled(value, _) => is_real(value, reals)
+    :apply(_, _) | :block_use(_) => false
+  }
+}
+
+pub fn Model.tick(edit self, readings: [Answer?]) -> Outcome {
+  @run_block(@program.blocks.size - 1, "", readings)
+  if @now.faults.is_empty() {
+    for name, value in @now.signals { @past[name] = value }
+  }
+
+  replace(edit @now, Outcome {})
+}
+
+fn Model.run_block(edit self, block: Int, path: Str, inputs: [Answer?]) {
+  for index, name in ["c", "x", "r", "z"] { @assign(path, name, inputs[index]) }
 
   program = @program
   @run(program.blocks[block], path)
+}
+
+// The compiler may meet the faults in another order. So the model goes on after one, with any value
+// of the right type, to find them all.
+fn Model.assign(edit self, path: Str, name: Str, given: Answer?) {
+  var value = given else return
+  if value is :fault(fault) {
+    @now.faults["{path}{name}"] = fault
+    value = :whole(1)
+  }
+
+  @now.signals["{path}{name}"] = if @reals.has(name) { value.as_real() } else { value }
 }
 
 fn Model.run(edit self, statements: [Statement], path: Str) {
   for statement in statements {
     match statement {
       :define(name, sort, term) => {
-        number = @sample(term, path).number()
-        @now["{path}{name}"] = match sort {
-          :number => number
-          :truth => number?.floor_mod(2)
-          :mode => number?.floor_mod(3)
-        }
+        value = @sample(term, path).value()
+        @assign(path, name, value)
+        some(:whole(number)) = @value("{path}{name}") else continue
+        if sort is :truth { @assign(path, name, :truth(number.floor_mod(2) == 1)) }
+        if sort is :mode { @assign(path, name, :mode(number.floor_mod(3))) }
       }
       :unpack(names, call) => {
         inner = @call(call, path)
-        for index, name in names { @now["{path}{name}"] = @value("{inner}{all_outputs[index]}") }
+        for index, name in names { @assign(path, name, @value("{inner}{all_outputs[index]}")) }
       }
       :section(gate, body, otherwise) => {
         if @passes(gate, path) { @run(body, path) }
@@ -63,28 +113,41 @@ fn Model.run(edit self, statements: [Statement], path: Str) {
   }
 }
 
+// A term that's a real on some ticks is one on all of them.
 fn Model.sample(edit self, term: Term, path: Str) -> Sample {
+  match @unwidened(term, path) {
+    :present(value) if is_real(term, @reals) => :present(value.as_real())
+    :loose(value) if is_real(term, @reals) => :loose(value.as_real())
+    other => other
+  }
+}
+
+fn Model.unwidened(edit self, term: Term, path: Str) -> Sample {
   match term {
     :constant(number) => :loose(number)
-    :signal(name) => if @value("{path}{name}") is some(number) { :present(number) } else { :absent }
-    :previous(name, first) | :feedback(name, first) => {
-      full_name = "{path}{name}"
-      start = @sample(first, path)
-      now = if term is :feedback(_, _) { :loose(0) } else { @sample(:signal(name), path) }
-      together(now, start, (_, number) => @past.get(full_name) else number)
-    }
-    :held(name, first) => {
-      full_name = "{path}{name}"
-      start = @sample(first, path)
-      together(
-        :loose(0),
-        start,
-        (_, number) => @value(full_name) else @past.get(full_name) else number,
-      )
-    }
-    :mix(a, b) => together(@sample(a, path), @sample(b, path), (m, n) => (3 * m + n).floor_mod(97))
-    :pick(a, b) =>
-      together(@sample(a, path), @sample(b, path), (m, n) => if m < 40 { 7 } else { n })
+    :signal(name) => if @value("{path}{name}") is some(value) { :present(value) } else { :absent }
+    :previous(name, first) => together(
+      [@sample(first, path), @sample(:signal(name), path)],
+      given => @past.get("{path}{name}") else given[0],
+    )
+    :feedback(name, first) =>
+      together([@sample(first, path)], given => @past.get("{path}{name}") else given[0])
+    :held(name, first) => together(
+      [@sample(first, path)],
+      given => @value("{path}{name}") else @past.get("{path}{name}") else given[0],
+    )
+    :apply(op, operands) => together(
+      operands.map(it => @sample(it, path)),
+      given => op.answer(given[0], given[op.arity - 1]),
+    )
+    :choose(condition, a, b) => together(
+      [@sample(condition, path), @sample(a, path), @sample(b, path)],
+      given => match given[0] {
+        :truth(true) => given[1]
+        :truth(false) => given[2]
+        fault => fault
+      },
+    )
     :sampled(value, gate) => {
       // Blocks inside a sample run whether it's taken or not, but nothing else is looked at.
       is_taken = @passes(gate, path)
@@ -93,7 +156,7 @@ fn Model.sample(edit self, term: Term, path: Str) -> Sample {
         :absent
       }
 
-      if is_taken and inner.number() is some(number) { :present(number) } else { :absent }
+      if is_taken and inner.value() is some(taken) { :present(taken) } else { :absent }
     }
     :block_use(call) => {
       inner = @call(call, path)
@@ -105,29 +168,36 @@ fn Model.sample(edit self, term: Term, path: Str) -> Sample {
 // Runs the block if its arguments are there, and returns the path of its signals.
 fn Model.call(edit self, call: Call, path: Str) -> Text {
   inner = "{path}{@labels.get(call.id) else panic("every use is written")}."
-  [c, x, z] = call.arguments.map(argument => @sample(argument, path)) else panic("three inputs")
-  if together(c, x, (_, _) => 0) is :absent { return inner }
-  if (c.number() == 1) != (z is not :absent) { fail Mismatch {} }
+  arguments = call.arguments.map(argument => @sample(argument, path))
+  [c, x, r, z] = arguments else panic("a block has four inputs")
+  if together([c, x, r], given => given[0]) is :absent { return inner }
+  if (c.value() == :truth(true)) != (z is not :absent) { fail Mismatch {} }
 
-  @run_block(call.block, inner, [c.number(), x.number(), z.number()])
+  @run_block(call.block, inner, arguments.map(argument => argument.value()))
   inner
 }
 
-fn Model.value(self, name: Str) -> Int? { try @now.get(name) }
+fn Model.value(self, name: Str) -> Answer? { @now.signals.get(name) }
 
 fn Model.passes(self, gate: Gate, path: Str) -> Bool {
-  @value("{path}{gate.name}") is some(case) and gate.cases.has(case)
-}
-
-fn Sample.number(self) -> Int? {
-  if self is :present(number) | :loose(number) { number } else { none }
-}
-
-fn together(a: Sample, b: Sample, combine: fn(Int, Int) -> Int) -> Sample {
-  match (a, b) {
-    (:absent, :present(_)) | (:present(_), :absent) => fail Mismatch {}
-    (:absent, _) | (_, :absent) => :absent
-    (:loose(m), :loose(n)) => :loose(combine(m, n))
-    (:present(m) | :loose(m), :present(n) | :loose(n)) => :present(combine(m, n))
+  match @value("{path}{gate.name}") {
+    some(:truth(truth)) => gate.cases.has(if truth { 1 } else { 0 })
+    some(:mode(case)) => gate.cases.has(case)
+    else => false
   }
+}
+
+fn Sample.value(self) -> Answer? {
+  if self is :present(value) | :loose(value) { value } else { none }
+}
+
+fn together(samples: [Sample], combine: fn([Answer]) -> Answer) -> Sample {
+  values = samples.filter_map(sample => sample.value())
+  is_present = samples.any(sample => sample is :present(_))
+  if values.size < samples.size {
+    if is_present { fail Mismatch {} }
+    return :absent
+  }
+
+  if is_present { :present(combine(values)) } else { :loose(combine(values)) }
 }

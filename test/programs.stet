@@ -1,23 +1,25 @@
 // Makes up programs for the tests, in a form of their own that owes nothing to the compiler.
 //
-// Every block has the inputs `c: bool, x: int, z: int when c` and the output `y: int?`. Some also
-// have the outputs `ok: bool` and `w: int?`, which only exists when ok. Statements are in an order
-// that can be run from top to bottom, and are shuffled when they're written out.
+// Every block has the inputs `c: bool, x: int, r: real, z: int when c` and the output `y: int?`.
+// Some also have the outputs `ok: bool` and `w: real?`, which only exists when ok. Statements are
+// in an order that can be run from top to bottom, and are shuffled when they're written out.
 import random { Rng }
+import ./arithmetic { Answer, Op }
 
-pub type Sort = number | truth | mode
+// A number is always an int. An amount is a real if something makes it one, and otherwise an int.
+pub type Sort = number | amount | truth | mode
 
 // Passes if the signal is one of these cases: false and true, or off, low and high, counted from 0.
 pub data Gate { name: Text, sort: Sort, cases: List<Int> }
 
 pub type Term =
-  | constant(Int)
+  | constant(Answer)
   | signal(Text)
   | previous(Text, first: Term)
   | feedback(Text, first: Term)  // The past of a signal at this rate that isn't defined yet.
   | held(Text, first: Term)
-  | mix(Term, Term)   // (3 * a + b) mod 97
-  | pick(Term, Term)  // if a < 40 then 7 else b
+  | apply(Op, operands: List<Term>)
+  | choose(test: Term, if_true: Term, if_false: Term)
   | sampled(Term, Gate)
   | block_use(Call)
 
@@ -50,13 +52,14 @@ pub fn make_program(seed: Int, is_careless: Bool) -> Program {
     var known: List<Known> = [
       Known { name: "c", sort: :truth },
       Known { name: "x", sort: :number },
+      Known { name: "r", sort: :amount },
       Known { name: "z", sort: :number, pace: is_true("c") },
     ]
     var body = maker.statements(edit known, [], 3 + maker.rng.below(5))
-    body.push(:define("y", :number, maker.term(known, none, 2)))
+    body.push(:define("y", :number, maker.term(known, :number, none, 2)))
     if has_all_outputs(block) {
-      body.push(:define("ok", :truth, maker.term(known, none, 1)))
-      body.push(:define("w", :number, maker.definition(known, "w", :number, is_true("ok"))))
+      body.push(:define("ok", :truth, maker.term(known, :number, none, 1)))
+      body.push(:define("w", :amount, maker.definition(known, "w", :amount, is_true("ok"))))
     }
 
     blocks.push(body)
@@ -91,7 +94,7 @@ fn Maker.statements(
       continue
     }
 
-    (name, sort) = (@new_name(), @rng.choice([Sort.number, :number, :truth, :mode]) else :number)
+    (name, sort) = (@new_name(), @rng.choice([Sort.number, :amount, :truth, :mode]) else :number)
     statements.push(:define(name, sort, @definition(known, name, sort, pace)))
     known.push(Known { name, sort, pace })
   }
@@ -104,18 +107,19 @@ fn Maker.unpack(edit self, edit known: List<Known>) -> Statement {
   (y, ok, w) = (@new_name(), @new_name(), @new_name())
   known.push(Known { name: y, sort: :number })
   known.push(Known { name: ok, sort: :truth })
-  known.push(Known { name: w, sort: :number, pace: is_true(ok) })
+  known.push(Known { name: w, sort: :amount, pace: is_true(ok) })
   :unpack([y, ok, w], call)
 }
 
 // Two or three signals, of which each feeds the next, and the last one's past feeds the first.
 fn Maker.circle(edit self, edit known: List<Known>, pace: Gate?) -> List<Statement> {
+  sort = @number_or_amount()
   names = List.filled_by(2 + @rng.below(2), _ => @new_name())
-  var statements = List<Statement>(), link = Term.feedback(names[names.size - 1], @constant())
+  var statements = List<Statement>(), link = Term.feedback(names[names.size - 1], @constant(sort))
   for name in names {
-    statements.push(:define(name, :number, :mix(@term(known, pace, 1), link)))
-    known.push(Known { name, sort: :number, pace })
-    link = if @rng.chance(0.7) { :signal(name) } else { :previous(name, @constant()) }
+    statements.push(:define(name, sort, mix(sort, @term(known, sort, pace, 1), link)))
+    known.push(Known { name, sort, pace })
+    link = if @rng.chance(0.7) { :signal(name) } else { :previous(name, @constant(sort)) }
   }
 
   statements
@@ -123,12 +127,12 @@ fn Maker.circle(edit self, edit known: List<Known>, pace: Gate?) -> List<Stateme
 
 // Both branches define one shared signal, and may define others of their own.
 fn Maker.section(edit self, edit known: List<Known>, tested: [Text], gate: Gate) -> Statement {
-  merged = @new_name()
+  (merged, sort) = (@new_name(), @number_or_amount())
   var branches = List<List<Statement>>(), added = List<Known>()
   for side in [gate, gate.opposite()] {
     var inside = known.map(it => it.seen_from(side))
     body = @statements(edit inside, tested + [gate.name], @rng.below(3))
-    branches.push(body + [:define(merged, :number, @definition(inside, merged, :number, none))])
+    branches.push(body + [:define(merged, sort, @definition(inside, merged, sort, none))])
     for local in inside[known.size..] {
       added.push(Known {
         ..local,
@@ -138,7 +142,7 @@ fn Maker.section(edit self, edit known: List<Known>, tested: [Text], gate: Gate)
     }
   }
 
-  known.append(added + [Known { name: merged, sort: :number }])
+  known.append(added + [Known { name: merged, sort }])
   :section(gate, branches[0], branches[1])
 }
 
@@ -158,7 +162,7 @@ pub fn Gate.opposite(self) -> Gate {
 
 fn Maker.gate(edit self, known: [Known], tested: [Text]) -> Gate? {
   chosen = try @rng.choice(
-    known.filter(it => it.sort is not :number and it.is_at(none) and not tested.has(it.name))
+    known.filter(it => it.sort is :truth | :mode and it.is_at(none) and not tested.has(it.name))
   )
   gate = Gate { name: chosen.name, sort: chosen.sort, cases: [@rng.below(2)] }
   if @rng.chance(0.5) { gate } else { gate.opposite() }
@@ -166,37 +170,84 @@ fn Maker.gate(edit self, known: [Known], tested: [Text]) -> Gate? {
 
 fn Known.is_at(self, pace: Gate?) -> Bool { not @is_elsewhere and @pace == pace }
 
-// A number often feeds back into itself.
+// A number or an amount often feeds back into itself.
 fn Maker.definition(edit self, known: [Known], name: Str, sort: Sort, pace: Gate?) -> Term {
-  value = @term(known, pace, 2)
-  if sort is :number and @rng.chance(0.5) {
-    :mix(value, :feedback(name, @constant()))
-  } else {
-    value
-  }
+  if sort is :truth | :mode { return @term(known, :number, pace, 2) }
+
+  value = @term(known, sort, pace, 2)
+  if @rng.chance(0.5) { mix(sort, value, :feedback(name, @constant(sort))) } else { value }
 }
 
-// A number that exists when `pace` passes.
-fn Maker.term(edit self, known: [Known], pace: Gate?, depth: Int) -> Term {
-  numbers = known.filter(it => it.sort is :number)
+// A number or an amount that exists when `pace` passes.
+fn Maker.term(edit self, known: [Known], sort: Sort, pace: Gate?, depth: Int) -> Term {
+  numbers = known.filter(it => it.sort is :number or it.sort == sort)
   any_number = (@rng.choice(numbers) else panic("x is known")).name
   if @is_careless and @rng.chance(0.03) { return :signal(any_number) }
 
   suitable = @rng.choice(numbers.filter(it => it.is_at(pace)))
   if pace is some(gate) and (suitable is none or @rng.chance(0.2)) {
-    return :sampled(@term(known, none, depth), copy gate)
+    return :sampled(@term(known, sort, none, depth), copy gate)
   }
 
   name = (suitable else panic("x exists in every section")).name
-  match if depth == 0 { 0 } else { @rng.below(8) } {
+  match if depth == 0 { 0 } else { @rng.below(10) } {
     0 => :signal(name)
-    1 => :previous(name, @constant())
-    2 => :previous(name, @term(known, pace, depth - 1))
-    3 => :mix(:signal(name), :held(any_number, @constant()))
-    4 => :held(any_number, @term(known, pace, depth - 1))
-    5 => :pick(@term(known, pace, depth - 1), @term(known, pace, depth - 1))
+    1 => :previous(name, @constant(sort))
+    2 => :previous(name, @term(known, sort, pace, depth - 1))
+    3 => mix(sort, :signal(name), :held(any_number, @constant(sort)))
+    4 => :held(any_number, @term(known, sort, pace, depth - 1))
+    5 => :choose(
+      @test(@term(known, :amount, pace, depth - 1), name),
+      @constant(sort),
+      @term(known, sort, pace, depth - 1),
+    )
     6 if @block > 0 => :block_use(@call(known, pace, depth - 1, with_all_outputs: false))
-    else => :mix(@term(known, pace, depth - 1), @term(known, pace, depth - 1))
+    7 => mix(sort, @term(known, sort, pace, depth - 1), @term(known, sort, pace, depth - 1))
+    else => @formula(known, sort, pace, depth - 1)
+  }
+}
+
+// Keeps a number small, and doesn't make an amount a real unless one of its parts is.
+fn mix(sort: Sort, take a: Term, take b: Term) -> Term {
+  if sort is :amount { return :apply(:minus, [a, b]) }
+
+  :apply(:mod, [:apply(:plus, [:apply(:times, [whole(3), a]), b]), whole(97)])
+}
+
+fn whole(number: Int) -> Term { :constant(:whole(number)) }
+
+// Most divisors and roots are made safe, since a tick that faults shows nothing else.
+fn Maker.formula(edit self, known: [Known], sort: Sort, pace: Gate?, depth: Int) -> Term {
+  op = if sort is :amount and @rng.chance(0.3) {
+    @one_of([:over, :root])
+  } else {
+    @one_of([:plus, :minus, :times, :div, :mod, :least, :most, :negative, :abs, :floor])
+  }
+
+  given: Sort = if op is :div | :mod { :number } else if op is :floor { :amount } else { sort }
+  var last = @term(known, given, pace, depth)
+  if op is :div | :mod | :over | :root and @rng.chance(0.9) {
+    last = :apply(:plus, [:apply(:abs, [last]), whole(1)])
+  }
+
+  if op.arity == 1 { return :apply(op, [last]) }
+
+  :apply(op, [
+    if @rng.chance(0.3) { @constant(given) } else { @term(known, given, pace, depth) },
+    last,
+  ])
+}
+
+// Sometimes divides by a signal, where only the left side of an `and` or an `or` keeps it from 0.
+fn Maker.test(edit self, take value: Term, divisor: Str) -> Term {
+  comparison = @one_of([:below, :up_to, :above, :down_to, :equal, :unequal])
+  if @rng.chance(0.6) { return :apply(comparison, [value, @constant(:amount)]) }
+
+  ratio = Term.apply(comparison, [:apply(:over, [value, :signal(divisor)]), whole(1)])
+  if @rng.chance(0.5) {
+    :apply(:both, [:apply(:unequal, [:signal(divisor), whole(0)]), ratio])
+  } else {
+    :apply(:either, [:apply(:equal, [:signal(divisor), whole(0)]), ratio])
   }
 }
 
@@ -211,10 +262,32 @@ fn Maker.call(edit self, known: [Known], pace: Gate?, depth: Int, with_all_outpu
   id = @names_made
   blocks = List.filled_by(@block, it => it).filter(it => has_all_outputs(it) == with_all_outputs)
   block = @rng.choice(blocks) else panic("there's such a block above this one")
-  Call { block, id, arguments: [c, @term(known, pace, depth), z] }
+  Call {
+    block,
+    id,
+    arguments: [c, @term(known, :number, pace, depth), @term(known, :amount, pace, 0), z],
+  }
 }
 
-fn Maker.constant(edit self) -> Term { :constant(@rng.between(-5, 20)) }
+// Some constants are sums or products, which the compiler folds.
+fn Maker.constant(edit self, sort: Sort) -> Term {
+  if @rng.chance(0.2) {
+    return :apply(@one_of([:plus, :minus, :times, :least]), [@constant(sort), @constant(sort)])
+  }
+
+  number = @rng.between(-5, 20)
+  if sort is :amount and @rng.chance(0.4) {
+    :constant(:real(F64(number) / 10.0))
+  } else {
+    whole(number)
+  }
+}
+
+fn Maker.one_of(edit self, ops: [Op]) -> Op { @rng.choice(ops) else panic("there are some") }
+
+fn Maker.number_or_amount(edit self) -> Sort {
+  if @rng.chance(0.5) { :number } else { :amount }
+}
 
 fn Maker.new_name(edit self) -> Text {
   @names_made += 1
