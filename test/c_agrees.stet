@@ -1,17 +1,20 @@
 // Builds the C for many controllers with a real C compiler, and checks on every tick that it gives
-// just what the machine does: the same values, the same absences and the same faults.
+// just what the machine does: the same values, the same absences and the same faults. For made-up
+// programs the values come from the model, since the machine and the C share the compiler's passes.
 import exec
 import io
 import random { Rng }
-import /src/c_expressions { ExprWriter }
+import tasks
 import /src/c_file { c_file, names_of }
 import /src/compiler { compile }
 import /src/machine { initial_memory, run_tick }
 import /src/soundness { is_sound }
 import /src/step { Function }
 import /src/values { Type, Value }
-import ./edges { edge_values }
+import ./arithmetic { Answer }
+import ./edges { draw_ticks, edge_values }
 import ./listing { Listing }
+import ./model { Model }
 import ./programs { make_program }
 
 const turbine: Str = embed "../examples/turbine.sig"
@@ -35,8 +38,59 @@ const formulas = """
   b != 0 and a / b > 1; b == 0 or a / b > 1; if b == 0 then 0 else a / b; prev(a, b) * b
   """
 
-type Trial { function: Function, ticks: List<List<Value>> }
-  claim is_sound(@function)
+data Trial { function: Function, rows: List<Row> }
+
+// What one tick should do. If it faults on some line, it has no signals.
+data Row { readings: List<Answer?>, fault_line: Int = 0, signals: Map<Text, Answer> = Map() }
+
+fn machine_trial(function: Function, ticks: [List<Value?>]) -> Trial {
+  proved require is_sound(function)
+
+  var memory = initial_memory(function), rows = List<Row>()
+  for readings in ticks {
+    var row = Row { readings: readings.map(reading => reading.map(Answer.of)) }
+    values = run_tick(function, edit memory, readings) catch stop {
+      :arithmetic(_, _, line) = stop else panic("every input has a reading")
+      row.fault_line = line
+      List<Value?>()
+    }
+
+    for index, value in values {
+      if value is some(present) {
+        row.signals[function.signals[index].name] = Answer.of(present)
+      }
+    }
+
+    rows.push(row)
+  }
+
+  Trial { function: copy function, rows }
+}
+
+// Only the line of a fault is the machine's. All of the controller's own signals are made outputs,
+// so that a slip needn't reach y to be seen.
+fn model_trial(seed: Int) -> Trial {
+  program = make_program(seed, is_careless: false)
+  listing = Listing.of(program, seed)
+  var trial = machine_trial(compile(listing.source), draw_ticks(seed))
+  var model = Model(program, listing)
+  for edit row in trial.rows {
+    wanted = model.tick(row.readings)
+    if wanted.faults.is_empty() != (row.fault_line == 0) {
+      panic("the model and the machine differ on a fault, with seed {seed}")
+    }
+
+    if wanted.faults.is_empty() { row.signals = wanted.signals }
+  }
+
+  for index, signal in copy trial.function.signals {
+    if signal.owner == 0 and signal.role is :local and not signal.name.ends_with("_") {
+      trial.function.outputs.push(index)
+    }
+  }
+
+  trial
+}
 
 fn edge_trial(formula: Str, a: Type, b: Type) -> Trial {
   inputs = "a: {a.spelling([])}, b: {b.spelling([])}"
@@ -46,13 +100,13 @@ fn edge_trial(formula: Str, a: Type, b: Type) -> Trial {
     compile("{header}int{body}") catch _ { compile("{header}real{body}") }
   }
 
-  Trial {
+  machine_trial(
     function,
-    ticks: edge_values(a).flat_map(first => edge_values(b).map(second => pair(first, second))),
-  }
+    edge_values(a).flat_map(first => edge_values(b).map(second => pair(first, second))),
+  )
 }
 
-fn pair(first: Value, second: Value) -> List<Value> { [first, second] }
+fn pair(first: Value, second: Value) -> List<Value?> { [first, second] }
 
 fn random_trial(source: Str, count: Size, edit rng: Rng) -> Trial {
   function = compile(source)
@@ -66,35 +120,25 @@ fn random_trial(source: Str, count: Size, edit rng: Rng) -> Trial {
       :mode(family) => :mode(family, rng.below(function.modes[family].cases.size))
     }),
   )
-  Trial { function, ticks }
+  machine_trial(function, ticks.map(readings => readings.map(it => some(it))))
 }
 
-// The controller's C, and a function that checks it against tables of what the machine did.
+// The controller's C, and a function that checks it against a table of the rows.
 fn Trial.in_c(self, name: Str) -> Text {
   function = Function { ..@function, name }
   names = names_of(function)
-  (writer, prefix) = (ExprWriter.new(function, names), names.prefix)
-  var memory = initial_memory(function), rows = List<Text>(), comparisons: List<Text> = []
-  for readings in @ticks {
-    var fault = 0, outputs = List<Text>()
-    signals = run_tick(@function, edit memory, readings.map(it => some(it))) catch stop {
-      :arithmetic(_, _, line) = stop else panic("every input has a reading")
-      fault = line
-      List.filled<Value?>(function.signals.size, none)
-    }
-
+  prefix = names.prefix
+  var rows = List<Text>(), comparisons: List<Text> = []
+  for row in @rows {
+    var outputs = List<Text>()
     for output in function.outputs {
-      if names.presence_flags.has(output) { outputs.push("{signals[output] is not none}") }
-      outputs.push(if signals[output] is some(value) { writer.literal(value) } else { "0" })
+      value = row.signals.get(function.signals[output].name)
+      if names.presence_flags.has(output) { outputs.push("{value is not none}") }
+      outputs.push(c_value(value))
     }
 
-    inputs = if readings.is_empty() {
-      "0"
-    } else {
-      readings.map(it => writer.literal(it)).join(", ")
-    }
-
-    rows.push("\{\{{inputs}}, \{{outputs.join(", ")}}, {fault}}")
+    inputs = if row.readings.is_empty() { "0" } else { row.readings.map(c_value).join(", ") }
+    rows.push("\{\{{inputs}}, \{{outputs.join(", ")}}, {row.fault_line}}")
   }
 
   for output in function.outputs {
@@ -119,13 +163,20 @@ fn Trial.in_c(self, name: Str) -> Text {
     """
 }
 
+fn c_value(value: Answer?) -> Text {
+  match value {
+    none => "0"
+    some(:truth(truth)) => "{truth}"
+    some(:mode(case)) => "{case}"
+    some(number) => number.written()
+  }
+}
+
 fn trials() -> List<Trial> {
   var rng = random.new(1), all = List<Trial>()
   all.push(random_trial(turbine, 2000, edit rng))
   for source in awkward { all.push(random_trial(source, 50, edit rng)) }
-  for seed in 0..100 {
-    all.push(random_trial(Listing.of(make_program(seed, false), seed).source, 40, edit rng))
-  }
+  for seed in 0..100 { all.push(model_trial(seed)) }
 
   for formula in formulas.replace("\n", ";").split(';') {
     for (a, b) in [(Type.int, Type.int), (:real, :real), (:int, :real)] {
@@ -138,17 +189,27 @@ fn trials() -> List<Trial> {
   all
 }
 
+// The trials are dealt out among a few files, which are built at the same time.
+const file_count = 4
+
 fn main() {
-  var text = "#include <assert.h>\n", calls = ""
+  var texts = List.filled<Text>(file_count, "#include <assert.h>\n")
+  var calls = List.filled<Text>(file_count, "")
   for index, trial in trials() {
-    text += "{trial.in_c("trial{index}")}\n"
-    calls += "check_trial{index}();\n"
+    texts[index % file_count] += "{trial.in_c("trial{index}")}\n"
+    calls[index % file_count] += "check_trial{index}();\n"
   }
 
-  io.save("trials.c", "{text}int main(void) \{\n{calls}}\n")
-  _ = exec.output(
-    "cc -std=c99 -pedantic -Wall -Wextra -Werror -O0 -ffp-contract=off -fsanitize=undefined,float-cast-overflow -fno-sanitize-recover=all trials.c -o trials -lm",
-    timeout: 10m,
-  )
-  _ = exec.output("./trials", timeout: 1m)
+  _ = tasks.map(List.filled_by(file_count, it => it), file => {
+    folder: Path = "./part{file}"
+    io.make_folders(folder)
+    io.save("{folder}/trials.c", "{texts[file]}int main(void) \{\n{calls[file]}}\n")
+    _ = exec.output(
+      "cc -std=c99 -pedantic -Wall -Wextra -Werror -O0 -ffp-contract=off -fsanitize=undefined,float-cast-overflow -fno-sanitize-recover=all trials.c -o trials -lm",
+      exec.Start { folder: folder.any_links() },
+      timeout: 10m,
+    )
+    built: Path = "{folder}/trials"
+    exec.output("{built.any_links()}", timeout: 1m)
+  })
 }
