@@ -75,7 +75,7 @@ fn model_trial(seed: Int) -> Trial {
   var trial = machine_trial(compile(listing.source), draw_ticks(seed))
   var model = Model(program, listing)
   for edit row in trial.rows {
-    wanted = model.tick(row.readings)
+    wanted = model.tick(row.readings) catch _ { panic("seed {seed} mixes rates") }
     if wanted.faults.is_empty() != (row.fault_line == 0) {
       panic("the model and the machine differ on a fault, with seed {seed}")
     }
