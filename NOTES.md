@@ -34,6 +34,10 @@
 - A loop may pass through a block whose output only needs its input's past, and two signals may feed
   each other in opposite directions in sections that exclude each other. An `if` doesn't break a
   loop, and nor does `hold`.
+- Where a loop passes through a condition, its path skips the plain copies of that condition, such
+  as a block's input.
+- An int that stands for a real becomes the nearest double, which past 2^53 may be another number.
+  That happens beside a real, even in a comparison, and in `/` and `sqrt`, but not in `floor`.
 - A signal that's defined in several sections is one signal, with one memory.
 - A signal that no output needs is still computed, and can fault. `if`, `and` and `or` only evaluate
   the side that they need.

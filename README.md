@@ -84,22 +84,48 @@ the memory nor the outputs have changed. An output that can be absent has a flag
 
 ## How sure you can be
 
-**Proved**
-- In `run`, a signal that's absent on a tick keeps its memory unchanged, and a refused tick changes
-  no memory. That a paused block's signals are absent is only tested.
-- In `run`, `+`, `-` and `*` on ints give the exact answer, or a fault just when it doesn't fit. No
-  operator gives an infinite or undefined real.
+**Checked on every compile.** The compiler's passes aren't proved. Instead the finished step function
+is audited before it's run or printed, and sigstep stops with a panic if the audit fails. It's proved
+that the audit can't be skipped, and that on every tick of a function that passes it:
+- Each signal is computed once if the tick is one of its own, and otherwise not at all. None is read
+  before it's been computed, so no loop without a delay is ever run.
+- A paused block has no signals, and nor do the blocks inside it.
+- An equation's formula only takes values, present or past, from the use of a block that it's
+  written in, and from the outputs of the blocks that this use calls.
 
-**Checked on every compile.** The finished step function is audited before it's run or printed: each
-signal is computed once on its own ticks and on no others, it's never read on a tick before it's
-been computed, and memory is saved on just its signal's ticks. The audit's reasoning about ticks is
-proved, and so is the fact that it can't be skipped. Its listing of reads and writes is only tested.
+src/soundness.stet says that exactly. The audit also checks that memory is saved on each of its
+signal's ticks, but its listing of the saves is only tested. So is the fact that good equations pass.
+
+**Proved of `run`,** for every function that has passed the audit:
+- A signal is never read while it's absent, and is present on just the ticks of its rate.
+- A paused block keeps its memory unchanged, and so does any absent signal. A refused tick changes
+  no memory.
+- No use of a block writes another's memory. The only memory of another's that it reads is the past
+  of a result that it called for, as in `prev(f(x), 0)`.
+- No signal or memory holds an infinite or undefined real, whether it came from a reading, a literal
+  or an operator.
+- On ints, `+`, `-`, `*`, `div`, `mod`, `min`, `max`, `abs`, negation and `floor` give the exact
+  answer, or a fault just when it doesn't fit or the divisor is 0. `floor` of a real rounds down, and
+  faults just when that doesn't fit.
+
+**Where the proofs stop**
+- They take the compiler's word for each signal's rate, for the use that it belongs to, and for when
+  each use is paused. That these match your equations is only tested.
+- They end at the step function, so nothing about the text of the C is proved.
+- They don't show that a value has its signal's type. A run panics if an operator can't take its
+  operands, or if a tested signal has no case of its type.
 
 **Only tested**
-- That results are what the equations say, that a paused block resumes, and that each use has its
-  own memory. These are compared with a plain model, on made-up programs in shuffled order.
-- That just the loops without a delay are rejected, and that the path shown is one.
-- That the C gives the same values and faults as `run`. These tests need a C compiler, `cc`.
-- Parsing, types, grouping and reading tables.
+- That results and faults are what the equations say, that a block pauses when it should and then
+  resumes, and that each call is a use of its own. Every signal of every use is compared with a plain
+  model, which has its own types and arithmetic. The programs are made up and shuffled, and have
+  ints, reals, faults, blocks with several outputs, and feedback through other signals.
+- Arithmetic on reals, comparisons and the folding of constants, against the same model.
+- That just the loops without a delay are rejected, and that the path shown is one, on made-up
+  wirings through sections, conditions, `if`, `hold` and blocks.
+- That the C gives the same values as the model and `run`, and faults on the same line as `run`.
+  These tests need a C compiler, `cc`.
+- Parsing, types, grouping and reading tables. That includes refusing an int that's too large in a
+  literal or a reading.
 
 src/compiler.stet lists the passes in order, and NOTES.md has the decisions that the spec left open.
