@@ -112,8 +112,9 @@ signal's ticks, but its listing of the saves is only tested. So is the fact that
 - They take the compiler's word for each signal's rate, for the use that it belongs to, and for when
   each use is paused. That these match your equations is only tested.
 - They end at the step function, so nothing about the text of the C is proved.
-- They don't show that a value has its signal's type. A run panics if an operator can't take its
-  operands, or if a tested signal has no case of its type.
+- They rule out the panic for an absent signal, but not every panic. In particular they don't show
+  that a value has its signal's type. A run checks that an operator can take its operands, and that a
+  tested signal has one of its type's cases.
 
 **Only tested**
 - That results and faults are what the equations say, that a block pauses when it should and then
