@@ -1,10 +1,8 @@
-import ./fixtures { network_of, refusal_of, with_body }
+import ./fixtures { verdict_on, with_body }
 
 // The path of the loop in this body, or "accepted".
 fn loop_in(body: Str) -> Text {
-  network = network_of(with_body(body))
-  refusal = refusal_of(() => { _ = find_needs(network, Timing.of(network)) })
-  refusal.trim_prefix("feedback loop without a delay: ")
+  verdict_on(with_body(body)).trim_prefix("feedback loop without a delay: ")
 }
 
 test "a loop is shown in the order that values flow" {
@@ -16,7 +14,22 @@ test "a loop is shown in the order that values flow" {
 test "a loop may go through a condition" {
   expect loop_in("when y > 0 \{ y = 1 } else \{ y = 2 }") == "y -> condition@5 -> y"
   expect loop_in("c = true when c; y = 1") == "c -> c"
-  expect loop_in("z = n when c; y = hold(z, 0); c = y > 0") == "y -> c -> y"
+  expect loop_in("z = n when c; y = hold(z, 0); c = y > 0") == "y -> c -> z -> y"
+}
+
+test "a copy of a condition is a step in a loop like any other" {
+  expect loop_in(each("when d \{ d = a; y = n }", "d = a when d; y = 1")) == "d -> d"
+  expect loop_in("d = a when e; e = b when d; y = 1") == "d -> e -> d"
+  expect loop_in("c = y > 0; d = c; when d \{ y = 1 } else \{ y = 2 }") == "y -> c -> d -> y"
+}
+
+test "a test that every mode passes doesn't break a loop" {
+  expect loop_in("when m is off | low | high \{ y = 1 }; m = if y > 0 then low else off")
+    == "y -> m -> y"
+}
+
+test "a loop is reported, and not the clash of rates that it causes" {
+  expect loop_in("when y > n \{ y = 1 }") == "y -> condition@5 -> y"
 }
 
 test "only `prev` delays, and not its first value" {
@@ -31,8 +44,7 @@ test "feedback through a block is allowed if the block doesn't close the loop" {
     block delay(x: int) -> (y: int) \{ y = prev(x, 0) }
     block main() -> (y: int) \{ y = delay(y) + 1 }
     """
-  network = network_of(source)
-  expect find_needs(network, Timing.of(network)).size == 3
+  expect verdict_on(source) == "accepted"
 }
 
 test "signals may feed each other in opposite directions in different modes" {

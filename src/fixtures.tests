@@ -1,5 +1,6 @@
 // Helpers for the tests of the compiler's passes.
 import scan
+import ./compiler { UnknownBlock, compile }
 import ./globals { Globals }
 import ./inlining { inline_block }
 import ./network { Network }
@@ -33,4 +34,11 @@ pub fn signal_named(network: Network, name: Str) -> Size {
 pub fn refusal_of(work: fn() fails Problem) -> Text {
   work() catch problem { return problem.message }
   "accepted"
+}
+
+// The message that the whole compiler refuses the file with, or "accepted".
+pub fn verdict_on(source: Str) -> Text {
+  refusal_of(() => {
+    _ = compile(source) catch UnknownBlock(_) { panic("no block was asked for") }
+  })
 }
