@@ -1,0 +1,86 @@
+// Wires four signals that copy, sample and test each other. The compiler takes a copy of a
+// condition for its original when it infers rates, and none of that may show in a loop's report.
+import random { Rng }
+import /src/compiler { compile }
+import /src/problems { Problem }
+
+const heading = """
+  modes M = off | on
+  block same(x: bool) -> (y: bool) \{ y = x }
+  block gate(x: bool, c: bool) -> (y: bool?) \{ when c \{ y = x } }
+  block main(a: bool, b: bool) -> (v0: bool?) \{
+  """
+
+const names: List<Text> = ["v0", "v1", "v2", "v3"]
+
+// An equation, and the signals that it reads or tests on the same tick.
+data Equation { text: Text, reads: List<Text> = [], tests: List<Text> = [] }
+
+fn draw_name(edit rng: Rng) -> Text {
+  if rng.chance(0.35) { names[rng.below(names.size)] } else { ["a", "b"][rng.below(2)] }
+}
+
+fn draw_equation(v: Str, edit rng: Rng) -> Equation {
+  (x, c) = (draw_name(edit rng), draw_name(edit rng))
+  rng.choice([
+    Equation { text: "{v} = {x}", reads: [x] },
+    Equation { text: "{v} = same({x})", reads: [x] },
+    Equation { text: "{v} = {x} and {c}", reads: [x, c] },
+    Equation { text: "{v} = {x} when {c}", reads: [x], tests: [c] },
+    Equation { text: "when {c} \{ {v} = {x} }", reads: [x], tests: [c] },
+    Equation { text: "when {c} \{ {v} = same({x}) }", reads: [x], tests: [c] },
+    Equation { text: "{v} = same({x} when {c})", reads: [x], tests: [c] },
+    Equation { text: "{v} = gate({x}, {c})", reads: [x], tests: [c] },
+    Equation {
+      text: "{v}_m = if {c} then on else off; when {v}_m is off | on \{ {v} = true }",
+      reads: [c],
+    },
+  ]) else panic("there are some")
+}
+
+// What has to be known before the signal's value can be.
+fn needs(name: Str, equations: Map<Text, Equation>) -> List<Text> {
+  equation = equations.get(name) else return []
+  equation.reads + equation.tests
+}
+
+fn has_loop(equations: Map<Text, Equation>) -> Bool {
+  var waiting = copy names
+  while waiting.find_where(name => not needs(name, equations).any(it => waiting.has(it)))
+      is some(ready) {
+    _ = waiting.remove(ready)
+  }
+
+  not waiting.is_empty()
+}
+
+// Each of the four signals on the path has to be named in the equation of the next.
+fn is_a_loop(shown: Str, equations: Map<Text, Equation>) -> Bool {
+  path = shown.split_text(" -> ").map(name => Text(name)).filter(name => names.has(name))
+  path.size >= 2
+    and path.first() == path.last()
+    and every step in 1..path.size { needs(path[step], equations).has(path[step - 1]) }
+}
+
+test "copies and samples are refused as a loop just if they make one, with every step shown" {
+  set_time_limit(120s)
+  var loops = 0, accepted = 0
+  for seed in 0..2000 {
+    var rng = random.new(seed)
+    equations = Map.of(names, name => (copy name, draw_equation(name, edit rng)))
+    body = equations.map((_, equation) => copy equation.text).join("; ")
+    var message = ""
+    _ = compile("{heading} {body} }") catch Problem(problem) { message = problem.message }
+
+    path = message.strip_prefix("feedback loop without a delay: ")
+    expect (body, path is not none) == (body, has_loop(equations))
+    if path is some(shown) {
+      expect (body, shown, is_a_loop(shown, equations)) == (body, shown, true)
+      loops += 1
+    } else if message.is_empty() {
+      accepted += 1
+    }
+  }
+
+  expect loops >= 400 and accepted >= 200
+}
