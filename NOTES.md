@@ -33,9 +33,7 @@
 - If a section's condition is absent on a tick, neither the section nor its `else` runs.
 - A loop may pass through a block whose output only needs its input's past, and two signals may feed
   each other in opposite directions in sections that exclude each other. An `if` doesn't break a
-  loop, and nor does `hold`.
-- Where a loop passes through a condition, its path skips the plain copies of that condition, such
-  as a block's input.
+  loop, and nor does `hold` or a test that every mode passes.
 - An int that stands for a real becomes the nearest double, which past 2^53 may be another number.
   That happens beside a real, even in a comparison, and in `/` and `sqrt`, but not in `floor`.
 - A signal that's defined in several sections is one signal, with one memory.

@@ -1,7 +1,7 @@
 // Finds which equations have to run before which within a tick, and refuses feedback loops that
 // have no delay.
 import graph
-import ./network { Expr, Network }
+import ./network { Network }
 import ./problems { Note, Problem }
 import ./rates { Rate }
 import ./timing { Timing }
@@ -9,22 +9,38 @@ import ./timing { Timing }
 // A signal whose value on this tick is needed, on the ticks of `under`.
 data Read { signal: Size, under: Rate }
 
-// For each equation, lists the equations whose results it needs on the same tick.
-pub fn find_needs(network: Network, timing: Timing) -> List<List<Int>> {
-  needs = List.filled_by(network.equations.size, equation => needs_of(equation, network, timing))
-  _ = graph.Graph.of_lists(needs).reverse_toposort() catch cycle {
-    fail loop_problem(cycle.nodes.map(node => Int(node)), network)
-  }
+// Refuses a loop among the signals that the equations read and test. Their rates can't show all of
+// these, since a rate skips the copies of a condition, and any test that always passes.
+pub fn check_written_loops(network: Network, timing: Timing) {
+  needs = List.filled_by(network.equations.size, equation => {
+    sources(written_reads(equation, network, timing), network, timing)
+  })
 
+  refuse_loop(needs, network)
+}
+
+// For each equation, lists the equations whose results it needs on the same tick. That includes the
+// conditions of the inferred rates, which can close more loops.
+pub fn find_needs(network: Network, timing: Timing) -> List<List<Int>> {
+  needs = List.filled_by(network.equations.size, equation => {
+    reads = written_reads(equation, network, timing) + rate_reads(equation, network, timing)
+    sources(reads, network, timing)
+  })
+
+  refuse_loop(needs, network)
   needs
 }
 
-// An equation doesn't need one that never runs on the same tick. So `a` may feed `b` in one mode,
-// and `b` may feed `a` in another.
-fn needs_of(equation: Size, network: Network, timing: Timing) -> List<Int> {
-  var reads = List<Read>(), needed = Set<Int>()
-  add_tests(edit reads, timing.equations[equation], Rate {})
-  add_reads(edit reads, network.equations[equation].value, timing.equations[equation], timing)
+fn refuse_loop(needs: [List<Int>], network: Network) {
+  _ = graph.Graph.of_lists(needs).reverse_toposort() catch cycle {
+    fail loop_problem(cycle.nodes.map(node => Int(node)), network)
+  }
+}
+
+// A read doesn't need an equation that never runs on the same tick. So `a` may feed `b` in one
+// mode, and `b` may feed `a` in another.
+fn sources(reads: [Read], network: Network, timing: Timing) -> List<Int> {
+  var needed = Set<Int>()
   for one in reads {
     for source in network.signals[one.signal].equations {
       if not timing.equations[source].excludes(one.under) { needed.add(source) }
@@ -34,36 +50,32 @@ fn needs_of(equation: Size, network: Network, timing: Timing) -> List<Int> {
   needed.keys()
 }
 
+fn written_reads(equation: Size, network: Network, timing: Timing) -> List<Read> {
+  network.mentions(equation)
+    .filter(mention => mention.manner is not :previous)
+    .map(mention => Read { signal: mention.signal, under: timing.equations[equation] })
+}
+
+// What's read to find out whether the equation runs, and whether the signals that it holds exist.
+fn rate_reads(equation: Size, network: Network, timing: Timing) -> List<Read> {
+  running = timing.equations[equation]
+  var reads = List<Read>()
+  add_tests(edit reads, running, Rate {})
+  for mention in network.equations[equation].value.mentions() {
+    rate = timing.signals[mention.signal]
+    if mention.manner is :held and not rate.excludes(running) {
+      add_tests(edit reads, rate, copy running)
+    }
+  }
+
+  reads
+}
+
 // Adds what has to be read to find out whether a tick of `under` is a tick of `rate`.
 fn add_tests(edit reads: List<Read>, rate: Rate, take under: Rate) {
   for condition in rate.conditions {
     if not under.ensures(condition) { reads.push(Read { signal: condition.signal, under }) }
     under.narrow(condition)
-  }
-}
-
-fn add_reads(edit reads: List<Read>, expr: Expr, under: Rate, timing: Timing) {
-  match expr.form {
-    :literal(_) | :input(_) => {}
-    :read(signal) => reads.push(Read { signal, under: copy under })
-    :held(signal, first) => {
-      rate = timing.signals[signal]
-      if not rate.excludes(under) {
-        add_tests(edit reads, rate, copy under)
-        reads.push(Read { signal, under: under.intersection(rate) })
-      }
-
-      add_reads(edit reads, first, under, timing)
-    }
-    // The delayed signal itself isn't read, and a sample's test is part of the equation's rate.
-    :previous(_, value) | :is_one_of(value, _, _) | :sample(value, _) =>
-      add_reads(edit reads, value, under, timing)
-    :apply(_, operands) => for operand in operands { add_reads(edit reads, operand, under, timing) }
-    :choose(condition, if_true, if_false) => {
-      add_reads(edit reads, condition, under, timing)
-      add_reads(edit reads, if_true, under, timing)
-      add_reads(edit reads, if_false, under, timing)
-    }
   }
 }
 

@@ -1,7 +1,7 @@
 // The compiler's passes, in order.
 import scan
 import ./audit { passes_audit }
-import ./causality { find_needs }
+import ./causality { check_written_loops, find_needs }
 import ./globals { Globals }
 import ./grouping { arrange }
 import ./inlining { inline_block }
@@ -46,6 +46,9 @@ fn translate(network: Network) -> Function {
   inferred = infer_types(network)
   timing = Timing.of(network)
   wording = Wording.of(network, inferred, timing)
+
+  // A written loop can make rates clash, and rates that clash can make a loop of their own.
+  check_written_loops(network, timing)
   check_presence(network, timing, wording)
   needs = find_needs(network, timing)
 

@@ -65,31 +65,57 @@ pub type Form =
   | choose(test: Expr, if_true: Expr, if_false: Expr)
   | sample(Expr, Test)
 
-// Every signal that the expression names, whether it's delayed or not.
-pub fn Expr.signals(self) -> List<Int> {
-  var signals = List<Int>()
-  @add_signals(edit signals)
-  signals
+// A signal that an expression names, and what it does with it.
+pub data Mention { signal: Size, manner: Manner }
+pub type Manner = read | previous | held | tested
+
+pub fn Expr.mentions(self) -> List<Mention> {
+  var mentions = List<Mention>()
+  @add_mentions(edit mentions)
+  mentions
 }
 
-fn Expr.add_signals(self, edit signals: List<Int>) {
+// Every signal that the expression names, whether it's delayed or not.
+pub fn Expr.signals(self) -> List<Int> { @mentions().map(mention => Int(mention.signal)) }
+
+fn Expr.add_mentions(self, edit mentions: List<Mention>) {
   match @form {
     :literal(_) | :input(_) => {}
-    :read(signal) => signals.push(signal)
-    :previous(signal, first) | :held(signal, first) => {
-      signals.push(signal)
-      first.add_signals(edit signals)
+    :read(signal) => mentions.push(Mention { signal, manner: :read })
+    :previous(signal, first) => {
+      mentions.push(Mention { signal, manner: :previous })
+      first.add_mentions(edit mentions)
     }
-    :apply(_, operands) => for operand in operands { operand.add_signals(edit signals) }
-    :is_one_of(value, _, _) => value.add_signals(edit signals)
+    :held(signal, first) => {
+      mentions.push(Mention { signal, manner: :held })
+      first.add_mentions(edit mentions)
+    }
+    :apply(_, operands) => for operand in operands { operand.add_mentions(edit mentions) }
+    :is_one_of(value, _, _) => value.add_mentions(edit mentions)
     :choose(condition, if_true, if_false) => {
-      condition.add_signals(edit signals)
-      if_true.add_signals(edit signals)
-      if_false.add_signals(edit signals)
+      condition.add_mentions(edit mentions)
+      if_true.add_mentions(edit mentions)
+      if_false.add_mentions(edit mentions)
     }
     :sample(value, sampling) => {
-      signals.push(sampling.condition.signal)
-      value.add_signals(edit signals)
+      mentions.push(Mention { signal: sampling.condition.signal, manner: :tested })
+      value.add_mentions(edit mentions)
+    }
+  }
+}
+
+// What the equation's formula names, and what the sections around it test.
+pub fn Network.mentions(self, equation: Size) -> List<Mention> {
+  written = @equations[equation]
+  var mentions = written.value.mentions(), scope = written.pace else written.scope
+  loop {
+    match @scopes[scope] {
+      :top => return mentions
+      :section(parent, tested) => {
+        mentions.push(Mention { signal: tested.condition.signal, manner: :tested })
+        scope = parent
+      }
+      :block_use(parent, _) => scope = parent
     }
   }
 }

@@ -56,10 +56,11 @@ fn has_loop(equations: Map<Text, Equation>) -> Bool {
 
 // Each of the four signals on the path has to be named in the equation of the next.
 fn is_a_loop(shown: Str, equations: Map<Text, Equation>) -> Bool {
-  path = shown.split_text(" -> ").map(name => Text(name)).filter(name => names.has(name))
-  path.size >= 2
-    and path.first() == path.last()
-    and every step in 1..path.size { needs(path[step], equations).has(path[step - 1]) }
+  whole = shown.split_text(" -> ").map(name => Text(name))
+  path = whole[1..].filter(name => names.has(name))
+  whole.first() == whole.last()
+    and not path.is_empty()
+    and every step, name in path { needs(path[(step + 1) % path.size], equations).has(name) }
 }
 
 test "copies and samples are refused as a loop just if they make one, with every step shown" {
@@ -75,7 +76,7 @@ test "copies and samples are refused as a loop just if they make one, with every
     path = message.strip_prefix("feedback loop without a delay: ")
     expect (body, path is not none) == (body, has_loop(equations))
     if path is some(shown) {
-      expect (body, shown, is_a_loop(shown, equations)) == (body, shown, true)
+      if not is_a_loop(shown, equations) { panic("{shown} isn't a loop in {body}") }
       loops += 1
     } else if message.is_empty() {
       accepted += 1

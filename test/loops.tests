@@ -89,8 +89,8 @@ fn Wiring.define(edit self, node: Int, side: Side?) {
   @note("v{node}", @lines.size, side, reads)
 }
 
-// Returns a term, and the signals that it reads. A block's test of its input counts as a test of
-// the argument itself. Each use and each sample gets a line of its own, above the term's.
+// Returns a term, and the signals that it reads. Each use and each sample gets a line of its own,
+// above the term's.
 fn Wiring.wire(edit self, route: Route, source: Str, side: Side?) -> (Text, List<Text>) {
   (line, link) = (@lines.size + 1, "link{@lines.size + 1}")
   match route {
@@ -105,13 +105,13 @@ fn Wiring.wire(edit self, route: Route, source: Str, side: Side?) -> (Text, List
       @lines.push("{link}_on = not prev({link}_on, false); {link} = {source} when {link}_on")
       @note("{link}_on", line, side, [])
       @note(link, line, side, [source, "{link}_on"])
-      ("hold({link}, false)", [link, "{link}_on"])
+      ("hold({link}, false)", [link])
     }
     :sampling => {
       @lines.push("{link}_on = not {source}; {link} = b when {link}_on")
       @note("{link}_on", line, side, [source])
       @note(link, line, side, ["{link}_on"])
-      ("hold({link}, false)", [link, "{link}_on"])
+      ("hold({link}, false)", [link])
     }
     :passed => {
       inner = @use_block("pass", link, source, side)
@@ -129,7 +129,7 @@ fn Wiring.wire(edit self, route: Route, source: Str, side: Side?) -> (Text, List
     }
     :steering => {
       inner = @use_block("steer", link, source, side)
-      @note("{inner}.y", 3, side, [source])
+      @note("{inner}.y", 3, side, ["{inner}.x"])
       @note(link, line, side, ["{inner}.y"])
       (link, [link])
     }
