@@ -32,6 +32,24 @@ test "a loop is reported, and not the clash of rates that it causes" {
   expect loop_in("when y > n \{ y = 1 }") == "y -> condition@5 -> y"
 }
 
+test "a loop through the rate of a delayed signal shows that signal" {
+  expect loop_in("y = n when c; c = prev(y, 0) < 5") == "y -> c -> y"
+  expect loop_in("when d \{ y = n }; z = y; c = prev(z, 0) < 5; d = c") == "y -> z -> c -> d -> y"
+  expect loop_in("y = n when c; z = hold(y, 0); c = prev(z, 0) < 5") == "accepted"
+}
+
+test "a loop through the pausing of a block shows the argument that pauses it" {
+  source = """
+    block count(on: bool) -> (n: int) \{ n = prev(n, 0) + 1 }
+    block main() -> (c: bool) \{ c = hold(count(true when c), 0) < 5 }
+    """
+  expect verdict_on(source) == "feedback loop without a delay: c -> count#1.on -> count#1.n -> c"
+}
+
+test "a missing `hold` is reported, and not the loop that it causes" {
+  expect loop_in("z = 1 when c; y = z + n; c = prev(y, 0) < 5").starts_with("this mixes")
+}
+
 test "only `prev` delays, and not its first value" {
   expect loop_in("y = prev(y, 0) + 1") == "accepted"
   expect loop_in("z = sum(prev(z, 0)); y = z") == "accepted"
