@@ -1,4 +1,4 @@
-// Wires four signals that copy, sample and test each other. The compiler takes a copy of a
+// Wires four signals that copy, delay and test each other. The compiler takes a copy of a
 // condition for its original when it infers rates, and none of that may show in a loop's report.
 import random { Rng }
 import /src/compiler { compile }
@@ -13,8 +13,15 @@ const heading = """
 
 const names: List<Text> = ["v0", "v1", "v2", "v3"]
 
-// An equation, and the signals that it reads or tests on the same tick.
-data Equation { text: Text, reads: List<Text> = [], tests: List<Text> = [] }
+// An equation, the signals that it reads or tests on the same tick, and those whose past it reads.
+data Equation {
+  text: Text,
+  reads: List<Text> = [],
+  tests: List<Text> = [],
+  delays: List<Text> = [],
+}
+
+fn Equation.named(self) -> List<Text> { @reads + @tests + @delays }
 
 fn draw_name(edit rng: Rng) -> Text {
   if rng.chance(0.35) { names[rng.below(names.size)] } else { ["a", "b"][rng.below(2)] }
@@ -24,6 +31,8 @@ fn draw_equation(v: Str, edit rng: Rng) -> Equation {
   (x, c) = (draw_name(edit rng), draw_name(edit rng))
   rng.choice([
     Equation { text: "{v} = {x}", reads: [x] },
+    Equation { text: "{v} = prev({x}, true)", delays: [x] },
+    Equation { text: "{v} = prev({x}, true) when {c}", tests: [c], delays: [x] },
     Equation { text: "{v} = same({x})", reads: [x] },
     Equation { text: "{v} = {x} and {c}", reads: [x, c] },
     Equation { text: "{v} = {x} when {c}", reads: [x], tests: [c] },
@@ -38,10 +47,20 @@ fn draw_equation(v: Str, edit rng: Rng) -> Equation {
   ]) else panic("there are some")
 }
 
-// What has to be known before the signal's value can be.
+// What has to be known before the signal's value can be. It only exists when all that it names
+// does, so that includes whatever is tested on the way to it, even behind a delay.
 fn needs(name: Str, equations: Map<Text, Equation>) -> List<Text> {
-  equation = equations.get(name) else return []
-  equation.reads + equation.tests
+  var needed = copy (equations.get(name) else return []).reads, upstream: List<Text> = [name]
+  for _ in names {
+    for other, equation in equations {
+      if not upstream.has(other) { continue }
+
+      for signal in equation.named() { upstream.push_unique(signal) }
+      needed.extend(equation.tests)
+    }
+  }
+
+  needed
 }
 
 fn has_loop(equations: Map<Text, Equation>) -> Bool {
@@ -58,9 +77,9 @@ fn has_loop(equations: Map<Text, Equation>) -> Bool {
 fn is_a_loop(shown: Str, equations: Map<Text, Equation>) -> Bool {
   whole = shown.split_text(" -> ").map(name => Text(name))
   path = whole[1..].filter(name => names.has(name))
-  whole.first() == whole.last()
-    and not path.is_empty()
-    and every step, name in path { needs(path[(step + 1) % path.size], equations).has(name) }
+  whole.first() == whole.last() and not path.is_empty() and every step, name in path {
+    equations.get(path[(step + 1) % path.size]) is some(next) and next.named().has(name)
+  }
 }
 
 test "copies and samples are refused as a loop just if they make one, with every step shown" {
@@ -73,8 +92,14 @@ test "copies and samples are refused as a loop just if they make one, with every
     var message = ""
     _ = compile("{heading} {body} }") catch Problem(problem) { message = problem.message }
 
+    // A loop that needs a delayed signal's rate is only looked for once the rates agree.
+    undelayed =
+      Map.of_pairs(equations.map((name, it) => (copy name, Equation { ..it, delays: [] })))
+    is_clash = message.starts_with("this mixes") or message.contains("needs a value")
+    if is_clash and not has_loop(undelayed) { continue }
+
     path = message.strip_prefix("feedback loop without a delay: ")
-    expect (body, path is not none) == (body, has_loop(equations))
+    if (path is not none) != has_loop(equations) { panic("{body} gives `{message}`") }
     if path is some(shown) {
       if not is_a_loop(shown, equations) { panic("{shown} isn't a loop in {body}") }
       loops += 1
