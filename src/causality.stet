@@ -1,8 +1,8 @@
 // Finds which equations have to run before which within a tick, and refuses feedback loops that
 // have no delay.
 import graph
+import ./loop_paths { loop_problem }
 import ./network { Network }
-import ./problems { Note, Problem }
 import ./rates { Rate }
 import ./timing { Timing }
 
@@ -16,7 +16,7 @@ pub fn check_written_loops(network: Network, timing: Timing) {
     sources(written_reads(equation, network, timing), network, timing)
   })
 
-  refuse_loop(needs, network)
+  refuse_loop(needs, network, timing)
 }
 
 // For each equation, lists the equations whose results it needs on the same tick. That includes the
@@ -27,13 +27,13 @@ pub fn find_needs(network: Network, timing: Timing) -> List<List<Int>> {
     sources(reads, network, timing)
   })
 
-  refuse_loop(needs, network)
+  refuse_loop(needs, network, timing)
   needs
 }
 
-fn refuse_loop(needs: [List<Int>], network: Network) {
+fn refuse_loop(needs: [List<Int>], network: Network, timing: Timing) {
   _ = graph.Graph.of_lists(needs).reverse_toposort() catch cycle {
-    fail loop_problem(cycle.nodes.map(node => Int(node)), network)
+    fail loop_problem(cycle.nodes.map(node => Int(node)), network, timing)
   }
 }
 
@@ -77,23 +77,4 @@ fn add_tests(edit reads: List<Read>, rate: Rate, take under: Rate) {
     if not under.ensures(condition) { reads.push(Read { signal: condition.signal, under }) }
     under.narrow(condition)
   }
-}
-
-// In `cycle`, each equation needs the next. The path is shown the way that values flow, from the
-// signal that was declared first, which is one of the outermost block's.
-fn loop_problem(cycle: [Int], network: Network) -> Problem {
-  flow = cycle.reversed().map(index => copy network.equations[index])
-  start = flow.find_min_by(equation => equation.target) else panic("a cycle isn't empty")
-  path = List.filled_by(flow.size + 1, step => copy flow[(start + step) % flow.size])
-  names = path.map(equation => copy network.signals[equation.target].name)
-
-  var notes = List<Note>()
-  for step in 1..path.size {
-    notes.push(Note {
-      at: path[step].at,
-      message: "`{names[step]}` needs `{names[step - 1]}` on the same tick",
-    })
-  }
-
-  Problem { at: path[0].at, message: "feedback loop without a delay: {names.join(" -> ")}", notes }
 }

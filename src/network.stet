@@ -104,18 +104,34 @@ fn Expr.add_mentions(self, edit mentions: List<Mention>) {
   }
 }
 
+// The signal that the expression is a plain copy of, perhaps on fewer ticks.
+pub fn Expr.copied_signal(self) -> Size? {
+  match @form {
+    :read(signal) => signal
+    :sample(value, _) => value.copied_signal()
+    else => none
+  }
+}
+
 // What the equation's formula names, and what the sections around it test.
 pub fn Network.mentions(self, equation: Size) -> List<Mention> {
-  written = @equations[equation]
-  var mentions = written.value.mentions(), scope = written.pace else written.scope
-  loop {
-    match @scopes[scope] {
-      :top => return mentions
-      :section(parent, tested) => {
-        mentions.push(Mention { signal: tested.condition.signal, manner: :tested })
-        scope = parent
-      }
-      :block_use(parent, _) => scope = parent
+  var mentions = @equations[equation].value.mentions()
+  for scope in @scopes_around(equation) {
+    if @scopes[scope] is :section(_, tested) {
+      mentions.push(Mention { signal: tested.condition.signal, manner: :tested })
     }
   }
+
+  mentions
+}
+
+// The scopes that have to run for the equation to, from the inside out.
+pub fn Network.scopes_around(self, equation: Size) -> List<Size> {
+  var around = List<Size>(), scope = @equations[equation].pace else @equations[equation].scope
+  while @scopes[scope] is :section(parent, _) | :block_use(parent, _) {
+    around.push(scope)
+    scope = parent
+  }
+
+  around
 }

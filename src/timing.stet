@@ -147,7 +147,7 @@ fn Timing.place(self, index: Size, edit waiting: List<Condition>, edit ordered: 
 fn find_originals(network: Network) -> List<Size> {
   sources = network.signals.map(signal => {
     [only] = signal.equations else return none
-    copied_signal(network.equations[only].value)
+    network.equations[only].value.copied_signal()
   })
 
   var originals = List.filled_by(sources.size, signal => Size(signal))
@@ -159,12 +159,4 @@ fn find_originals(network: Network) -> List<Size> {
     },
   )
   originals
-}
-
-fn copied_signal(expr: Expr) -> Size? {
-  match expr.form {
-    :read(signal) => signal
-    :sample(value, _) => copied_signal(value)
-    else => none
-  }
 }

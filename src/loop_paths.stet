@@ -1,0 +1,100 @@
+// Reports a feedback loop, with a path whose every step can be seen in the equations.
+import graph
+import ./network { Network }
+import ./problems { Note, Problem }
+import ./timing { Timing }
+
+// An equation on the path, and what's needed of it there.
+data Step { equation: Size, needed: Needed = :value }
+type Needed = value | presence
+
+// In `cycle`, each equation needs the next. The path is shown the way that values flow, from the
+// signal that was declared first, which is one of the outermost block's.
+pub fn loop_problem(cycle: [Int], network: Network, timing: Timing) -> Problem {
+  var flow = List<Step>()
+  for index, equation in cycle {
+    needed = network.equations[cycle[(index + 1) % cycle.size]].target
+    flow.push(Step { equation })
+    flow.append(steps_between(equation, needed, network, timing))
+  }
+
+  flow.reverse()
+  start = flow.find_min_by(step => network.equations[step.equation].target)
+    else panic("a cycle isn't empty")
+  path = flow[start..] + flow[..start + 1]
+  equations = path.map(step => copy network.equations[step.equation])
+  names = equations.map(equation => copy network.signals[equation.target].name)
+
+  var notes = List<Note>()
+  for step in 1..path.size {
+    needed = match path[step - 1].needed {
+      :value => "`{names[step - 1]}`"
+      :presence => "to know whether `{names[step - 1]}` exists"
+    }
+
+    notes.push(Note {
+      at: equations[step].at,
+      message: "`{names[step]}` needs {needed} on the same tick",
+    })
+  }
+
+  Problem {
+    at: equations[0].at,
+    message: "feedback loop without a delay: {names.join(" -> ")}",
+    notes,
+  }
+}
+
+// An equation can need a signal that it doesn't name, since an inferred rate tests it. This follows
+// the rate back to where that test is written, and then the tested copy back to its original.
+fn steps_between(equation: Size, needed: Size, network: Network, timing: Timing) -> List<Step> {
+  if network.mentions(equation).any(it => it.signal == needed and it.manner is not :previous) {
+    return []
+  }
+
+  var steps = List<Step>(), tester = equation
+  if tested_copy(equation, needed, network, timing) is none {
+    givers = graph.Graph.of_lists(
+      List.filled_by(network.equations.size, it => rate_givers(it, needed, network, timing))
+    )
+    route = givers.shortest_path(
+      equation,
+      it => tested_copy(it, needed, network, timing) is not none,
+    ) else panic("each condition of a rate is written somewhere")
+    steps = route[1..].map(it => Step { equation: it, needed: :presence })
+    tester = route[route.size - 1]
+  }
+
+  var signal = tested_copy(tester, needed, network, timing) else panic("the route ends at a test")
+  while signal != needed {
+    copying = network.signals[signal].equations[0]
+    steps.push(Step { equation: copying })
+    signal =
+      network.equations[copying].value.copied_signal() else panic("copies lead to their original")
+  }
+
+  steps
+}
+
+// The original or a copy of it, if the equation or a section around it tests one.
+fn tested_copy(equation: Size, original: Size, network: Network, timing: Timing) -> Size? {
+  network.mentions(equation)
+    .first_where(it => it.manner is :tested and timing.originals[it.signal] == original)?.signal
+}
+
+// The equations from which this one may have taken a test of `tested`. They belong to the signals
+// that it names, and to the inputs of the blocks around it.
+fn rate_givers(equation: Size, tested: Size, network: Network, timing: Timing) -> List<Int> {
+  var givers = network.mentions(equation).flat_map(it => copy network.signals[it.signal].equations)
+  for scope in network.scopes_around(equation) {
+    if network.scopes[scope] is :block_use(_, arguments) { givers.extend(arguments) }
+  }
+
+  givers
+    .filter(
+      it => timing.signals[network.equations[it].target].conditions.any(
+        condition => condition.signal == tested
+      )
+    )
+    .map(it => Int(it))
+}
