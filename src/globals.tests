@@ -12,6 +12,11 @@ test "constants are worked out from the ones above them" {
   expect globals.values.get("c") == :mode(0, 1)
 }
 
+test "`and` guards a division in a constant" {
+  globals = Globals.of(parse("const k = 0  const is_fast = k != 0 and 10 / k > 1"))
+  expect globals.values.get("is_fast") == :bool(false)
+}
+
 test "a constant has to have a value" {
   expect refusal("const a = b  const b = 1") == "there's no constant `b` above this one"
   expect refusal("const a = 1 / 0") == "this constant divides by zero"
