@@ -42,3 +42,21 @@ test "an operator gives the model's answer on readings, on literals and in a con
     }
   }
 }
+
+const truths: List<(Text, Answer)> = [
+  ("k == 0", :truth(true)),
+  ("k != 0", :truth(false)),
+  ("1 / k > 0", :fault(:division_by_zero)),
+  ("sqrt(k - 1) > 0", :fault(:negative_root)),
+]
+
+test "`and` and `or` give the model's answer in all three places, with a fault on either side" {
+  (op, a, b) = (each(Op.both, Op.either), each(truths), each(truths))
+  formula = op.written([a.0, b.0])
+  found = [
+    z_of("block f(k: int) -> (y: int) \{ y = 0; z = {formula} }", [:int(0)]),
+    z_of("const k = 0  block f() -> (y: int) \{ y = 0; z = {formula} }", []),
+    z_of("const k = 0  const t = {formula}  block f() -> (y: int) \{ y = 0; z = t }", []),
+  ]
+  expect found == [op.answer(a.1, b.1); 3]
+}
