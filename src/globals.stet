@@ -23,7 +23,12 @@ pub fn Globals.of(take file: File) -> Globals {
   }
 
   for constant in file.constants {
-    globals.add_value(constant.name, globals.evaluate(constant.value))
+    value = match globals.evaluate(constant.value) {
+      :known(known) => known
+      :faulty(_, problem) => fail problem
+    }
+
+    globals.add_value(constant.name, value)
   }
 
   for block in take file.blocks {
@@ -87,11 +92,22 @@ fn Globals.add_value(edit self, name: Name, value: Value) {
   @values[name.text] = value
 }
 
-fn Globals.evaluate(self, expr: Expr) -> Value {
+// A part of a constant. One that faults still needs the right type, but may turn out not to be
+// used.
+type Outcome = known(Value) | faulty(Type, Problem)
+
+fn Outcome.kind(self) -> Type {
+  match self {
+    :known(value) => value.kind()
+    :faulty(kind, _) => kind
+  }
+}
+
+fn Globals.evaluate(self, expr: Expr) -> Outcome {
   match expr.form {
-    :literal(value) => value
-    :name(name) => @values.get(name)
-      else fail Problem { at: expr.at, message: "there's no constant `{name}` above this one" }
+    :literal(value) => :known(value)
+    :name(name) => :known(@values.get(name)
+      else fail Problem { at: expr.at, message: "there's no constant `{name}` above this one" })
     :apply(operator, operands) => @calculate(expr.at, operator, operands)
     :call(name, operands) if function_named(name) is some(operator) =>
       @calculate(expr.at, operator, operands)
@@ -102,13 +118,23 @@ fn Globals.evaluate(self, expr: Expr) -> Value {
   }
 }
 
-fn Globals.calculate(self, at: Size, operator: Operator, operands: [Expr]) -> Value {
+fn Globals.calculate(self, at: Size, operator: Operator, operands: [Expr]) -> Outcome {
   check_count(at, operator.spelling, operator.arity, operands.size)
-  values = operands.map(operand => @evaluate(operand))
-  types = values.map(value => value.kind())
+  outcomes = operands.map(operand => @evaluate(operand))
+  types = outcomes.map(outcome => outcome.kind())
   signature = operator.signature(types)
     else fail Problem { at, message: operator.complaint(types, @modes) }
-  operator.apply(values.map(value => value.widened(signature.operand))) catch fault {
-    fail Problem { at, message: "this constant {fault.message}" }
+  if outcomes[0] is :known(first) and operator.is_settled_by(first) { return :known(first) }
+
+  var values = List<Value>()
+  for outcome in outcomes {
+    match outcome {
+      :known(value) => values.push(value.widened(signature.operand))
+      :faulty(_, problem) => return :faulty(signature.result, problem)
+    }
+  }
+
+  Outcome.known(operator.apply(values)) catch fault {
+    :faulty(signature.result, Problem { at, message: "this constant {fault.message}" })
   }
 }

@@ -21,6 +21,7 @@ test "a constant has to have a value" {
   expect refusal("const a = b  const b = 1") == "there's no constant `b` above this one"
   expect refusal("const a = 1 / 0") == "this constant divides by zero"
   expect refusal("const a = 1 + true") == "`+` needs numbers, but is given int and bool"
+  expect refusal("const a = false and 1 / 0") == "`and` needs bools, but is given bool and real"
   expect refusal("const a = min(1)") == "`min` takes 2 values, not 1"
   expect refusal("const a = prev(a, 1)")
     == "a constant can only use values, operators and other constants"

@@ -235,7 +235,7 @@ fn Tick.evaluate(self, expr: Expr, target: ProofOnly<Size>, given: Given) -> Val
     :apply(operator, operands) => {
       first = @evaluate(operands[0], target, given)
       if operands.size == 1 { return operator.apply_to_one(first) }
-      if (operator, first) is (:both, :bool(false)) | (:either, :bool(true)) { return first }
+      if operator.is_settled_by(first) { return first }
 
       operator.apply_to_two(first, @evaluate(operands[1], target, given))
     }

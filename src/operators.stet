@@ -69,6 +69,11 @@ pub fn Operator.complaint(self, operands: [Type], modes: [Modes]) -> Text {
   "`{@spelling}` needs {@typing.needs}, but is given {given}"
 }
 
+// Whether this first operand is the answer, so that the second isn't needed.
+pub fn Operator.is_settled_by(self, first: Value) -> Bool {
+  (self, first) is (:both, :bool(false)) | (:either, :bool(true))
+}
+
 pub fn Operator.apply(self, operands: [Value]) -> Value {
   if operands is [only] { @apply_to_one(only) } else { @apply_to_two(operands[0], operands[1]) }
 }
