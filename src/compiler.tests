@@ -87,6 +87,11 @@ test "only the branch that's taken can fault" {
   expect outputs("y = 1 / 0", "T") fails machine.Stop.arithmetic(:division_by_zero, _, 5)
 }
 
+test "a `when` also samples the conditions inside it" {
+  expect outputs("y = (n when 4 / (n - 1) > 2) when n != 1", "TTT") == "- 2 -"
+  expect outputs("y = (n when slow > n + 10) when a", "TFT") == "- - 3"
+}
+
 test "a literal that no number can hold is refused, wherever it's written" {
   literal = each("1e999", "9223372036854775808")
   source = each(
