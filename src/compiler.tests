@@ -63,6 +63,7 @@ test "a signal from outside a section goes on while the section is paused" {
   expect outputs("when a \{ y = prev(n, 0) }", "TFFT") == "0 - - 3"
   expect outputs("when a \{ y = 100 } else \{ y = prev(y, 0) + 1 }", "FTFF") == "1 100 101 102"
   expect outputs("y = sum(1) when a", "TFFT") == "1 - - 4"
+  expect outputs("y = sum(1 when n > 1) when a", "TFFT") == "- - - 3"
 }
 
 test "each use of a block has its own memory" {

@@ -2,7 +2,7 @@
 // That is why no two uses can share memory.
 import scan
 import ./globals { Globals, already_taken, check_count, function_named }
-import ./network { BlockUse, Equation, Expr, Form, Network, Scope, Signal, Test }
+import ./network { BlockUse, Equation, Expr, Form, Mention, Network, Scope, Signal, Test }
 import ./problems { Problem }
 import ./rates { Condition }
 import ./step { Role }
@@ -22,6 +22,7 @@ type Instance {
   prefix: Text,
   signals: Map<Text, Size> = Map(),
   use_counts: Map<Text, Int> = Map(),
+  unnamed_conditions: Set<Size> = Set(),  // The signals that `test_of` has added.
 }
 
 pub data Inlined { network: Network, used_blocks: Set<Text> }
@@ -218,8 +219,25 @@ fn Inliner.form(edit self, edit instance: Instance, expr: syntax.Expr, scope: Si
       @value(edit instance, if_true, scope),
       @value(edit instance, if_false, scope),
     )
-    :sample(value, condition) =>
-      :sample(@value(edit instance, value, scope), @test_of(edit instance, condition, scope))
+    :sample(written, condition) => {
+      value = @value(edit instance, written, scope)
+      sampling = @test_of(edit instance, condition, scope)
+      @sample_conditions(instance, value, sampling)
+      :sample(value, sampling)
+    }
+  }
+}
+
+// A condition that has been given an equation of its own is still inside each `when` around it.
+fn Inliner.sample_conditions(edit self, instance: Instance, value: Expr, sampling: Test) {
+  var waiting = value.mentions(), done = Set<Size>()
+  while waiting.pop() is some(Mention { signal, .. }) {
+    if done.has(signal) or not instance.unnamed_conditions.has(signal) { continue }
+
+    done.add(signal)
+    edit formula = @network.equations[@network.signals[signal].equations[0]].value
+    waiting.append(formula.mentions())
+    formula = Expr { at: formula.at, form: :sample(copy formula, sampling) }
   }
 }
 
@@ -246,6 +264,7 @@ fn Inliner.test_of(edit self, edit instance: Instance, written: syntax.Expr, sco
   at = condition.at
   signal = @add_signal(instance, "condition@{@lines.line_at(at)}", :local, at)
   @add_equation(at, signal, condition, scope)
+  instance.unnamed_conditions.add(signal)
   truth_test(at, signal)
 }
 
