@@ -39,8 +39,9 @@ pub fn Names.of(function: Function, globals: [Text]) -> Names {
     names.mode_cases.push(cases)
   }
 
-  // The inputs and outputs come first among the signals, so they get the first choice.
-  names.signals = function.signals.map(signal => names.choose(signal.name))
+  // What firmware uses gets the first choice. The inputs and outputs come first among the signals.
+  public_count = function.inputs.size + function.outputs.size
+  names.signals = function.signals[..public_count].map(signal => names.choose(signal.name))
   for output in function.outputs {
     signal = function.signals[output]
     if not signal.rate.conditions.is_empty() {
@@ -48,6 +49,8 @@ pub fn Names.of(function: Function, globals: [Text]) -> Names {
     }
   }
 
+  inner = function.signals[public_count..].map(signal => names.choose(signal.name))
+  names.signals.append(inner)
   names.cells = function.cells.map(cell => {
     owner = function.signals[cell.signal].name
     names.choose(if cell.holds is :last_value { "last_{owner}" } else { "had_{owner}" })
