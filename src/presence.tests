@@ -23,6 +23,11 @@ test "values at different rates can't be mixed" {
     == "this mixes a value that exists when a with one that exists when b"
 }
 
+test "two conditions on one line are told apart" {
+  expect refusal("y = (n when x > 1) + (n when x > 2)")
+    == "this mixes a value that exists when condition@5 with one that exists when condition@5.2"
+}
+
 test "sampling, holding and sections bring rates together" {
   body = each(
     "y = slow + (n when a) + 1",
