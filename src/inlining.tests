@@ -24,6 +24,19 @@ test "a condition only gets a signal if it isn't a test of one" {
   expect names(with_body("when x > 1 \{ y = 1 }")) == "a b n x s slow y condition@5"
 }
 
+const conditional: List<Text> = [
+  "y = 1 when x > 1",
+  "y = (1 when x > 1) when (n when x > 2) > 0",
+  "y = sum(sum(1 when x > 1))",
+  "when x > 1 \{ y = 1 } else when sum(n) > 2 \{ y = 2 }",
+]
+
+test "no two signals have the same name, however the lines are broken" {
+  body = "{each(conditional)}{each("; ", "\n")}{each(conditional)}"
+  all = network_of(with_body(body)).signals.map(signal => copy signal.name)
+  expect Set.of(all).keys() == all
+}
+
 test "names have to be defined, and used as what they are" {
   expect refusal(with_body("y = z")) == "`z` isn't defined"
   expect refusal(with_body("y = f(1)")) == "there's no block `f`"
