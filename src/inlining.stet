@@ -21,8 +21,15 @@ type Instance {
   index: Size,
   prefix: Text,
   signals: Map<Text, Size> = Map(),
-  use_counts: Map<Text, Int> = Map(),
+  name_counts: Map<Text, Int> = Map(),
   unnamed_conditions: Set<Size> = Set(),  // The signals that `test_of` has added.
+}
+
+// Counts from 1 for each block that's used here, and for each line with conditions.
+fn Instance.next_number(edit self, name: Str) -> Int {
+  edit count = @name_counts.get_or_insert(name, 0)
+  count += 1
+  count
 }
 
 pub data Inlined { network: Network, used_blocks: Set<Text> }
@@ -179,8 +186,8 @@ fn Inliner.values(
         fail Problem { at: expr.at, message: "the block `{name}` uses itself: {path}" }
       }
 
-      instance.use_counts.increment(name)
-      prefix = "{instance.prefix}{name}#{instance.use_counts.get(name) else panic("just added")}."
+      number = instance.next_number(name)
+      prefix = "{instance.prefix}{name}#{number}."
       given = arguments.map(argument => @value(edit instance, argument, scope))
       @instantiate(block, prefix, given, scope, instance.index)
         .map(output => Expr { at: expr.at, form: :read(output) })
@@ -262,7 +269,11 @@ fn Inliner.test_of(edit self, edit instance: Instance, written: syntax.Expr, sco
   if @direct_test(condition) is some(direct) { return direct }
 
   at = condition.at
-  signal = @add_signal(instance, "condition@{@lines.line_at(at)}", :local, at)
+  var name = "condition@{@lines.line_at(at)}"
+  number = instance.next_number(name)
+  if number > 1 { name += ".{number}" }
+
+  signal = @add_signal(instance, name, :local, at)
   @add_equation(at, signal, condition, scope)
   instance.unnamed_conditions.add(signal)
   truth_test(at, signal)
