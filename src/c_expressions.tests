@@ -30,3 +30,7 @@ test "modes, logic and held signals" {
   expect in_c("s is low | high and not a") == "((s == main_low) || (s == main_high)) && (!a)"
   expect in_c("hold(slow, 0)") == "a ? slow : memory->last_slow"
 }
+
+test "a formula that's tested for several modes is only written once" {
+  expect in_c("(if x > 7 then s else off) is low | high").count("7.0") == 1
+}
