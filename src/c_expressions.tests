@@ -34,3 +34,21 @@ test "modes, logic and held signals" {
 test "a formula that's tested for several modes is only written once" {
   expect in_c("(if x > 7 then s else off) is low | high").count("7.0") == 1
 }
+
+// Each makes a mode from the one that's put in place of the @.
+const wrappers: List<Text> = [
+  "(if @ is low | high then s else off)",
+  "(if @ is off | low | high and a then s else off)",
+  "(if @ != low then s else off)",
+  "(if min(abs(if @ is low then n else 2), 1) mod 2 / x > 0 then s else off)",
+  "prev(s, @)",
+  "hold(u, @)",
+]
+
+test "the C grows no faster than the formula, however it's nested" {
+  (outer, inner) = (each(wrappers), each(wrappers))
+  var formula = "s"
+  for _ in 0..5 { formula = outer.replace("@", inner.replace("@", formula)) }
+
+  expect in_c("{formula}; u = s when a").size <= 6 * formula.size
+}
