@@ -123,6 +123,13 @@ fn ExprWriter.rate_test(edit self, rate: Rate) -> Code {
 fn ExprWriter.case_test(self, take value: Code, kind: Type, allowed: [Bool]) -> Code {
   :mode(family) = kind
     else return if allowed[1] { value } else { Code { text: "!{value.operand()}" } }
+
+  // Repeating a formula for each mode would multiply the C at every level of nesting.
+  if value.is_compound {
+    flags = allowed.map(flag => "{flag}").join(", ")
+    return Code { text: "(const bool[])\{{flags}}[{value.text}]", is_compound: true }
+  }
+
   var tests = List<Code>()
   for case, name in @names.mode_cases[family] {
     if allowed[case] {

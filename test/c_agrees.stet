@@ -19,7 +19,7 @@ import ./programs { make_program }
 
 const turbine: Str = embed "../examples/turbine.sig"
 
-// Names that mean something to C, and a block with no inputs or memory.
+// Names that mean something to C, a block with no inputs or memory, and formulas tested for modes.
 const awkward: List<Text> = [
   """
     modes inputs = step | fail | NAN
@@ -29,6 +29,13 @@ const awkward: List<Text> = [
     }
     """,
   "block none() -> (y: int) \{ y = -9223372036854775807 - 1; unused = 1 }",
+  """
+    modes M = off | low | high
+    block f(a: bool, m: M) -> (y: bool, z: bool) \{
+      y = not (if prev(m, m) is off | high then m else low) is low | high
+      slow = m when a; z = hold(slow, low) is low == a
+    }
+    """,
 ]
 
 // Each is tried on ints, on reals and on one of each.
