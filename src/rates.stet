@@ -51,6 +51,17 @@ pub fn Condition.excludes(self, other: Condition) -> Bool {
     and every case in 0..@allowed.size { not (@allows(case) and other.allows(case)) }
 }
 
+// Finds the condition on a signal, of which a rate has one at most. The rates of nested sections
+// begin alike, so it's usually at the same place as in the rate that this one is compared with.
+fn Rate.find_test(self, signal: Size, likely: Size) -> Size? {
+  claim if result is some(at) { at < @conditions.size and @conditions[at].signal == signal }
+  claim (result is none) == every condition in @conditions { condition.signal != signal }
+
+  if likely < @conditions.size and @conditions[likely].signal == signal { return likely }
+
+  @conditions.find_where(condition => condition.signal == signal)
+}
+
 // Whether the condition holds on every tick of this rate.
 pub fn Rate.ensures(self, wanted: Condition) -> Bool {
   claim every tick: List<Int> {
@@ -83,9 +94,29 @@ pub fn Rate.excludes(self, other: Rate) -> Bool {
     if result { not (includes(self, tick) and includes(other, tick)) }
   }
 
-  @is_empty()
-    or other.is_empty()
-    or @conditions.any(mine => other.conditions.any(theirs => mine.excludes(theirs)))
+  if @is_empty() or other.is_empty() { return true }
+
+  if @conditions.size <= other.conditions.size {
+    @contradicts(other)
+  } else {
+    other.contradicts(self)
+  }
+}
+
+// This is quicker if the other rate is the longer.
+fn Rate.contradicts(self, other: Rate) -> Bool {
+  claim if result {
+    any mine in @conditions {
+      any theirs in other.conditions { mine.excludes(theirs) }
+    }
+  }
+
+  for index, mine in @conditions {
+    at = other.find_test(mine.signal, index) else continue
+    if mine.excludes(other.conditions[at]) { return true }
+  }
+
+  false
 }
 
 pub fn Rate.is_empty(self) -> Bool {
@@ -137,8 +168,8 @@ pub fn Rate.hull(self, other: Rate) -> Rate {
   if other.is_empty() { return self }
 
   var rate = Rate {}
-  for mine in @conditions {
-    theirs = other.conditions.first_where(it => it.signal == mine.signal) else continue
+  for index, mine in @conditions {
+    theirs = other.conditions[other.find_test(mine.signal, index) else continue]
     allowed = List.filled_by(mine.allowed.size, case => mine.allows(case) or theirs.allows(case))
     either = Condition { signal: mine.signal, allowed }
     if not either.allows_all() { rate.conditions.push(either) }

@@ -29,3 +29,12 @@ test "$(echo $(cat out))" = 'v50000 50001 50001'
 test "$(grep -c 'last value' out)" -eq 25000
 "$PROGRAM" compile chain.sig > out
 grep -q 'int chain_step' out
+
+# A power curve, written as a chain of 250 sections.
+{
+  echo 'block curve(wind: int) -> (power: int) {'
+  seq 250 | awk '{ print "when wind < " $1 " { power = " $1 * $1 " } else" }'
+  echo '{ power = 0 } }'
+} > curve.sig
+printf 'wind\n0\n249\n250\n' | "$PROGRAM" run curve.sig - > out
+test "$(echo $(cat out))" = 'power 1 62500 0'
