@@ -1,6 +1,7 @@
 // Writes a step function as one file of C99, which allocates nothing and has no global state.
 import ./c_expressions { ExprWriter }
 import ./c_names { Names }
+import ./soundness { is_sound }
 import ./step { Function, Statement }
 
 // Each paragraph is one function, which may call those above it.
@@ -21,6 +22,8 @@ pub fn names_of(function: Function) -> Names {
 }
 
 pub fn c_file(function: Function) -> Text {
+  proved require is_sound(function)
+
   names = names_of(function)
   var writer = ExprWriter.new(function, names)
   functions = [reset_function(function, names, writer), step_function(function, names, edit writer)]

@@ -283,6 +283,7 @@ fn Tick.read(self, signal: Size) -> Value {
   proved require signal < @signals.size and @signals[signal] is not none
 
   claim never panics
+  claim @signals[signal] is some(value) and identical(result, value)
 
   @signals[signal] else panic("the compiler let a signal be read while it's absent")
 }
@@ -291,6 +292,8 @@ fn Given.recall(self, index: Size, target: ProofOnly<Size>) -> Value {
   // No equation sees inside the memory of another use.
   proved require @function.cells.get(index) is some(cell)
     and is_in_reach(@function, target, cell.signal)
+
+  claim index < @memory.size and identical(result, @memory[index])
 
   @memory[index]
 }

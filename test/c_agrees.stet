@@ -5,6 +5,7 @@ import exec
 import io
 import random { Rng }
 import tasks
+import /src/audit { passes_audit }
 import /src/c_file { c_file, names_of }
 import /src/compiler { compile }
 import /src/machine { initial_memory, run_tick }
@@ -133,6 +134,8 @@ fn random_trial(source: Str, count: Size, edit rng: Rng) -> Trial {
 // The controller's C, and a function that checks it against a table of the rows.
 fn Trial.in_c(self, name: Str) -> Text {
   function = Function { ..@function, name }
+  if not passes_audit(function) { panic("more outputs and a new name leave it sound") }
+
   names = names_of(function)
   prefix = names.prefix
   var rows = List<Text>(), comparisons: List<Text> = []
