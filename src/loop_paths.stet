@@ -90,11 +90,10 @@ fn rate_givers(equation: Size, tested: Size, network: Network, timing: Timing) -
     if network.scopes[scope] is :block_use(_, arguments) { givers.extend(arguments) }
   }
 
-  givers
-    .filter(
-      it => timing.signals[network.equations[it].target].conditions.any(
-        condition => condition.signal == tested
-      )
-    )
-    .map(it => Int(it))
+  givers.retain(giver => {
+    rate = timing.signals[network.equations[giver].target]
+    rate.conditions.any(condition => condition.signal == tested)
+  })
+
+  givers.map(giver => Int(giver))
 }
