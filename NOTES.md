@@ -10,6 +10,24 @@
   unchanged, so it resumes. There is no way to reset one.
 - **What language is the "plain step function" in?** C99, since that's what controllers run.
 - **What happens on a division by zero or an overflow?** The tick is refused, and changes nothing.
+- **Is it a loop if no tick goes around it?** Two signals may feed each other in opposite directions
+  in sections that exclude each other. That's rejected only if a signal between them runs in both.
+  The alternative is to reject them all.
+- **Is it a loop if a copy only decides when its own block runs?** If `f` hands its first input
+  straight back, `d = f(a when a, 1 when d)` is accepted, since d is just a. Rejecting that would
+  take rates that tell a condition's copies apart.
+- **Should an int be compared with a real exactly?** An int that stands for a real becomes the
+  nearest double, so `9007199254740993 > 9007199254740992.0` is false. That only matters past 2^53,
+  as for a time in nanoseconds. It happens beside a real, and in `/` and `sqrt`, but not in `floor`.
+  The alternatives are an exact comparison, or a fault.
+- **Which of two names that clash in C keeps its spelling?** The one that's declared first. With the
+  inputs `T, t`, the field `t` is T and `t_2` is t. With `ω, v`, the field `v` is ω. A comment says
+  so, but firmware could still set the wrong one. Refusing such a clash would be safer. Favoring the
+  exact name would silently swap the fields under firmware that's already written.
+- **Should every output with a `?` have a flag in the C?** It has none if its equations make it
+  exist on every tick.
+- **Are tables always UTF-8?** One in Windows-1252 is refused at its first accent, even in a column
+  that isn't used.
 
 ## Rules that must always hold
 
@@ -31,11 +49,14 @@
 - The compiler knows that two conditions are the same only if they test the same signal, or a plain
   copy of it. To use `wind > 25` for one rate in two places, give it a name.
 - If a section's condition is absent on a tick, neither the section nor its `else` runs.
-- A loop may pass through a block whose output only needs its input's past, and two signals may feed
-  each other in opposite directions in sections that exclude each other. An `if` doesn't break a
+- A loop may pass through a block whose output only needs its input's past. An `if` doesn't break a
   loop, and nor does `hold` or a test that every mode passes.
-- An int that stands for a real becomes the nearest double, which past 2^53 may be another number.
-  That happens beside a real, even in a comparison, and in `/` and `sqrt`, but not in `floor`.
+- `prev(x, 0)` only exists when x does, so it's a loop if it decides whether x exists. A loop that's
+  closed by a rate in this way is only reported once the rates agree.
+- A `when` guards all that's on its left, including conditions. So `x when 10 / n > 1 when n != 0`
+  never divides by zero, but it can with the two conditions swapped.
+- A condition that's a formula goes by its line, as `condition@7`, and the next one on that line as
+  `condition@7.2`.
 - A signal that's defined in several sections is one signal, with one memory.
 - A signal that no output needs is still computed, and can fault. `if`, `and` and `or` only evaluate
   the side that they need.
@@ -44,4 +65,5 @@
 - In a table, a bool is `true`, `false` (in any case), `1` or `0`, and spaces around a cell are
   dropped. Blank lines are skipped, except between the rows of a table with one column, where one is
   a missing reading. With `--decimal-comma`, a real with a point is refused.
-- In the C, names are lower-case ASCII, and get a number if they would clash.
+- In the C, names are lower-case ASCII, and get a number if they would clash. A local signal never
+  takes a name from an input, an output or a flag.

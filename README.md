@@ -12,7 +12,8 @@ Build it with `stet release -o out/sigstep`. Then:
     out/sigstep compile examples/turbine.sig > turbine.c
 
 The controller is the file's last block, or the one that `--block NAME` names. The exit code is 1
-for a mistake in the equations, 2 for a wrong command or an unreadable file, and 3 for a refused row.
+for a mistake in the equations, 2 for a wrong command, an unreadable file or output that can't be
+written, and 3 for a refused row.
 
 ## The language
 
@@ -71,7 +72,8 @@ missing reading, an overflow, a division by zero or the square root of a negativ
 
 ## The C
 
-It's one C99 file to include in your firmware, which allocates nothing. Link it with `-lm`.
+It's one C99 file to include in your firmware, which allocates nothing. Link it with `-lm`. To get
+the numbers that `run` does, build it with `-ffp-contract=off` and without `-ffast-math`.
 
     turbine_memory memory;
     turbine_reset(&memory);
@@ -88,7 +90,7 @@ the memory nor the outputs have changed. An output that can be absent has a flag
 is audited before it's run or printed, and sigstep stops with a panic if the audit fails. It's proved
 that the audit can't be skipped, and that on every tick of a function that passes it:
 - Each signal is computed once if the tick is one of its own, and otherwise not at all. None is read
-  before it's been computed, so no loop without a delay is ever run.
+  before it's been computed.
 - A paused block has no signals, and nor do the blocks inside it.
 - An equation's formula only takes values, present or past, from the use of a block that it's
   written in, and from the outputs of the blocks that this use calls.
@@ -106,11 +108,13 @@ signal's ticks, but its listing of the saves is only tested. So is the fact that
   or an operator.
 - On ints, `+`, `-`, `*`, `div`, `mod`, `min`, `max`, `abs`, negation and `floor` give the exact
   answer, or a fault just when it doesn't fit or the divisor is 0. `floor` of a real rounds down, and
-  faults just when that doesn't fit.
+  faults just when that doesn't fit. That each is given the right operands is only tested.
 
 **Where the proofs stop**
 - They take the compiler's word for each signal's rate, for the use that it belongs to, and for when
   each use is paused. That these match your equations is only tested.
+- They say when a signal exists and whose memory may change, but not what a formula's value is. A run
+  that never saved its memory, or refused every tick, would meet them too.
 - They end at the step function, so nothing about the text of the C is proved.
 - They rule out the panic for an absent signal, but not every panic. In particular they don't show
   that a value has its signal's type. A run checks that an operator can take its operands, and that a
@@ -122,8 +126,10 @@ signal's ticks, but its listing of the saves is only tested. So is the fact that
   model, which has its own types and arithmetic. The programs are made up and shuffled, and have
   ints, reals, faults, blocks with several outputs, and feedback through other signals.
 - Arithmetic on reals, comparisons and the folding of constants, against the same model.
-- That just the loops without a delay are rejected, and that the path shown is one, on made-up
-  wirings through sections, conditions, `if`, `hold` and blocks.
+- That your equations are rejected just if they have a loop without a delay, as NOTES.md defines one,
+  and that its path skips no step. The made-up wirings go through sections, conditions and their
+  copies, `if`, `hold`, delays and blocks.
+- That `e when c` computes and faults as a section does, on made-up formulas without blocks.
 - That the C gives the same values as the model and `run`, and faults on the same line as `run`.
   These tests need a C compiler, `cc`.
 - Parsing, types, grouping and reading tables. That includes refusing an int that's too large in a
