@@ -2,24 +2,6 @@
 
 ## Open questions about the spec
 
-- **What is a previous value inside a section?** The spec doesn't say. Here, memory belongs to
-  the signal: `prev(x, 0)` is x on the last tick when x existed, wherever it's read. So a section's
-  own signals and blocks freeze while it's paused, but `prev(wind, 0)` of a signal from outside the
-  section is still the wind one tick ago, and not the wind when the section last ran.
-- **Does a block start afresh when its mode comes back?** The spec says that its memory is
-  unchanged, so it resumes. There is no way to reset one.
-- **What language is the "plain step function" in?** C99, since that's what controllers run.
-- **What happens on a division by zero or an overflow?** The tick is refused, and changes nothing.
-- **Is it a loop if no tick goes around it?** Two signals may feed each other in opposite directions
-  in sections that exclude each other. That's rejected only if a signal between them runs in both.
-  The alternative is to reject them all.
-- **Is it a loop if a copy only decides when its own block runs?** If `f` hands its first input
-  straight back, `d = f(a when a, 1 when d)` is accepted, since d is just a. Rejecting that would
-  take rates that tell a condition's copies apart.
-- **Should an int be compared with a real exactly?** An int that stands for a real becomes the
-  nearest double, so `9007199254740993 > 9007199254740992.0` is false. That only matters past 2^53,
-  as for a time in nanoseconds. It happens beside a real, and in `/` and `sqrt`, but not in `floor`.
-  The alternatives are an exact comparison, or a fault.
 - **Which of two names that clash in C keeps its spelling?** The one that's declared first. With the
   inputs `T, t`, the field `t` is T and `t_2` is t. With `ω, v`, the field `v` is ω. A comment says
   so, but firmware could still set the wrong one. Refusing such a clash would be safer. Favoring the
@@ -41,6 +23,15 @@
 
 ## Other rules
 
+- `prev` belongs to the signal: `prev(x, 0)` is x on the last tick when x existed, wherever it's
+  read. So a section's own signals and blocks freeze while it's paused, but `prev(wind, 0)` of a
+  signal from outside the section is still the wind one tick ago.
+- A paused block resumes where it stopped. There is no way to reset one.
+- The step function is printed in C99.
+- A fault, such as a division by zero or an overflow, refuses the tick, which then changes nothing.
+- An int that stands for a real becomes the nearest double, so
+  `9007199254740993 > 9007199254740992.0` is false. That only matters past 2^53. It happens beside a
+  real, and in `/` and `sqrt`, but not in `floor`.
 - Every block in a file has to be sound by itself, even if the controller doesn't use it. Only the
   first mistake is reported.
 - An equation that can never run is a mistake, unless that's only so in one use of its block.
@@ -51,6 +42,10 @@
 - If a section's condition is absent on a tick, neither the section nor its `else` runs.
 - A loop may pass through a block whose output only needs its input's past. An `if` doesn't break a
   loop, and nor does `hold` or a test that every mode passes.
+- Two signals may feed each other in opposite directions in sections that exclude each other. That's
+  a loop only if a signal between them runs in both.
+- It isn't a loop if a copy only decides when its own block runs. If `f` hands its first input
+  straight back, `d = f(a when a, 1 when d)` is accepted, since d is just a.
 - `prev(x, 0)` only exists when x does, so it's a loop if it decides whether x exists. A loop that's
   closed by a rate in this way is only reported once the rates agree.
 - A `when` guards all that's on its left, including conditions. So `x when 10 / n > 1 when n != 0`

@@ -63,6 +63,9 @@ signal x in the first use of the block `gain`:
 
     circle.sig:3:3: feedback loop without a delay: command -> error -> gain#1.x -> gain#1.y -> command
 
+**Long chains** of `else when` sections are slow to compile. 400 take a few seconds, and the time
+grows with about the cube of their number.
+
 ## Tables
 
 A table is CSV, with a row for each tick and a column named for each input. `-` reads it from
