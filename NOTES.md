@@ -6,8 +6,6 @@
   inputs `T, t`, the field `t` is T and `t_2` is t. With `ω, v`, the field `v` is ω. A comment says
   so, but firmware could still set the wrong one. Refusing such a clash would be safer. Favoring the
   exact name would silently swap the fields under firmware that's already written.
-- **Should every output with a `?` have a flag in the C?** It has none if its equations make it
-  exist on every tick.
 - **Are tables always UTF-8?** One in Windows-1252 is refused at its first accent, even in a column
   that isn't used.
 
@@ -20,6 +18,8 @@
 5. The step function computes what my equations say, in whatever order I wrote them, and the C
    gives the same numbers as a run against a table.
 6. A wrapped, infinite or undefined number never reaches an output or the memory.
+7. The input and output fields in the C depend only on the controller's header and the file's modes,
+   and never on its equations.
 
 ## Other rules
 

@@ -85,7 +85,8 @@ the numbers that `run` does, build it with `-ffp-contract=off` and without `-ffa
     int fault = turbine_step(&memory, &in, &out);  // Call this once for each tick.
 
 `fault` is 0, or else the line of the input or equation that had no valid value, and then neither
-the memory nor the outputs have changed. An output that can be absent has a flag, like `has_report`.
+the memory nor the outputs have changed. Every output that's declared with `?` has a flag, like
+`has_report`. If the output exists on every tick, its flag is true after each successful one.
 
 ## How sure you can be
 

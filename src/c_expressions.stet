@@ -112,6 +112,8 @@ fn ExprWriter.checking_call(self, helper: Str, arguments: Str) -> Code {
 }
 
 fn ExprWriter.rate_test(edit self, rate: Rate) -> Code {
+  if rate.conditions.is_empty() { return Code { text: "true" } }
+
   tests = rate.conditions.map(condition => {
     tested = Code { text: @signal(condition.signal) }
     @case_test(tested, @function.signals[condition.signal].kind, condition.allowed)

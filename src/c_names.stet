@@ -7,7 +7,7 @@ pub type Names {
   pub readonly prefix: Text,  // Every global name begins with this and an underscore.
   pub readonly signals: List<Text> = [],
   pub readonly cells: List<Text> = [],
-  pub readonly presence_flags: Map<Int, Text> = Map(),  // For each output that can be absent.
+  pub readonly presence_flags: Map<Int, Text> = Map(),  // For each output with a `?`.
   pub readonly mode_types: List<Text> = [],
   pub readonly mode_cases: List<List<Text>> = [],
   taken: Set<Text>,
@@ -44,7 +44,7 @@ pub fn Names.of(function: Function, globals: [Text]) -> Names {
   names.signals = function.signals[..public_count].map(signal => names.choose(signal.name))
   for output in function.outputs {
     signal = function.signals[output]
-    if not signal.rate.conditions.is_empty() {
+    if signal.may_be_absent {
       names.presence_flags[output] = names.choose("has_{signal.name}")
     }
   }

@@ -63,6 +63,7 @@ fn translate(network: Network) -> Function {
       kind: types[index],
       owner: network.signals[index].owner,
       role: network.signals[index].role,
+      may_be_absent: network.signals[index].may_be_absent(),
       rate: timing.signals[index],
       rate_in_words: wording.rate(timing.signals[index]),
     }),

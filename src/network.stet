@@ -31,6 +31,9 @@ pub data Signal {
   equations: List<Size> = [],    // There are several if it's defined in several sections.
 }
 
+// Whether it's an output that's declared with `?`.
+pub fn Signal.may_be_absent(self) -> Bool { @role is :output and @promised_scope is none }
+
 // A place where equations are written, which runs on some of its parent's ticks.
 pub type Scope =
   | top

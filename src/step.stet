@@ -32,6 +32,7 @@ pub data Signal {
   kind: Type,
   owner: Size = 0,  // The use that it belongs to.
   role: Role = :local,
+  may_be_absent: Bool = false,  // It's an output that's declared with `?`, whatever its rate.
   rate: Rate = Rate {},
   rate_in_words: Text = "on every tick",
 }

@@ -94,6 +94,7 @@ fn model_trial(seed: Int) -> Trial {
   for index, signal in copy trial.function.signals {
     if signal.owner == 0 and signal.role is :local and not signal.name.ends_with("_") {
       trial.function.outputs.push(index)
+      trial.function.signals[index].may_be_absent = true
     }
   }
 

@@ -1,6 +1,6 @@
 #!/bin/sh
-# Uses the C from the built program, $PROGRAM, as firmware would: with two controllers in one file,
-# and with readings that no table could hold.
+# Uses the C from the built program, $PROGRAM, as firmware would: with several controllers in one
+# file, and with readings that no table could hold.
 set -eu
 
 cat > plant.sig <<'END'
@@ -8,12 +8,15 @@ modes Gear = low | high
 block sum(x: real) -> (total: real) { total = prev(total, 0) + x }
 block meter(gear: Gear,
             x: real when gear is high) -> (total: real?) { total = sum(x) }
+block inverse(x: real) -> (y: real?) { y = 1 / x }
 END
-"$PROGRAM" compile plant.sig > meter.c
+"$PROGRAM" compile plant.sig --block meter > meter.c
 "$PROGRAM" compile plant.sig --block sum > sum.c
+"$PROGRAM" compile plant.sig --block inverse > inverse.c
 
 cat > firmware.c <<'END'
 #include <assert.h>
+#include "inverse.c"
 #include "meter.c"
 #include "sum.c"
 
@@ -31,6 +34,13 @@ int main(void) {
   assert(meter_step(&memory, &(meter_inputs){meter_high, INFINITY}, &out) == 4);
   assert(meter_step(&memory, &(meter_inputs){7, 1}, &out) == 3);
   assert(meter_step(&memory, &(meter_inputs){meter_high, 3}, &out) == 0 && out.total == 5);
+
+  // An output with a `?` has a flag even if it always exists, and only a successful tick sets it.
+  inverse_memory empty;
+  inverse_outputs result = {.has_y = false};
+  inverse_reset(&empty);
+  assert(inverse_step(&empty, &(inverse_inputs){0}, &result) == 5 && !result.has_y);
+  assert(inverse_step(&empty, &(inverse_inputs){4}, &result) == 0 && result.has_y && result.y == 0.25);
 }
 END
 cc -std=c99 -Wall -Wextra -Werror -O2 firmware.c -o firmware -lm
