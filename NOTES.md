@@ -2,10 +2,6 @@
 
 ## Open questions about the spec
 
-- **Which of two names that clash in C keeps its spelling?** The one that's declared first. With the
-  inputs `T, t`, the field `t` is T and `t_2` is t. With `ω, v`, the field `v` is ω. A comment says
-  so, but firmware could still set the wrong one. Refusing such a clash would be safer. Favoring the
-  exact name would silently swap the fields under firmware that's already written.
 - **Are tables always UTF-8?** One in Windows-1252 is refused at its first accent, even in a column
   that isn't used.
 
@@ -20,6 +16,8 @@
 6. A wrapped, infinite or undefined number never reaches an output or the memory.
 7. The input and output fields in the C depend only on the controller's header and the file's modes,
    and never on its equations.
+8. In the C that `compile` prints, no input, output, flag or mode goes by a name that belongs to
+   another in its group.
 
 ## Other rules
 
@@ -60,5 +58,10 @@
 - In a table, a bool is `true`, `false` (in any case), `1` or `0`, and spaces around a cell are
   dropped. Blank lines are skipped, except between the rows of a table with one column, where one is
   a missing reading. With `--decimal-comma`, a real with a point is refused.
-- In the C, names are lower-case ASCII, and get a number if they would clash. A local signal never
-  takes a name from an input, an output or a flag.
+- Where names from different groups meet in the C, the modes choose first, then the inputs, then the
+  outputs and their flags. A local signal never takes a name from any of them, and is never refused
+  for its own.
+- The group of modes has every mode in the file, even one that the controller doesn't use. A kind of
+  mode, such as `State`, is in no group, so the name of its type in C only ever gets a number.
+- Of several clashes in the C, the first among the modes is reported, or else the first among the
+  inputs, or else the first among the outputs.

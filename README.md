@@ -88,6 +88,14 @@ the numbers that `run` does, build it with `-ffp-contract=off` and without `-ffa
 the memory nor the outputs have changed. Every output that's declared with `?` has a flag, like
 `has_report`. If the output exists on every tick, its flag is true after each successful one.
 
+**Names** in the C are lower-case ASCII, so `Año` is `ano`, `Δp` is `p` and `ω` is `v`. There are three
+groups of them: the controller's inputs, its outputs together with their flags, and the file's modes.
+A name that meets a reserved word, or a name outside its group, gets a number, so `long` is `long_2`.
+If two in one group would be alike, as with `T, t` or `long, long_2`, `compile` reports a mistake, and
+you have to rename one. `check` and `run` accept them.
+
+    ctl.sig:1:20: the input `ω` and the input `v` would both be `v` in the C
+
 ## How sure you can be
 
 **Checked on every compile.** The compiler's passes aren't proved. Instead the finished step function
@@ -114,12 +122,16 @@ signal's ticks, but its listing of the saves is only tested. So is the fact that
   answer, or a fault just when it doesn't fit or the divisor is 0. `floor` of a real rounds down, and
   faults just when that doesn't fit. That each is given the right operands is only tested.
 
+**Proved of the C's names:** in the table of names that the C is printed from, no member of a group has
+the plain spelling of another, or a name that was already taken. That each input, output, flag and mode
+is entered in its group, and printed under that name, is only tested.
+
 **Where the proofs stop**
 - They take the compiler's word for each signal's rate, for the use that it belongs to, and for when
   each use is paused. That these match your equations is only tested.
 - They say when a signal exists and whose memory may change, but not what a formula's value is. A run
   that never saved its memory, or refused every tick, would meet them too.
-- They end at the step function, so nothing about the text of the C is proved.
+- They end at the step function and its names, so nothing about the text of the C is proved.
 - They rule out the panic for an absent signal, but not every panic. In particular they don't show
   that a value has its signal's type. A run checks that an operator can take its operands, and that a
   tested signal has one of its type's cases.
@@ -136,6 +148,8 @@ signal's ticks, but its listing of the saves is only tested. So is the fact that
 - That `e when c` computes and faults as a section does, on made-up formulas without blocks.
 - That the C gives the same values as the model and `run`, and faults on the same line as `run`.
   These tests need a C compiler, `cc`.
+- That `compile` refuses just the names that clash in a group, on made-up headers and modes, and that
+  the fields of the inputs and outputs don't depend on the equations.
 - Parsing, types, grouping and reading tables. That includes refusing an int that's too large in a
   literal or a reading.
 

@@ -1,17 +1,30 @@
 // Chooses a C identifier for everything in a step function.
 import unicode
-import ./step { Function }
+import ./problems { Note, Problem }
+import ./step { Function, Signal }
 import ./values { Type }
 
 pub type Names {
   pub readonly prefix: Text,  // Every global name begins with this and an underscore.
-  pub readonly signals: List<Text> = [],
+  pub readonly signals: List<Text>,
   pub readonly cells: List<Text> = [],
   pub readonly presence_flags: Map<Int, Text> = Map(),  // For each output with a `?`.
   pub readonly mode_types: List<Text> = [],
   pub readonly mode_cases: List<List<Text>> = [],
   taken: Set<Text>,
+  members: Map<Text, Member> = Map(),  // By their names in C.
 }
+  claim every name, member in @members { @taken.has(name) and @taken.has(member.spelling) }
+  // No member goes by the spelling of another in its group.
+  claim every name, member in @members {
+    member.spelling == name or @members.get(member.spelling)?.group != member.group
+  }
+
+// Firmware could mistake one member of a group for another. The outputs include their flags.
+type Group = inputs | outputs | modes
+
+// `spelling` is its name in C before any number, and `wording` is what a message calls it.
+data Member { group: Group, spelling: Text, wording: Text, at: Size }
 
 // C's keywords, the library's names that could get in the way, and the step function's own. All
 // names are put in lower case, which keeps them clear of other macros.
@@ -23,10 +36,12 @@ const reserved = """
   unsigned void volatile while fault in memory next out
   """
 
-// `globals` are the endings of the other global names that the file may have.
+// `globals` are the endings of the other global names that the file may have. Fails if two
+// members of a group would have the same name.
 pub fn Names.of(function: Function, globals: [Text]) -> Names {
   var names = Names {
     prefix: identifier(function.name),
+    signals: List.filled(function.signals.size, ""),
     taken: Set.of(reserved.words().map(it => Text(it))),
   }
 
@@ -35,22 +50,33 @@ pub fn Names.of(function: Function, globals: [Text]) -> Names {
   for modes in function.modes {
     type_name = names.choose("{function.name}_{modes.name}")
     names.mode_types.push(type_name)
-    cases = modes.cases.map(case => names.choose("{function.name}_{case}"))
+    cases = List.filled_by(modes.cases.size, case => {
+      name = modes.cases[case]
+      names.choose_in(:modes, "{function.name}_{name}", "the mode `{name}`", modes.offsets[case])
+    })
+
     names.mode_cases.push(cases)
   }
 
-  // What firmware uses gets the first choice. The inputs and outputs come first among the signals.
-  public_count = function.inputs.size + function.outputs.size
-  names.signals = function.signals[..public_count].map(signal => names.choose(signal.name))
+  // What firmware uses gets the first choice.
+  for input in function.inputs {
+    Signal { name, at, .. } = function.signals[input]
+    names.signals[input] = names.choose_in(:inputs, name, "the input `{name}`", at)
+  }
+
   for output in function.outputs {
-    signal = function.signals[output]
-    if signal.may_be_absent {
-      names.presence_flags[output] = names.choose("has_{signal.name}")
+    Signal { name, at, may_be_absent, .. } = function.signals[output]
+    names.signals[output] = names.choose_in(:outputs, name, "the output `{name}`", at)
+    if may_be_absent {
+      names.presence_flags[output] =
+        names.choose_in(:outputs, "has_{name}", "the flag of the output `{name}`", at)
     }
   }
 
-  inner = function.signals[public_count..].map(signal => names.choose(signal.name))
-  names.signals.append(inner)
+  for index, signal in function.signals {
+    if names.signals[index].is_empty() { names.signals[index] = names.choose(signal.name) }
+  }
+
   names.cells = function.cells.map(cell => {
     owner = function.signals[cell.signal].name
     names.choose(if cell.holds is :last_value { "last_{owner}" } else { "had_{owner}" })
@@ -69,14 +95,47 @@ pub fn Names.of_type(self, kind: Type) -> Str {
 }
 
 fn Names.choose(edit self, wanted: Str) -> Text {
-  base = identifier(wanted)
-  var name = copy base, number = 1
-  while @taken.has(name) {
+  name = numbered(identifier(wanted), it => @taken.has(it))
+  @taken.add(name)
+  name
+}
+
+// A member's number only takes it past names outside its group, so that the order within a group
+// never decides who gets a name. Call this in the order of the group's declarations.
+fn Names.choose_in(edit self, group: Group, wanted: Str, wording: Str, at: Size) -> Text {
+  claim if succeeds {
+    not (old @taken).has(result)
+      and @members.get(result) is some(member)
+      and member.group == group
+      and member.spelling == identifier(wanted)
+  }
+
+  spelling = identifier(wanted)
+  name = numbered(spelling, it => @taken.has(it) and @members.get(it)?.group != group)
+  if @members.get(name) is some(earlier) {
+    fail Problem {
+      at,
+      message: "{earlier.wording} and {wording} would both be `{name}` in the C",
+      notes: [Note { at: earlier.at, message: "this is the other one" }],
+    }
+  }
+
+  @taken.add(name)
+  @members[name] = Member { group, spelling, wording, at }
+  name
+}
+
+// The first of `base`, `base_2`, `base_3` and so on that isn't in the way.
+fn numbered(base: Str, is_in_the_way: fn(Str) -> Bool) -> Text {
+  claim not is_in_the_way(result)
+  claim result == base or is_in_the_way(base)
+
+  var name = Text(base), number = 1
+  while is_in_the_way(name) {
     number += 1
     name = "{base}_{number}"
   }
 
-  @taken.add(name)
   name
 }
 

@@ -6,9 +6,10 @@ test "a name becomes plain lower-case ASCII, and starts with a letter" {
   expect identifier("ω") == "v" and identifier("β1") == "v1"
 }
 
-test "names that C would confuse are numbered" {
-  function = compile("block b(T: int, t: int, long: int, b_step: int) -> (next: int) \{ next = t }")
-  expect Names.of(function, ["step"]).signals == ["t", "t_2", "long_2", "b_step_2", "next_2"]
+test "a name that meets a reserved one, or one outside its group, is numbered" {
+  function =
+    compile("block b(T: int, long: int, b_step: int) -> (t: int, next: int) \{ t = T; next = t }")
+  expect Names.of(function, ["step"]).signals == ["t", "long_2", "b_step_2", "t_2", "next_2"]
 }
 
 test "a local signal doesn't take the name of an output's flag" {

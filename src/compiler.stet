@@ -60,6 +60,7 @@ fn translate(network: Network) -> Function {
     uses: network.uses.map(it => BlockUse { caller: it.caller, rate: timing.scopes[it.scope] }),
     signals: List.filled_by(types.size, index => Signal {
       name: network.signals[index].name,
+      at: network.signals[index].at,
       kind: types[index],
       owner: network.signals[index].owner,
       role: network.signals[index].role,

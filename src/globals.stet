@@ -18,7 +18,12 @@ pub fn Globals.of(take file: File) -> Globals {
     if globals.types.has(modes.name.text) { fail already_taken(modes.name) }
 
     globals.types[modes.name.text] = :mode(family)
-    globals.modes.push(Modes { name: modes.name.text, cases: modes.cases.map(it => copy it.text) })
+    globals.modes.push(Modes {
+      name: modes.name.text,
+      cases: modes.cases.map(it => copy it.text),
+      offsets: modes.cases.map(it => it.at),
+    })
+
     for case, name in modes.cases { globals.add_value(name, :mode(family, case)) }
   }
 

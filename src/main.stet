@@ -52,25 +52,31 @@ fn report(exit_code: u8, message: Str) -> u8 {
 }
 
 fn perform(options: Options) {
-  match options.command {
-    :check(equations) => print(summary(load(equations, options.block)))
-    :compile(equations) => print(c_file(load(equations, options.block)))
-    :run(equations, readings, run_options) =>
-      run(load(equations, options.block), readings, run_options)
+  file = options.command.equations()
+  source = io.read_text(file.path())
+  {
+    function = compile(source, options.block)
+    match options.command {
+      :check(_) => print(summary(function))
+      :compile(_) => print(c_file(function))
+      :run(_, readings, run_options) => run(function, readings, run_options)
+    }
+  } catch e {
+    match e {
+      Problem(problem) => fail Failure.bad_equations(problem.report("{file.path()}", source))
+      UnknownBlock(unknown) => fail Failure.bad_request("there's no block `{unknown.name}`")
+      else => fail e
+    }
+  }
+}
+
+fn Action.equations(self) -> read cli.File {
+  match self {
+    :check(file) | :compile(file) | :run(file, _, _) => file
   }
 }
 
 fn print(text: Str) { io.with_stdout(add => add(text)) }
-
-fn load(file: cli.File, block: Str?) -> Function {
-  source = io.read_text(file.path())
-  compile(source, block) catch e {
-    match e {
-      Problem(problem) => fail Failure.bad_equations(problem.report("{file.path()}", source))
-      UnknownBlock(unknown) => fail Failure.bad_request("there's no block `{unknown.name}`")
-    }
-  }
-}
 
 // Rows are printed as they're read, so a table can be any length.
 fn run(function: Function, readings: cli.FileOrDash, options: RunOptions) {

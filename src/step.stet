@@ -29,6 +29,7 @@ pub data BlockUse { caller: Size? = none, rate: Rate = Rate {} }
 
 pub data Signal {
   name: Text,
+  at: Size = 0,  // The byte offset of its declaration in the source.
   kind: Type,
   owner: Size = 0,  // The use that it belongs to.
   role: Role = :local,

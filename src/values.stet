@@ -1,7 +1,8 @@
 // The values that a signal can carry, and their types.
 
-// A declaration such as `modes State = parked | running`.
-pub data Modes { name: Text, cases: List<Text> } where cases.size > 0
+// A declaration such as `modes State = parked | running`, with each case's offset in the source.
+pub data Modes { name: Text, cases: List<Text>, offsets: List<Size> }
+  where cases.size > 0 and offsets.size == cases.size
 
 // A mode's `family` is the position of its declaration among the file's Modes.
 pub type Type = bool | int | real | mode(family: Int)
@@ -94,7 +95,7 @@ test "an int fits a real, and nothing else fits another type" {
 }
 
 test "values are spelled as a table shows them" {
-  modes = [Modes { name: "State", cases: ["parked", "running"] }]
+  modes = [Modes { name: "State", cases: ["parked", "running"], offsets: [14, 23] }]
   expect Value.mode(0, 1).spelling(modes) == "running"
   expect Value.real(0.1).spelling(modes) == "0.1" and Value.real(-0.0).spelling(modes) == "0"
 }

@@ -24,9 +24,9 @@ const turbine: Str = embed "../examples/turbine.sig"
 const awkward: List<Text> = [
   """
     modes inputs = step | fail | NAN
-    block int(double: real, in: bool, I: int when in, i: int, año: inputs) -> (out: real?, has_out: bool, fault: inputs) \{
-      sqrt = sqrt(abs(double)); memory = prev(memory, I) + (i when in)
-      out = sqrt + memory when in; has_out = año != NAN; fault = prev(año, fail)
+    block int(double: real, in: bool, I: int when in, has_out: int, año: inputs) -> (out: real?, i: bool, fault: inputs) \{
+      sqrt = sqrt(abs(double)); memory = prev(memory, I) + (has_out when in)
+      out = sqrt + memory when in; i = año != NAN; fault = prev(año, fail)
     }
     """,
   "block none() -> (y: int) \{ y = -9223372036854775807 - 1; unused = 1 }",
