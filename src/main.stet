@@ -33,6 +33,11 @@ RunOptions is cli.Cli { show as "--show SIGNAL", keep as "--keep COLUMN" }
 type Failure = bad_equations(Text) | bad_request(Text) | bad_row(Text)
 
 fn main() -> u8 {
+  // These codes say that all that was printed got written, which `with_stdout` only confirms by
+  // returning.
+  claim if result == 0 or result == 3 { io.with_stdout never failed }
+  claim never uses Stdout except [io.with_stdout, cli.read, cli.report]
+
   options = cli.read<Options>("sigstep") catch e { return cli.report(e) }
   perform(options) catch failure {
     return match failure {

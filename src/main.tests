@@ -1,4 +1,5 @@
 // These tests run the real main on a simulated machine.
+import system { FakeDisk, FakeEnv, FakeStdin, FakeStdout }
 import server/scenarios { CommandResult, run_command, start_command }
 
 const turbine: [u8] = embed "../examples/turbine.sig"
@@ -273,4 +274,39 @@ test "only the controller's own header has to suit the C" with scenarios {
     expect compiled(equations).exit_code == 0
     expect run_command("compile a.sig --block inner").exit_code == 1
   })
+}
+
+shared type FakeStderr { text: Text = "" }
+
+FakeStderr is Stderr {
+  fn write(edit self, bytes: [u8]) -> Stderr.write {
+    @text.add(bytes.utf8_lossy())
+    :done
+  }
+}
+
+test "lost output is reported once and exits with 2, whatever else stops the run"
+    with Env = FakeEnv.new(),
+      Fs, Disk, FileInfo, FileControl = FakeDisk.new(),
+      Stdin = FakeStdin.new([]),
+      Stdout, Console = FakeStdout.new(),
+      Stderr = FakeStderr {} {
+  (ending, complaint) = each(
+    ("", ""),
+    ("0\n4\n", "divides by zero"),
+    ("many\n", "its cell has `many`"),
+    ("1,2\n", "the row has 2 cells"),
+    ("\n4\n", "the row is empty"),
+    ("\"4\n", "a quote isn't closed"),
+  )
+  (row_count, is_lost) = (each(0, 1, 3), each(false, true))
+  Fs.files["ratio.sig"] = copy ratio.bytes
+  Env.arguments = ["run", "ratio.sig", "-"]
+  Stdin.input = concat(["x\n", "2\n".repeat(row_count), ending])
+  Stdout.lost = is_lost
+
+  expect main() == if is_lost { 2 } else if ending == "" { 0 } else { 3 }
+  expect Stderr.text.count("standard output") == if is_lost { 1 } else { 0 }
+  expect Stderr.text.contains(complaint)
+  if not is_lost { expect Stdout.out == "y\n{"0.5\n".repeat(row_count)}".bytes }
 }
