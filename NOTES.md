@@ -18,6 +18,7 @@
    and never on its equations.
 8. In the C that `compile` prints, no input, output, flag or mode goes by a name that belongs to
    another in its group.
+9. When `run` exits 0 or 3, every row before the stop has been written.
 
 ## Other rules
 
@@ -58,6 +59,8 @@
 - In a table, a bool is `true`, `false` (in any case), `1` or `0`, and spaces around a cell are
   dropped. Blank lines are skipped, except between the rows of a table with one column, where one is
   a missing reading. With `--decimal-comma`, a real with a point is refused.
+- A run ends as soon as it finds that output was lost, so a bad row further on isn't reported. If a
+  refused row or an unreadable table stops it first, that's reported and then the loss.
 - Where names from different groups meet in the C, the modes choose first, then the inputs, then the
   outputs and their flags. A local signal never takes a name from any of them, and is never refused
   for its own.

@@ -13,7 +13,8 @@ Build it with `stet release -o out/sigstep`. Then:
 
 The controller is the file's last block, or the one that `--block NAME` names. The exit code is 1
 for a mistake in the equations, 2 for a wrong command, an unreadable file or output that can't be
-written, and 3 for a refused row.
+written, and 3 for a refused row. If a row is refused and the rows before it can't be written, both
+are reported, and the code is 2.
 
 ## The language
 
@@ -125,6 +126,9 @@ signal's ticks, but its listing of the saves is only tested. So is the fact that
 **Proved of the C's names:** in the table of names that the C is printed from, no member of a group has
 the plain spelling of another, or a name that was already taken. That each input, output, flag and mode
 is entered in its group, and printed under that name, is only tested.
+
+**Proved of the exit code:** it's never 0 or 3 if the library that writes standard output has reported a
+loss. That every row is handed to that library is only tested.
 
 **Where the proofs stop**
 - They take the compiler's word for each signal's rate, for the use that it belongs to, and for when

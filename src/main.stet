@@ -42,13 +42,19 @@ fn main() -> u8 {
   perform(options) catch failure {
     return match failure {
       io.Error(e) => report(2, "sigstep: {e}")
-      Failure(:bad_equations(message)) => report(1, message)
-      Failure(:bad_request(message)) => report(2, "sigstep: {message}")
-      Failure(:bad_row(message)) => report(3, message)
+      Failure(it) => it.report()
     }
   }
 
   0
+}
+
+fn Failure.report(self) -> u8 {
+  match self {
+    :bad_equations(message) => report(1, message)
+    :bad_request(message) => report(2, "sigstep: {message}")
+    :bad_row(message) => report(3, message)
+  }
 }
 
 fn report(exit_code: u8, message: Str) -> u8 {
@@ -100,12 +106,30 @@ fn run(function: Function, readings: cli.FileOrDash, options: RunOptions) {
     decimal_comma: options.decimal_comma,
   }
 
-  var replay = Replay.new(function, layout)
+  // `with_stdout` doesn't look for lost output if its closure fails, so a failure waits in `stop`.
+  var replay = Replay.new(function, layout), stop: Failure? = none
   io.with_stdout(add => {
-    io.reader_or_stdin(readings.path()).each_line(line => add(replay.add_line(line)))
-    replay.finish()
-  }) catch TableProblem(problem) {
-    name = if readings.path() is some(path) { "{path}" } else { "standard input" }
-    fail Failure.bad_row("{name}:{problem.line}: {problem.message}")
+    {
+      io.reader_or_stdin(readings.path()).each_line(line => {
+        add(replay.add_line(line)) catch io.Error(_) { fail OutputLost {} }
+      })
+
+      replay.finish()
+    } catch e {
+      name = if readings.path() is some(path) { "{path}" } else { "standard input" }
+      stop = match e {
+        TableProblem(problem) => :bad_row("{name}:{problem.line}: {problem.message}")
+        io.Error(unreadable) => :bad_request("{unreadable}")
+        OutputLost(_) => none
+      }
+    }
+  }) catch lost {
+    if stop is some(failure) { _ = failure.report() }
+    fail lost
   }
+
+  if stop is some(failure) { fail failure }
 }
+
+// Ends the reading of a table. `with_stdout` then fails with the reason.
+data OutputLost {}

@@ -310,3 +310,17 @@ test "lost output is reported once and exits with 2, whatever else stops the run
   expect Stderr.text.contains(complaint)
   if not is_lost { expect Stdout.out == "y\n{"0.5\n".repeat(row_count)}".bytes }
 }
+
+test "a table that can't be read doesn't hide lost output"
+    with Env = FakeEnv.new(),
+      Fs, Disk, FileInfo, FileControl = FakeDisk.new(),
+      Stdin = FakeStdin.new("x\n2\n"),
+      Stdout, Console = FakeStdout { lost: true },
+      Stderr = FakeStderr {} {
+  Fs.files["ratio.sig"] = copy ratio.bytes
+  Env.arguments = ["run", "ratio.sig", "-"]
+  Stdin.read_into.answer_next(:failed(:denied))
+  expect main() == 2
+  expect Stderr.text.lines().map(line => Text(line.split('"').get(1) else ""))
+    == ["standard input", "standard output"]
+}

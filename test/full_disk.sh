@@ -19,3 +19,9 @@ code=0
 "$PROGRAM" run a.sig table.csv > /dev/full 2> found || code=$?
 echo "exit $code" >> found
 diff wanted found
+
+# Once output is lost the run ends, however long the table is, and says so once.
+code=0
+{ echo n; yes 5; } | "$PROGRAM" run a.sig - > /dev/full 2> found || code=$?
+echo "exit $code" >> found
+tail -n 2 wanted | diff - found
