@@ -2,8 +2,7 @@
 
 ## Open questions about the spec
 
-- **Are tables always UTF-8?** One in Windows-1252 is refused at its first accent, even in a column
-  that isn't used.
+None.
 
 ## Rules that must always hold
 

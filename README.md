@@ -74,6 +74,9 @@ standard input. An absent input's cell is ignored, and an absent output's is lef
 `--decimal-comma` reads and writes `1,5;2,5`, as a Spanish spreadsheet does. The run stops at a
 missing reading, an overflow, a division by zero or the square root of a negative number.
 
+A table has to be UTF-8, so save it as "CSV UTF-8", which a Spanish spreadsheet doesn't by default.
+One in Windows-1252 is refused at its first accent, even in a column that isn't used.
+
 ## The C
 
 It's one C99 file to include in your firmware, which allocates nothing. Link it with `-lm`. To get
@@ -157,4 +160,4 @@ loss. That every row is handed to that library is only tested.
 - Parsing, types, grouping and reading tables. That includes refusing an int that's too large in a
   literal or a reading.
 
-src/compiler.stet lists the passes in order, and NOTES.md has the decisions that the spec left open.
+src/compiler.stet lists the passes in order, and NOTES.md has the rules that the spec left open.

@@ -84,6 +84,27 @@ test "a refused row ends the run, after the rows before it" with scenarios {
   })
 }
 
+test "a table that isn't UTF-8 is refused, with how to save it" with scenarios {
+  // These have an ñ from Windows-1252, except the last, which is UTF-16.
+  (input, line, stdout) = each(
+    (concat(["x,a", [0xf1], "o\n2,1\n"]), 1, ""),
+    (concat(["x,note\n2,\n4,a", [0xf1], "o"]), 3, "y\n0.5\n"),
+    (concat(["x,note\n2,\"one\na", [0xf1], "o\"\n"]), 2, "y\n"),
+    (concat([[0xff, 0xfe], "x\0\r\0\n\0"]), 1, ""),
+  )
+  stderr = "standard input:{line}: the data isn't valid UTF-8, so save the table as \"CSV UTF-8\"\n"
+  with_tool(() => {
+    expect run_command("run ratio.sig -", input) == CommandResult { exit_code: 3, stdout, stderr }
+  })
+}
+
+test "a table that a spreadsheet saved as CSV UTF-8 is read" with scenarios {
+  with_tool(() => {
+    expect run_command("run ratio.sig - --keep año", input: "\u{feff}x,año\r\n2,2027\r\n")
+      == CommandResult { stdout: "año,y\n2027,0.5\n" }
+  })
+}
+
 test "something that isn't there exits with 2" with scenarios {
   with_tool(() => {
     expect run_command("run ratio.sig none.csv")

@@ -41,7 +41,7 @@ pub fn Replay.new(function: Function, take layout: Layout) -> Replay {
 // Takes the table's next line, and returns the text to print for it.
 pub fn Replay.add_line(edit self, line: [u8]) -> Text {
   match @reader.add_line(line) {
-    :invalid(reason) => fail @problem("{reason.message()}")
+    :invalid(reason) => fail @problem(explain_damage(reason))
     :need_input => if @columns is not none and not @reader.is_mid_row() {
       @first_blank_line = @first_blank_line else @reader.line
     }
@@ -52,7 +52,7 @@ pub fn Replay.add_line(edit self, line: [u8]) -> Text {
 }
 
 pub fn Replay.finish(edit self) {
-  if @reader.end() is :invalid(reason) { fail @problem("{reason.message()}") }
+  if @reader.end() is :invalid(reason) { fail @problem(explain_damage(reason)) }
   if @columns is none {
     fail TableProblem { line: 1, message: "the table has no header" }
   }
@@ -142,6 +142,12 @@ fn Replay.explain(self, stop: Stop, columns: Columns) -> Text {
       "`{signal.name}` needs {signal.kind.spelling(@function.modes)}, but its cell has `{cell}`"
     }
   }
+}
+
+// A Spanish spreadsheet saves CSV in Windows-1252 unless it's told not to.
+fn explain_damage(reason: csv.ErrorKind) -> Text {
+  advice = if reason is :invalid_utf8 { ", so save the table as \"CSV UTF-8\"" } else { "" }
+  "{reason.message()}{advice}"
 }
 
 fn Replay.problem(self, take message: Text) -> TableProblem {
