@@ -92,11 +92,11 @@ the numbers that `run` does, build it with `-ffp-contract=off` and without `-ffa
 the memory nor the outputs have changed. Every output that's declared with `?` has a flag, like
 `has_report`. If the output exists on every tick, its flag is true after each successful one.
 
-**Names** in the C are lower-case ASCII, so `Año` is `ano`, `Δp` is `p` and `ω` is `v`. There are three
-groups of them: the controller's inputs, its outputs together with their flags, and the file's modes.
-A name that meets a reserved word, or a name outside its group, gets a number, so `long` is `long_2`.
-If two in one group would be alike, as with `T, t` or `long, long_2`, `compile` reports a mistake, and
-you have to rename one. `check` and `run` accept them.
+**Names** in the C are lower-case ASCII, so `Año` is `ano`, `Δp` is `p` and `ω` is `v`. There are
+three groups of them: the controller's inputs, its outputs together with their flags, and the file's
+modes. A name that meets a reserved word, or a name outside its group, gets a number, so `long` is
+`long_2`. If two in one group would be alike, as with `T, t` or `long, long_2`, `compile` reports a
+mistake, and you have to rename one. `check` and `run` accept them.
 
     ctl.sig:1:20: the input `ω` and the input `v` would both be `v` in the C
 
@@ -126,12 +126,13 @@ signal's ticks, but its listing of the saves is only tested. So is the fact that
   answer, or a fault just when it doesn't fit or the divisor is 0. `floor` of a real rounds down, and
   faults just when that doesn't fit. That each is given the right operands is only tested.
 
-**Proved of the C's names:** in the table of names that the C is printed from, no member of a group has
-the plain spelling of another, or a name that was already taken. That each input, output, flag and mode
-is entered in its group, and printed under that name, is only tested.
+**Proved of the C's names:** in the table of names that the C is printed from, no member of a group
+goes by the plain spelling of another in that group, or by a name that was already taken. How a name
+is spelled is only tested. So is the fact that each input, output, flag and mode is entered in its
+group, and printed under that name.
 
-**Proved of the exit code:** it's never 0 or 3 if the library that writes standard output has reported a
-loss. That every row is handed to that library is only tested.
+**Proved of the exit code:** it's never 0 or 3 if the library that writes standard output has
+reported a loss. That every row is handed to that library is only tested.
 
 **Where the proofs stop**
 - They take the compiler's word for each signal's rate, for the use that it belongs to, and for when
