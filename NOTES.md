@@ -7,7 +7,7 @@ None.
 ## Rules that must always hold
 
 1. A signal is never read on a tick when it is absent.
-2. A paused block keeps its memory unchanged.
+2. A paused block keeps its memory unchanged, even on a tick when a section around it restarts.
 3. Each use of a block has its own memory.
 4. A feedback loop without a delay is rejected, with its path.
 5. The step function computes what my equations say, in whatever order I wrote them, and the C
@@ -18,15 +18,28 @@ None.
 8. In the C that `compile` prints, no input, output, flag or mode goes by a name that belongs to
    another in its group.
 9. When `run` exits 0 or 3, every row before the stop has been written.
+10. From a restart on, each block used in the section gives just what a new use of it would give for
+    the same arguments.
+11. A restart never changes a signal's rate, or the past that's seen from outside its section.
 
 ## Other rules
 
 - `prev` belongs to the signal: `prev(x, 0)` is x on the last tick when x existed, wherever it's
   read. So a section's own signals and blocks freeze while it's paused, but `prev(wind, 0)` of a
   signal from outside the section is still the wind one tick ago.
-- A paused block resumes where it stopped. There is no way to reset one.
+- A paused block resumes where it stopped, unless a section around it has restarted since, by
+  `restart on` or `afresh`. A restart that waits for a paused block is in its caller's memory.
+- Only `else when` continues a chain. In `else { when c afresh { … } }` the inner `when` is a chain of
+  its own, which is paused, and not left, while the `else` doesn't run.
+- An `afresh` section isn't left on a tick when its own condition is false, if the chain then stops at
+  a later condition that's absent.
+- `restart on c` is accepted where the signal c never exists, and never restarts. A formula that reads
+  c there is a mistake, as in any equation.
+- `restart on prev(n, 0) > 9 { when x > 0 { n = … } }` is accepted, although the section decides
+  whether the condition exists. It's a loop if deciding that takes a past that the restart forgets.
 - The step function is printed in C99.
 - A fault, such as a division by zero or an overflow, refuses the tick, which then changes nothing.
+  It causes no restart, leaves no section, and uses up no restart that's waiting.
 - An int that stands for a real becomes the nearest double, so
   `9007199254740993 > 9007199254740992.0` is false. That only matters past 2^53. It happens beside a
   real, and in `/` and `sqrt`, but not in `floor`.
