@@ -6,7 +6,7 @@ import ./network { BlockUse, Equation, Expr, Form, Mention, Network, Scope, Sign
 import ./problems { Problem }
 import ./rates { Condition }
 import ./step { Role }
-import ./syntax { Block, Name, Statement }
+import ./syntax { Arm, Block, Name, Section, Statement }
 
 type Inliner {
   globals: read Globals,
@@ -136,9 +136,9 @@ fn Inliner.declare_targets(
           _ = @declare(edit instance, target, :local, none)
         }
       }
-      :section(_, body, otherwise) => {
-        @declare_targets(edit instance, block, body)
-        @declare_targets(edit instance, block, otherwise)
+      :chain(arms, otherwise) => {
+        for arm in arms { @declare_targets(edit instance, block, arm.section.body) }
+        @declare_targets(edit instance, block, otherwise.body)
       }
     }
   }
@@ -159,15 +159,26 @@ fn Inliner.add_statements(
           @add_equation(target.at, signal, values[index], scope)
         }
       }
-      :section(condition, body, otherwise) => {
-        taken = @test_of(edit instance, condition, scope)
-        @add_statements(edit instance, body, @add_scope(:section(scope, taken)))
-        if not otherwise.is_empty() {
-          @add_statements(edit instance, otherwise, @add_scope(:section(scope, taken.negated())))
-        }
-      }
+      :chain(arms, otherwise) => @add_chain(edit instance, arms, otherwise, scope)
     }
   }
+}
+
+fn Inliner.add_chain(
+  edit self,
+  edit instance: Instance,
+  arms: [Arm],
+  otherwise: Section,
+  scope: Size,
+) {
+  var rest = scope  // This runs when all the conditions so far are false.
+  for arm in arms {
+    taken = @test_of(edit instance, arm.condition, rest)
+    @add_statements(edit instance, arm.section.body, @add_scope(:section(rest, taken)))
+    rest = @add_scope(:section(rest, taken.negated()))
+  }
+
+  @add_statements(edit instance, otherwise.body, rest)
 }
 
 // Translates an expression that has to give `count` values. Only a block can give several.

@@ -1,7 +1,7 @@
 // Reads the source into a syntax tree, by recursive descent.
 import ./operators { Operator }
 import ./problems { Problem }
-import ./syntax { Block, Constant, Expr, File, Input, Modes, Name, Output, Statement }
+import ./syntax { Arm, Block, Constant, Expr, File, Input, Modes, Name, Output, Section, Statement }
 import ./tokens { Token, tokenize }
 
 type Parser { tokens: List<Token>, next: Size = 0 }
@@ -62,7 +62,7 @@ fn Parser.body(edit self) -> List<Statement> {
   @require_next("\{")
   var statements = List<Statement>()
   while not @eat("}") {
-    statements.push(if @eat("when") { @section() } else { @equation() })
+    statements.push(if @eat("when") { @chain() } else { @equation() })
     if not (@eat(";") or @peek().starts_line or @is_next("}")) {
       fail @expected("the end of the line")
     }
@@ -71,13 +71,17 @@ fn Parser.body(edit self) -> List<Statement> {
   statements
 }
 
-fn Parser.section(edit self) -> Statement {
-  condition = @binary(0)
-  body = @body()
-  if not @eat("else") { return :section(condition, body, []) }
-
-  :section(condition, body, if @eat("when") { [@section()] } else { @body() })
+fn Parser.chain(edit self) -> Statement {
+  var arms = List<Arm>()
+  loop {
+    condition = @binary(0)
+    arms.push(Arm { condition, section: @section() })
+    if not @eat("else") { return :chain(arms, Section {}) }
+    if not @eat("when") { return :chain(arms, @section()) }
+  }
 }
+
+fn Parser.section(edit self) -> Section { Section { body: @body() } }
 
 fn Parser.equation(edit self) -> Statement {
   if @peek().kind is not :name { fail @expected("an equation, a `when` section or `}`") }

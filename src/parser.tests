@@ -39,7 +39,17 @@ test "a `when` at the start of a line begins a section" {
   expect file.modes[0].cases.size == 2
   expect block.inputs[1].condition is some(condition) and shape(condition) == "(is s on)"
   expect block.outputs.map(output => output.may_be_absent) == [false, true]
-  expect block.body is [:equation([_, _], _), :section(_, [_, _], [:section(_, [_], [])])]
+  expect block.body is [:equation([_, _], _), :chain(arms, Section { body: [], .. })]
+    and arms.map(arm => arm.section.body.size) == [2, 1]
+}
+
+fn statements(text: Str) -> List<Statement> {
+  parse("block b() -> (y: int) \{ {text} }").blocks[0].body
+}
+
+test "a `when` inside the braces of an `else` begins another chain" {
+  expect statements("when a \{} else \{ when b \{} }")
+    is [:chain([_], Section { body: [:chain([_], _)], .. })]
 }
 
 test "a syntax error says what was expected" {

@@ -13,10 +13,13 @@ pub data Block { name: Name, inputs: List<Input>, outputs: List<Output>, body: L
 pub data Input { name: Name, type_name: Name, condition: Expr? }
 pub data Output { name: Name, type_name: Name, may_be_absent: Bool }
 
-// An `else when` is a section by itself in `otherwise`.
+// A chain has an arm for its `when` and for each `else when`. With no `else`, `otherwise` is empty.
 pub type Statement =
   | equation(targets: List<Name>, value: Expr)
-  | section(condition: Expr, body: List<Statement>, otherwise: List<Statement>)
+  | chain(arms: List<Arm>, otherwise: Section)
+
+pub data Arm { condition: Expr, section: Section }
+pub data Section { body: List<Statement> = [] }
 
 pub data Expr { at: Size, form: Form }
 
