@@ -2,7 +2,7 @@
 // have no delay.
 import graph
 import ./loop_paths { loop_problem }
-import ./network { Network }
+import ./network { Mention, Network }
 import ./rates { Rate }
 import ./timing { Timing }
 
@@ -11,19 +11,23 @@ data Read { signal: Size, under: Rate }
 
 // Refuses a loop among the signals that the equations read and test. Their rates can't show all of
 // these, since a rate skips the copies of a condition, and any test that always passes.
+//
+// A restart's condition counts for everything in its section, whether that has a past or not.
 pub fn check_written_loops(network: Network, timing: Timing) {
   needs = List.filled_by(network.equations.size, equation => {
-    sources(written_reads(equation, network, timing), network, timing)
+    sources(written_reads(equation, network.mentions(equation), timing), network, timing)
   })
 
   refuse_loop(needs, network, timing)
 }
 
 // For each equation, lists the equations whose results it needs on the same tick. That includes the
-// conditions of the inferred rates, which can close more loops.
+// conditions of the inferred rates, which can close more loops. Here only the equations that
+// forget wait for a restart, so the others may decide whether its condition exists.
 pub fn find_needs(network: Network, timing: Timing) -> List<List<Int>> {
   needs = List.filled_by(network.equations.size, equation => {
-    reads = written_reads(equation, network, timing) + rate_reads(equation, network, timing)
+    mentions = network.mentions(equation).filter(mention => mention.manner is not :restarting)
+    reads = written_reads(equation, mentions, timing) + rate_reads(equation, network, timing)
     sources(reads, network, timing)
   })
 
@@ -50,8 +54,8 @@ fn sources(reads: [Read], network: Network, timing: Timing) -> List<Int> {
   needed.keys()
 }
 
-fn written_reads(equation: Size, network: Network, timing: Timing) -> List<Read> {
-  network.mentions(equation)
+fn written_reads(equation: Size, mentions: [Mention], timing: Timing) -> List<Read> {
+  mentions
     .filter(mention => mention.manner is not :previous)
     .map(mention => Read { signal: mention.signal, under: timing.equations[equation] })
 }

@@ -70,6 +70,21 @@ test "signals may feed each other in opposite directions in different modes" {
   expect loop_in("when a \{ y = z; z = y } else \{ z = y; y = 2 }") == "y -> z -> y"
 }
 
+test "a restart's condition can't need anything that's computed in its section" {
+  expect loop_in("full = y >= 10; restart on full \{ y = {each("prev(y, 0) + n", "n")} }")
+    == "y -> full -> y"
+  expect loop_in("restart on d \{ d = a; y = 1 }") == "d -> d"
+  expect loop_in("restart on hold(y, 0) > 9 \{ when a \{ y = 1 } }") == "y -> condition@5 -> y"
+  expect loop_in("restart on prev(y, 0) > 9 \{ y = sum(n) }") == "accepted"
+}
+
+test "a section may decide whether its restart's condition exists, but not by what it forgets" {
+  start = "c = prev(y, 0) > 9; restart on c \{ when d \{ y = sum(n) }"
+  expect loop_in("{start}; d = {each("n > 0", "prev(a, true)")} }") == "accepted"
+  expect loop_in("{start}; d = not prev(d, false) }") == "y -> c -> d -> y"
+  expect loop_in("{start}; d = sum(n) > 0 }") == "y -> c -> sum#2.total -> d -> y"
+}
+
 type Node = Int where 0 <= it <= 4
 data Wire { from: Node, to: Node, is_delayed: Bool }
 

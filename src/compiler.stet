@@ -10,6 +10,7 @@ import ./network { Network }
 import ./parser { parse }
 import ./presence { check_presence }
 import ./problems { Problem }
+import ./restarts { wire_restarts }
 import ./soundness { is_sound }
 import ./step { BlockUse, Function, Signal }
 import ./timing { Timing }
@@ -33,27 +34,30 @@ pub fn compile(source: Str, block_name: Str? = none) -> Function {
   blocks.sort_by(block => block.used_blocks.size)
   var controller: Function? = none
   for block in take blocks {
-    translated = translate(block.network)
+    translated = translate(block.network, lines)
     if translated.name == name { controller = translated }
   }
 
   controller else panic("the block is in the file")
 }
 
-fn translate(network: Network) -> Function {
+fn translate(take written: Network, lines: scan.LineIndex) -> Function {
   claim if succeeds { passes_audit(result) }
 
-  inferred = infer_types(network)
-  timing = Timing.of(network)
-  wording = Wording.of(network, inferred, timing)
+  var inferred = infer_types(written), timing = Timing.of(written)
 
   // A written loop can make rates clash, and rates that clash can make a loop of their own.
-  check_written_loops(network, timing)
-  check_presence(network, timing, wording)
+  check_written_loops(written, timing)
+  check_presence(written, timing, Wording.of(written, inferred, timing))
+
+  network = wire_restarts(written, timing, lines)
+  inferred.append(network.signals[inferred.size..].map(signal => signal.declared))
+  timing.extend(network)
   needs = find_needs(network, timing)
 
   types = inferred.map(kind => kind else panic("only a loop leaves a type unknown"))
   lowered = lower(network, types, timing)
+  wording = Wording.of(network, inferred, timing)
   function = Function {
     name: network.name,
     modes: network.modes,

@@ -1,22 +1,5 @@
-import ./fixtures { network_of, refusal_of, with_body }
+import ./fixtures { network_of, outputs, refusal_of, with_body }
 import ./machine { initial_memory, run_tick }
-import ./values { Value }
-
-// Runs the body for a tick for each letter, and lists y, with - where it's absent. The input `a` is
-// true for a T, n counts the ticks from 1, and `slow` is ten times n.
-fn outputs(body: Str, letters: Str) -> Text {
-  function = compile(with_body(body))
-  var memory = initial_memory(function), shown = List<Text>()
-  for index, letter in letters.bytes {
-    (a, n) = (letter == 'T', index + 1)
-    slow: Value? = if a { :int(10 * n) } else { none }
-    readings: List<Value?> = [:bool(a), :bool(true), :int(n), :real(0.5), :mode(0, 0), slow]
-    y = run_tick(function, edit memory, readings)[function.outputs[0]]
-    shown.push(y?.spelling([]) else "-")
-  }
-
-  shown.join(" ")
-}
 
 fn cell_count(body: Str) -> Int { compile(with_body(body)).cells.size }
 

@@ -3,9 +3,11 @@ import scan
 import ./compiler { UnknownBlock, compile }
 import ./globals { Globals }
 import ./inlining { inline_block }
+import ./machine { initial_memory, run_tick }
 import ./network { Network }
 import ./parser { parse }
 import ./problems { Problem }
+import ./values { Value }
 
 // A file whose last block has this body, some inputs of each kind, and the output y.
 pub fn with_body(body: Str) -> Text {
@@ -41,4 +43,20 @@ pub fn verdict_on(source: Str) -> Text {
   refusal_of(() => {
     _ = compile(source) catch UnknownBlock(_) { panic("no block was asked for") }
   })
+}
+
+// Runs the body for a tick for each letter, and lists y, with - where it's absent. The input `a` is
+// true for a T, n counts the ticks from 1, and `slow` is ten times n.
+pub fn outputs(body: Str, letters: Str) -> Text {
+  function = compile(with_body(body))
+  var memory = initial_memory(function), shown = List<Text>()
+  for index, letter in letters.bytes {
+    (a, n) = (letter == 'T', index + 1)
+    slow: Value? = if a { :int(10 * n) } else { none }
+    readings: List<Value?> = [:bool(a), :bool(true), :int(n), :real(0.5), :mode(0, 0), slow]
+    y = run_tick(function, edit memory, readings)[function.outputs[0]]
+    shown.push(y?.spelling([]) else "-")
+  }
+
+  shown.join(" ")
 }

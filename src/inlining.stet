@@ -72,7 +72,7 @@ fn Inliner.instantiate(
     block.outputs.map(output => @declare(edit instance, output.name, :output, output.type_name))
 
   scope = @add_scope(:block_use(caller, []))
-  @network.uses.push(BlockUse { caller: calling_use, scope })
+  @network.uses.push(BlockUse { caller: calling_use, scope, prefix, depth: @open_blocks.size - 1 })
   var pacing = List<Size>()
   for index, input in block.inputs {
     var pace = scope
@@ -140,6 +140,7 @@ fn Inliner.declare_targets(
         for arm in arms { @declare_targets(edit instance, block, arm.section.body) }
         @declare_targets(edit instance, block, otherwise.body)
       }
+      :restart(_, body) => @declare_targets(edit instance, block, body)
     }
   }
 }
@@ -160,6 +161,10 @@ fn Inliner.add_statements(
         }
       }
       :chain(arms, otherwise) => @add_chain(edit instance, arms, otherwise, scope)
+      :restart(condition, body) => {
+        tested = @test_of(edit instance, condition, scope)
+        @add_statements(edit instance, body, @add_scope(:restart(scope, tested)))
+      }
     }
   }
 }

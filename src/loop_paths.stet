@@ -18,6 +18,7 @@ pub fn loop_problem(cycle: [Int], network: Network, timing: Timing) -> Problem {
     flow.append(steps_between(equation, needed, network, timing))
   }
 
+  flow.retain(step => not network.equations[step.equation].carries_restart)
   flow.reverse()
   start = flow.find_min_by(step => network.equations[step.equation].target)
     else panic("a cycle isn't empty")

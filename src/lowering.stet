@@ -1,5 +1,5 @@
 // Turns each equation into statements, and allocates the memory that its delays need.
-import ./network { Network }
+import ./network { Equation, Network }
 import ./operators { Operator }
 import ./rates { Rate }
 import ./step { Cell, Content, Expr, Statement }
@@ -24,7 +24,8 @@ pub fn lower(network: Network, types: [Type], timing: Timing) -> Lowered {
   for index, equation in network.equations {
     if timing.equations[index].is_empty() { continue }
 
-    value = widened(lowerer.expr(equation.value, timing.equations[index]), types[equation.target])
+    formula = lowerer.expr(equation.value, equation, timing.equations[index])
+    value = widened(formula, types[equation.target])
     statements[index].push(:assign(equation.target, value, equation.line))
   }
 
@@ -38,49 +39,81 @@ pub fn lower(network: Network, types: [Type], timing: Timing) -> Lowered {
   Lowered { cells: lowerer.cells, statements }
 }
 
-// The expression is evaluated on the ticks of `rate`.
-fn Lowerer.expr(edit self, expr: network.Expr, rate: Rate) -> Expr {
+// The expression is a part of the equation, and is evaluated on the ticks of `rate`.
+fn Lowerer.expr(edit self, expr: network.Expr, equation: Equation, rate: Rate) -> Expr {
   match expr.form {
     :literal(value) => literal(value)
     :input(index) => Expr { kind: @types[@network.inputs[index]], form: :input(index) }
     :read(signal) => @read(signal)
-    :previous(signal, first) => @previous(signal, @expr(first, rate))
+    :previous(signal, first) => @previous(signal, @expr(first, equation, rate), equation, rate)
     :held(signal, first) => {
-      existing = @timing.signals[signal]
-      earlier = @previous(signal, @expr(first, rate))
-      if existing.excludes(rate) { return earlier }
-
-      untested = Rate { conditions: existing.conditions.filter(it => not rate.ensures(it)) }
-      now = widened(@read(signal), earlier.kind)
-      if untested.conditions.is_empty() { return now }
-
-      Expr { kind: earlier.kind, form: :choose_by_rate(untested, now, earlier) }
+      earlier = @previous(signal, @expr(first, equation, rate), equation, rate)
+      @by_presence(signal, widened(@read(signal), earlier.kind), earlier, rate)
     }
-    :apply(operator, operands) => applied(operator, operands.map(operand => @expr(operand, rate)))
+    :apply(operator, operands) =>
+      applied(operator, operands.map(operand => @expr(operand, equation, rate)))
     :is_one_of(value, _, allowed) => Expr {
       kind: :bool,
-      form: :is_one_of(@expr(value, rate), allowed),
+      form: :is_one_of(@expr(value, equation, rate), allowed),
     }
-    :choose(condition, if_true, if_false) =>
-      chosen(@expr(condition, rate), @expr(if_true, rate), @expr(if_false, rate))
-    :sample(value, _) => @expr(value, rate)
+    :choose(condition, if_true, if_false) => chosen(
+      @expr(condition, equation, rate),
+      @expr(if_true, equation, rate),
+      @expr(if_false, equation, rate),
+    )
+    :sample(value, _) => @expr(value, equation, rate)
+    :if_present(signal, if_so, if_not) => {
+      present = @expr(if_so, equation, rate.intersection(@timing.signals[signal]))
+      @by_presence(signal, present, @expr(if_not, equation, rate), rate)
+    }
   }
+}
+
+// Only tests what isn't already known on the ticks of `rate`.
+fn Lowerer.by_presence(
+  self,
+  signal: Size,
+  take if_so: Expr,
+  take if_not: Expr,
+  rate: Rate,
+) -> Expr {
+  existing = @timing.signals[signal]
+  if existing.excludes(rate) { return if_not }
+
+  untested = Rate { conditions: existing.conditions.filter(it => not rate.ensures(it)) }
+  if untested.conditions.is_empty() { return if_so }
+
+  Expr { kind: if_not.kind, form: :choose_by_rate(untested, if_so, if_not) }
 }
 
 fn Lowerer.read(self, signal: Size) -> Expr { Expr { kind: @types[signal], form: :read(signal) } }
 
 // A constant first value is just what the cell starts with. Any other takes a flag as well.
-fn Lowerer.previous(edit self, signal: Size, take first: Expr) -> Expr {
+fn Lowerer.previous(
+  edit self,
+  signal: Size,
+  take first: Expr,
+  equation: Equation,
+  rate: Rate,
+) -> Expr {
   kind = @types[signal]
-  if first.form is :literal(value) and value.kind().fits(kind) {
-    return @recall(signal, :last_value, value.widened(kind))
+  forgetting: Expr? = if equation.forgets.get(signal) is some(it) {
+    @expr(it, equation, rate)
+  } else {
+    none
   }
 
-  chosen(
-    @recall(signal, :has_existed, :bool(false)),
-    @recall(signal, :last_value, zero(kind)),
-    first,
-  )
+  if first.form is :literal(value) and value.kind().fits(kind) {
+    last = @recall(signal, :last_value, value.widened(kind))
+    return if forgetting is some(is_forgotten) { chosen(is_forgotten, first, last) } else { last }
+  }
+
+  var has_past = @recall(signal, :has_existed, :bool(false))
+  if forgetting is some(is_forgotten) {
+    has_past = applied(:both, [has_past, applied(:invert, [is_forgotten])])
+  }
+
+  chosen(has_past, @recall(signal, :last_value, zero(kind)), first)
 }
 
 // Delays of one signal that start alike share a cell.

@@ -17,7 +17,8 @@ pub data Network {
 }
 
 // The outermost block is the first use, and has no caller. Every other comes after its caller.
-pub data BlockUse { caller: Size?, scope: Size }
+// `prefix` and `depth` are those of its signals.
+pub data BlockUse { caller: Size?, scope: Size, prefix: Text, depth: Size }
 
 // An inlined signal's name says which use it belongs to, as in `low_pass#2.y`.
 pub data Signal {
@@ -39,6 +40,14 @@ pub type Scope =
   | top
   | section(parent: Size, test: Test)
   | block_use(parent: Size, arguments: List<Size>)  // It runs when these equations' values exist.
+  | restart(parent: Size, condition: Test)          // It runs whenever its parent does.
+
+pub fn Scope.parent(self) -> Size? {
+  match self {
+    :top => none
+    :section(parent, _) | :block_use(parent, _) | :restart(parent, _) => parent
+  }
+}
 
 // The condition of a section or a sample, and the type that its signal has to have.
 pub data Test { at: Size, kind: Type, condition: Condition }
@@ -51,8 +60,10 @@ pub data Equation {
   target: Size,
   value: Expr,
   scope: Size,
-  is_inlined: Bool,    // It's written inside a block that the outermost one uses.
-  pace: Size? = none,  // An input's equation runs just when this scope does.
+  is_inlined: Bool,                  // It's written inside a block that the outermost one uses.
+  pace: Size? = none,                // An input's equation runs just when this scope does.
+  forgets: Map<Size, Expr> = Map(),  // When its delays have to ignore each of these signals' past.
+  carries_restart: Bool = false,     // It isn't in the source, and was added by `wire_restarts`.
 }
 
 pub data Expr { at: Size, form: Form }
@@ -67,10 +78,11 @@ pub type Form =
   | is_one_of(Expr, family: Int, allowed: List<Bool>)
   | choose(test: Expr, if_true: Expr, if_false: Expr)
   | sample(Expr, Test)
+  | if_present(signal: Size, if_so: Expr, if_not: Expr)  // Only `wire_restarts` makes this.
 
 // A signal that an expression names, and what it does with it.
 pub data Mention { signal: Size, manner: Manner }
-pub type Manner = read | previous | held | tested
+pub type Manner = read | previous | held | tested | restarting
 
 pub fn Expr.mentions(self) -> List<Mention> {
   var mentions = List<Mention>()
@@ -104,6 +116,11 @@ fn Expr.add_mentions(self, edit mentions: List<Mention>) {
       mentions.push(Mention { signal: sampling.condition.signal, manner: :tested })
       value.add_mentions(edit mentions)
     }
+    :if_present(signal, if_so, if_not) => {
+      mentions.push(Mention { signal, manner: :held })
+      if_so.add_mentions(edit mentions)
+      if_not.add_mentions(edit mentions)
+    }
   }
 }
 
@@ -116,12 +133,15 @@ pub fn Expr.copied_signal(self) -> Size? {
   }
 }
 
-// What the equation's formula names, and what the sections around it test.
+// What the equation's formula names, what makes it forget, and what the sections around it test.
 pub fn Network.mentions(self, equation: Size) -> List<Mention> {
   var mentions = @equations[equation].value.mentions()
+  for _, is_forgotten in @equations[equation].forgets { is_forgotten.add_mentions(edit mentions) }
   for scope in @scopes_around(equation) {
     if @scopes[scope] is :section(_, tested) {
       mentions.push(Mention { signal: tested.condition.signal, manner: :tested })
+    } else if @scopes[scope] is :restart(_, tested) {
+      mentions.push(Mention { signal: tested.condition.signal, manner: :restarting })
     }
   }
 
@@ -131,7 +151,7 @@ pub fn Network.mentions(self, equation: Size) -> List<Mention> {
 // The scopes that have to run for the equation to, from the inside out.
 pub fn Network.scopes_around(self, equation: Size) -> List<Size> {
   var around = List<Size>(), scope = @equations[equation].pace else @equations[equation].scope
-  while @scopes[scope] is :section(parent, _) | :block_use(parent, _) {
+  while @scopes[scope].parent() is some(parent) {
     around.push(scope)
     scope = parent
   }

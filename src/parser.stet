@@ -62,13 +62,21 @@ fn Parser.body(edit self) -> List<Statement> {
   @require_next("\{")
   var statements = List<Statement>()
   while not @eat("}") {
-    statements.push(if @eat("when") { @chain() } else { @equation() })
+    statements.push(@statement())
     if not (@eat(";") or @peek().starts_line or @is_next("}")) {
       fail @expected("the end of the line")
     }
   }
 
   statements
+}
+
+fn Parser.statement(edit self) -> Statement {
+  if @eat("when") { return @chain() }
+  if not @eat_words("restart on") { return @equation() }
+
+  condition = @expression()
+  :restart(condition, @body())
 }
 
 fn Parser.chain(edit self) -> Statement {
@@ -204,6 +212,18 @@ fn Parser.eat(edit self, text: Str) -> Bool {
   if not @is_next(text) { return false }
 
   @next += 1
+  true
+}
+
+// These words aren't keywords, and are names anywhere else.
+fn Parser.eat_words(edit self, words: Str) -> Bool {
+  var next = @next
+  for word in words.words() {
+    if @tokens[next].text != word { return false }
+    next += 1
+  }
+
+  @next = next
   true
 }
 

@@ -61,3 +61,15 @@ test "a syntax error says what was expected" {
   expect refusal("block b() -> (y: int) \{ y = ")
     == "expected a value, but found the end of the file"
 }
+
+test "`restart` and `on` are names, except together at the start of a statement" {
+  expect statements("restart = on\non = restart\non, restart = f(on)")
+    is [:equation([_], _), :equation([_], _), :equation([_, _], _)]
+  expect statements("restart on on \{ restart = 1 }") is [:restart(condition, [_])]
+    and shape(condition) == "on"
+}
+
+test "a restart has no `else`" {
+  expect refusal("block b() -> (y: int) \{ restart on c \{} else \{} }")
+    == "expected the end of the line, but found `else`"
+}

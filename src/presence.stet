@@ -67,6 +67,7 @@ fn Checker.rate_of(self, expr: Expr, around: Rate) -> Rate? {
       sampled = @timing.passing(tested, around)
       @rate_of(value, sampled) else sampled
     }
+    :if_present(_, _, _) => panic("restarts are wired after this pass")
   }
 }
 

@@ -17,6 +17,7 @@ pub data Output { name: Name, type_name: Name, may_be_absent: Bool }
 pub type Statement =
   | equation(targets: List<Name>, value: Expr)
   | chain(arms: List<Arm>, otherwise: Section)
+  | restart(condition: Expr, body: List<Statement>)
 
 pub data Arm { condition: Expr, section: Section }
 pub data Section { body: List<Statement> = [] }

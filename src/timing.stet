@@ -10,7 +10,7 @@ pub type Timing {
   pub readonly signals: List<Rate>,
   pub readonly scopes: List<Rate>,
   pub readonly equations: List<Rate>,
-  pub readonly order: List<Int>,  // This has every signal, after those that it's made from.
+  pub readonly order: List<Int>,  // Each written signal, after those that it's made from.
   pub readonly originals: List<Size>,
 }
 
@@ -45,6 +45,22 @@ pub fn Timing.of(network: Network) -> Timing {
   timing
 }
 
+// Gives rates to the signals that have been added to the network since, which have one equation
+// each.
+pub fn Timing.extend(edit self, network: Network) {
+  // Wiring the restarts never changes a signal's rate.
+  claim every index, rate in old @signals { @signals.get(index) == rate }
+
+  for equation in network.equations[@equations.size..] {
+    @equations.push(@in_test_order(@equation_rate(equation)))
+  }
+
+  for signal in @signals.size..network.signals.size {
+    @signals.push(@equations[network.signals[signal].equations[0]])
+    @originals.push(signal)
+  }
+}
+
 fn needs(network: Network) -> List<List<Int>> {
   count = network.signals.size
   of_signals = network.signals.map(signal => {
@@ -63,6 +79,7 @@ fn needs(network: Network) -> List<List<Int>> {
     :section(parent, condition) => [count + parent, condition.condition.signal]
     :block_use(parent, arguments) =>
       [count + parent] + arguments.flat_map(argument => network.equations[argument].value.signals())
+    :restart(parent, _) => [count + parent]
   })
 
   of_signals + of_scopes
@@ -86,6 +103,7 @@ fn Timing.scope_rate(self, network: Network, scope: Int) -> Rate {
 
       rate
     }
+    :restart(parent, _) => @scopes[parent]
   }
 }
 
@@ -110,6 +128,7 @@ fn Timing.slowed_by(self, expr: Expr, take rate: Rate) -> Rate {
     :choose(condition, if_true, if_false) =>
       @slowed_by(if_false, @slowed_by(if_true, @slowed_by(condition, rate)))
     :sample(value, condition) => @slowed_by(value, @passing(condition, rate))
+    :if_present(_, _, _) => panic("restarts are wired after this pass")
   }
 }
 

@@ -18,7 +18,7 @@ pub fn infer_types(network: Network) -> List<Type?> {
 
   for signal in order { typer.check_equations(signal) }
   for scope in network.scopes {
-    if scope is :section(_, condition) { typer.check_test(condition) }
+    if scope is :section(_, condition) | :restart(_, condition) { typer.check_test(condition) }
   }
 
   typer.types
@@ -90,6 +90,7 @@ fn Typer.type_of(self, expr: Expr) -> Type? {
       @check_test(condition)
       @type_of(value)
     }
+    :if_present(_, _, _) => panic("restarts are wired after this pass")
   }
 }
 

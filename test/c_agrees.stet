@@ -37,6 +37,13 @@ const awkward: List<Text> = [
       slow = m when a; z = hold(slow, low) is low == a
     }
     """,
+  """
+    modes M = off | on
+    block f(restart_3: bool, m: M) -> (y: int, z: int) \{
+      restart on m is off | on \{ y = prev(y, 0) + 1 }
+      restart on not m is off | on \{ z = prev(z, 0) + 1 }
+    }
+    """,
 ]
 
 // Each is tried on ints, on reals and on one of each.

@@ -1,0 +1,67 @@
+import ./compiler { compile }
+import ./fixtures { outputs, verdict_on, with_body }
+
+const count = "y = prev(y, 0) + 1"
+
+test "a section forgets its own signals, already on the tick of the restart" {
+  expect outputs("restart on a \{ {each(count, "y = sum(1)")} }", "FFTFTT") == "1 2 1 2 1 1"
+  expect outputs("restart on a \{ y = prev(y, 10 * n) + 1 }", "FFTF") == "11 12 31 32"
+  expect outputs("restart on a \{ y = prev(sum(1), -1) }", "FFFTF") == "-1 1 2 -1 1"
+  expect outputs("restart on a \{ k = n; y = sum(prev(k, 0)) }", "FFTF") == "0 1 0 3"
+}
+
+test "a signal from outside keeps its past, and so does one with an equation outside" {
+  expect outputs("restart on a \{ y = prev(n, 0) }", "FTT") == "0 1 2"
+  expect outputs("restart on a \{ y = sum(prev(n, 0)) }", "FFT") == "0 1 2"
+  expect outputs("when n > 1 \{ restart on a \{ {count} } } else \{ y = 7 }", "FTT") == "7 8 9"
+}
+
+test "a delay outside the section sees the whole past, and the condition is outside" {
+  expect outputs("restart on a \{ k = sum(1) }; y = prev(k, 0)", "FFTF") == "0 1 2 1"
+  expect outputs("restart on a \{ k = sum(1) }; restart on a \{ y = prev(k, 0) }", "FT") == "0 1"
+  condition = each("prev(y, 0) >= 2", "sum(1) mod 2 == 1")
+  expect outputs("restart on {condition} \{ {count} }", "FFFFF") == "1 2 1 2 1"
+}
+
+test "a signal of the outer of two sections is only forgotten when that one restarts" {
+  expect outputs("restart on n == 4 \{ k = n; restart on a \{ y = prev(k, 0) } }", "FTFFF")
+    == "0 1 2 0 4"
+  expect outputs("restart on n == 4 \{ restart on a \{ {count} } }", "FTFFF") == "1 1 2 1 2"
+}
+
+test "a restart waits for what's paused or absent inside its section" {
+  inside =
+    each("when a \{ {count} }", "y = sum(1 when a)", "when a \{ restart on false \{ y = sum(1) } }")
+  expect outputs("restart on n == 3 \{ {inside} }", "TTFFTT") == "1 2 - - 1 2"
+
+  holding = each("y = gate(a, slow)", "k = slow; y = hold(k, 0)")
+  expect outputs("restart on n == 3 \{ {holding} }", "TFFFTF") == "10 10 0 0 50 50"
+}
+
+test "a condition restarts nothing while it's absent, or while the section around it is paused" {
+  expect outputs("restart on {each("slow > 0", "b when a")} \{ {count} }", "TFFTF") == "1 2 3 1 2"
+  expect outputs("when a \{ restart on n == 2 \{ {count} } }", "TFT") == "1 - 2"
+  expect outputs("c = slow > 0; when not a \{ restart on c \{ {count} } }", "FTF") == "1 - 2"
+}
+
+test "a condition is any bool" {
+  expect outputs("restart on not a \{ {count} }", "TTFT") == "1 2 1 2"
+  always = each("true", "s is off", "s != low", "s is off | low | high")
+  expect outputs("restart on {always} \{ {count} }", "TT") == "1 1"
+  expect outputs("restart on not {always} \{ {count} }", "TT") == "1 2"
+  expect verdict_on(with_body("restart on {each("n", "n + 1")} \{ y = 1 }"))
+    == "this test needs bool, but is given int"
+}
+
+fn memory_of(body: Str) -> Text {
+  function = compile(with_body(body))
+  function.cells.map(cell => copy function.signals[cell.signal].name).sorted().join(" ")
+}
+
+test "a restart only takes memory to wait for a slower rate, and none of a paused block's" {
+  expect memory_of("restart on a \{ when b \{ y = prev(n, 0) } }") == "n"
+  expect memory_of("restart on a \{ y = sum(1) }") == "sum#1.total"
+  expect memory_of("restart on a \{ when b \{ y = sum(1) + prev(y, 0) } }")
+    == "restart_waiting@5 sum#1.total y"
+  expect memory_of("restart on b \{ y = gate(a, slow) }") == "gate#1.restart_waiting@5 gate#1.x"
+}
