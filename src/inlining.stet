@@ -2,7 +2,9 @@
 // That is why no two uses can share memory.
 import scan
 import ./globals { Globals, already_taken, check_count, function_named }
-import ./network { BlockUse, Equation, Expr, Form, Mention, Network, Scope, Signal, Test }
+import ./network {
+  BlockUse, Cause, Chain, Equation, Expr, Form, Mention, Network, Scope, Signal, Test,
+}
 import ./problems { Problem }
 import ./rates { Condition }
 import ./step { Role }
@@ -163,7 +165,8 @@ fn Inliner.add_statements(
       :chain(arms, otherwise) => @add_chain(edit instance, arms, otherwise, scope)
       :restart(condition, body) => {
         tested = @test_of(edit instance, condition, scope)
-        @add_statements(edit instance, body, @add_scope(:restart(scope, tested)))
+        inner = @add_scope(:restart(scope, tested.at, :condition(tested)))
+        @add_statements(edit instance, body, inner)
       }
     }
   }
@@ -176,14 +179,29 @@ fn Inliner.add_chain(
   otherwise: Section,
   scope: Size,
 ) {
+  chain = @network.chains.size
+  @network.chains.push(Chain { scope })
   var rest = scope  // This runs when all the conditions so far are false.
-  for arm in arms {
+  for index, arm in arms {
     taken = @test_of(edit instance, arm.condition, rest)
-    @add_statements(edit instance, arm.section.body, @add_scope(:section(rest, taken)))
+    @network.chains[chain].conditions.push(taken)
+    inner = @add_scope(:section(rest, taken))
+    @add_section(edit instance, arm.section, inner, :entry(chain, index))
     rest = @add_scope(:section(rest, taken.negated()))
   }
 
-  @add_statements(edit instance, otherwise.body, rest)
+  @add_section(edit instance, otherwise, rest, :entry(chain, arms.size))
+}
+
+fn Inliner.add_section(
+  edit self,
+  edit instance: Instance,
+  section: Section,
+  scope: Size,
+  take entry: Cause,
+) {
+  inner = if section.afresh is some(at) { @add_scope(:restart(scope, at, entry)) } else { scope }
+  @add_statements(edit instance, section.body, inner)
 }
 
 // Translates an expression that has to give `count` values. Only a block can give several.

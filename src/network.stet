@@ -13,6 +13,7 @@ pub data Network {
   signals: List<Signal> = [],
   scopes: List<Scope> = [],
   uses: List<BlockUse> = [],
+  chains: List<Chain> = [],
   equations: List<Equation> = [],
 }
 
@@ -40,12 +41,18 @@ pub type Scope =
   | top
   | section(parent: Size, test: Test)
   | block_use(parent: Size, arguments: List<Size>)  // It runs when these equations' values exist.
-  | restart(parent: Size, condition: Test)          // It runs whenever its parent does.
+  | restart(parent: Size, at: Size, cause: Cause)   // It runs whenever its parent does.
+
+// An `afresh` section restarts on entry. Its chain's sections are counted from 0.
+pub type Cause = condition(Test) | entry(chain: Size, section: Size)
+
+// The conditions of a `when` and of each `else when` after it, and the scope around them all.
+pub data Chain { scope: Size, conditions: List<Test> = [] }
 
 pub fn Scope.parent(self) -> Size? {
   match self {
     :top => none
-    :section(parent, _) | :block_use(parent, _) | :restart(parent, _) => parent
+    :section(parent, _) | :block_use(parent, _) | :restart(parent, _, _) => parent
   }
 }
 
@@ -140,7 +147,7 @@ pub fn Network.mentions(self, equation: Size) -> List<Mention> {
   for scope in @scopes_around(equation) {
     if @scopes[scope] is :section(_, tested) {
       mentions.push(Mention { signal: tested.condition.signal, manner: :tested })
-    } else if @scopes[scope] is :restart(_, tested) {
+    } else if @scopes[scope] is :restart(_, _, :condition(tested)) {
       mentions.push(Mention { signal: tested.condition.signal, manner: :restarting })
     }
   }

@@ -89,7 +89,11 @@ fn Parser.chain(edit self) -> Statement {
   }
 }
 
-fn Parser.section(edit self) -> Section { Section { body: @body() } }
+fn Parser.section(edit self) -> Section {
+  at = @peek().at
+  afresh: Size? = if @eat_words("afresh") { at } else { none }
+  Section { afresh, body: @body() }
+}
 
 fn Parser.equation(edit self) -> Statement {
   if @peek().kind is not :name { fail @expected("an equation, a `when` section or `}`") }

@@ -69,6 +69,13 @@ test "`restart` and `on` are names, except together at the start of a statement"
     and shape(condition) == "on"
 }
 
+test "`afresh` marks just the section that it comes before, and is a name elsewhere" {
+  chain = "when afresh \{} else when afresh afresh \{ afresh = 1 } else when m is afresh \{}"
+  expect statements("{chain} else afresh \{}") is [:chain(arms, otherwise)]
+    and arms.map(arm => arm.section.afresh is not none) == [false, true, false]
+    and otherwise.afresh is not none
+}
+
 test "a restart has no `else`" {
   expect refusal("block b() -> (y: int) \{ restart on c \{} else \{} }")
     == "expected the end of the line, but found `else`"

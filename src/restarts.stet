@@ -5,7 +5,7 @@
 // existed again. A restart is handed inward one scope at a time, and into a block as an extra
 // input. Wherever the next scope or the signal is slower, it waits in a flag on the outer side.
 import scan
-import ./network { Equation, Expr, Form, Mention, Network, Signal, Test }
+import ./network { Cause, Chain, Equation, Expr, Form, Mention, Network, Signal, Test }
 import ./rates { Rate }
 import ./timing { Timing }
 import ./values { Type }
@@ -17,6 +17,7 @@ type Wirer {
   uses: Map<Size, Size>,                           // By their scopes.
   restart_signals: Map<Size, Size> = Map(),        // By their scopes.
   waiting_flags: Map<(Size, Rate), Size> = Map(),  // By the scope, and the rate that's waited for.
+  picked_sections: Map<Size, Size> = Map(),        // By their chains.
   name_counts: Map<Text, Int> = Map(),
 }
 
@@ -67,7 +68,7 @@ fn Wirer.nearest_restartable(self, scope: Size) -> Size? {
     :top => none
     :section(parent, _) => @nearest_restartable(parent)
     :block_use(parent, _) => @nearest_restartable(parent).map(_ => scope)
-    :restart(_, _) => scope
+    :restart(_, _, _) => scope
   }
 }
 
@@ -79,8 +80,8 @@ fn Wirer.restart_signal(edit self, scope: Size) -> Size {
   signal = @add_signal(scope, "restart", @place_of(scope), :bool)
   @restart_signals[scope] = signal
   var causes = List<Expr>()
-  if @network.scopes[scope] is :restart(_, condition) {
-    causes.push(if_present(condition.condition.signal, formula_of(condition), truth(false)))
+  if @network.scopes[scope] is :restart(_, _, cause) {
+    causes.push(@trigger(cause))
   } else {
     @network.signals[signal].role = :input
   }
@@ -90,6 +91,32 @@ fn Wirer.restart_signal(edit self, scope: Size) -> Size {
   }
 
   @define(signal, scope, if causes is [only] { only } else { expr(:apply(:either, causes)) })
+  signal
+}
+
+fn Wirer.trigger(edit self, cause: Cause) -> Expr {
+  match cause {
+    :condition(tested) => if_present(tested.condition.signal, formula_of(tested), truth(false))
+    :entry(chain, section) =>
+      expr(:apply(:unequal, [last_pick(@picked_section(chain)), number(section)]))
+  }
+}
+
+// A signal for the section that the chain has picked most recently. A missing `else` counts as one,
+// and a chain that stops at an absent condition picks nothing.
+fn Wirer.picked_section(edit self, chain: Size) -> Size {
+  if @picked_sections.get(chain) is some(signal) { return signal }
+
+  Chain { scope, conditions } = copy @network.chains[chain]
+  signal = @add_signal(scope, "picked_section", conditions[0].at, :int)
+  @picked_sections[chain] = signal
+  var picked = number(conditions.size)
+  for section, tested in reverse conditions {
+    decided = expr(:choose(formula_of(tested), number(section), picked))
+    picked = if_present(tested.condition.signal, decided, last_pick(signal))
+  }
+
+  @define(signal, scope, picked)
   signal
 }
 
@@ -108,7 +135,7 @@ fn Wirer.restarted_since(edit self, scope: Size, signal: Size, rate: Rate) -> Ex
 
 // Where the innermost restart around the scope is written.
 fn Wirer.place_of(self, scope: Size) -> Size {
-  if @network.scopes[scope] is :restart(_, condition) { return condition.at }
+  if @network.scopes[scope] is :restart(_, at, _) { return at }
 
   @place_of(@parent(scope))
 }
@@ -147,6 +174,8 @@ fn Wirer.define(edit self, target: Size, scope: Size, take value: Expr) {
   })
 }
 
+fn last_pick(signal: Size) -> Expr { expr(:previous(signal, number(-1))) }
+
 fn or_waiting(take now: Expr, flag: Size) -> Expr {
   expr(:apply(:either, [now, expr(:previous(flag, truth(false)))]))
 }
@@ -167,6 +196,8 @@ fn if_present(signal: Size, take if_so: Expr, take if_not: Expr) -> Expr {
 }
 
 fn truth(value: Bool) -> Expr { expr(:literal(:bool(value))) }
+
+fn number(value: Int) -> Expr { expr(:literal(:int(value))) }
 
 // These are made after the checks that would report their places.
 fn expr(take form: Form) -> Expr { Expr { at: 0, form } }

@@ -65,3 +65,35 @@ test "a restart only takes memory to wait for a slower rate, and none of a pause
     == "restart_waiting@5 sum#1.total y"
   expect memory_of("restart on b \{ y = gate(a, slow) }") == "gate#1.restart_waiting@5 gate#1.x"
 }
+
+test "an `afresh` section restarts once its chain has picked another, or none" {
+  expect outputs("when a afresh \{ {each(count, "y = sum(1)")} }", "TTFTT") == "1 2 - 1 2"
+  expect outputs("when not a \{} else {each("", "when b")} afresh \{ {count} }", "TTFT")
+    == "1 2 - 1"
+  expect outputs("when a afresh \{ y = sum(1) } else \{ y = sum(10) }", "TTFTF") == "1 2 10 1 20"
+  expect outputs("when a afresh \{ {count} } else \{ y = 7 }", "TFT") == "1 7 8"
+}
+
+test "a section isn't left when its chain stops at an absent condition, earlier or later" {
+  chain = each(
+    "when slow > 0 afresh \{ {count} }",
+    "when slow < 0 \{} else when b afresh \{ {count} }",
+    "when slow < 0 \{} else afresh \{ {count} }",
+    "when n != 2 afresh \{ {count} } else when slow > 0 \{}",
+    "c = slow > 0; when a afresh \{ {count} } else when c \{} else \{}",
+  )
+  expect outputs(chain, "TFT") == "1 - 2"
+}
+
+test "a chain inside another section is paused with it, even inside an `else`" {
+  around = each("when a", "when not a \{} else")
+  expect outputs("{around} \{ when b afresh \{ {count} } }", "TFT") == "1 - 2"
+  expect outputs("{around} afresh \{ when b \{ {count} } }", "TFT") == "1 - 1"
+  expect outputs("when n != 2 afresh \{ {count} } else \{ when slow > 0 \{} }", "TFT") == "1 - 1"
+}
+
+test "a chain takes one cell for all its `afresh` sections, if they have a past to forget" {
+  expect memory_of("when a afresh \{ y = n }") == ""
+  expect memory_of("when a afresh \{ y = sum(1) } else afresh \{ y = sum(2) }")
+    == "picked_section@5 sum#1.total sum#2.total"
+}

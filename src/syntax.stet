@@ -20,7 +20,9 @@ pub type Statement =
   | restart(condition: Expr, body: List<Statement>)
 
 pub data Arm { condition: Expr, section: Section }
-pub data Section { body: List<Statement> = [] }
+
+// `afresh` is the place of that word, if the section has it.
+pub data Section { afresh: Size? = none, body: List<Statement> = [] }
 
 pub data Expr { at: Size, form: Form }
 

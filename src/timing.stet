@@ -79,7 +79,7 @@ fn needs(network: Network) -> List<List<Int>> {
     :section(parent, condition) => [count + parent, condition.condition.signal]
     :block_use(parent, arguments) =>
       [count + parent] + arguments.flat_map(argument => network.equations[argument].value.signals())
-    :restart(parent, _) => [count + parent]
+    :restart(parent, _, _) => [count + parent]
   })
 
   of_signals + of_scopes
@@ -103,7 +103,7 @@ fn Timing.scope_rate(self, network: Network, scope: Int) -> Rate {
 
       rate
     }
-    :restart(parent, _) => @scopes[parent]
+    :restart(parent, _, _) => @scopes[parent]
   }
 }
 

@@ -18,7 +18,9 @@ pub fn infer_types(network: Network) -> List<Type?> {
 
   for signal in order { typer.check_equations(signal) }
   for scope in network.scopes {
-    if scope is :section(_, condition) | :restart(_, condition) { typer.check_test(condition) }
+    if scope is :section(_, condition) | :restart(_, _, :condition(condition)) {
+      typer.check_test(condition)
+    }
   }
 
   typer.types
