@@ -14,7 +14,7 @@ import /src/step { Function }
 import /src/values { Type, Value }
 import ./arithmetic { Answer }
 import ./edges { draw_ticks, edge_values }
-import ./listing { Listing }
+import ./listing { Listing, is_in_model }
 import ./model { Model }
 import ./programs { make_program }
 
@@ -99,7 +99,7 @@ fn model_trial(seed: Int) -> Trial {
   }
 
   for index, signal in copy trial.function.signals {
-    if signal.owner == 0 and signal.role is :local and not signal.name.ends_with("_") {
+    if signal.owner == 0 and signal.role is :local and is_in_model(signal.name) {
       trial.function.outputs.push(index)
       trial.function.signals[index].may_be_absent = true
     }

@@ -1,6 +1,6 @@
 // Writes out a made-up program, with its statements shuffled.
 import random { Rng }
-import ./programs { Call, Gate, Program, Statement, Term, has_all_outputs }
+import ./programs { Call, Gate, Program, Section, Statement, Term, has_all_outputs }
 
 // Uses are numbered in the order that they're written. `labels` has each id's, such as "b0#2".
 pub data Listing { source: Text, labels: Map<Int, Text> }
@@ -18,6 +18,9 @@ pub fn Listing.of(program: Program, seed: Int) -> Listing {
   Listing { source, labels: writer.labels }
 }
 
+// The model lacks the signals that the listing adds, whose names end in `_`, and the compiler's.
+pub fn is_in_model(signal: Str) -> Bool { not (signal.ends_with("_") or signal.has('@')) }
+
 fn Writer.body(edit self, statements: [Statement]) -> Text {
   var shuffled = copy statements
   @rng.shuffle(edit shuffled)
@@ -30,9 +33,14 @@ fn Writer.statement(edit self, statement: Statement) -> Text {
     :define(name, :truth, term) => "{name} = {@term(term)} mod 2 == 1"
     :define(name, :mode, term) => "{name}_ = {@term(term)} mod 3\n{name} = if {name}_ == 0 then off else if {name}_ == 1 then low else high"
     :unpack(names, call) => "{names.join(", ")} = {@call(call)}"
-    :section(gate, body, otherwise) =>
-      "when {condition(gate)} {@body(body)} else {@body(otherwise)}"
+    :chain(_, sections) => sections.map(it => @section(it)).join(" else ")
+    :restart(_, cause, body) => "restart on {@term(cause)} {@body(body)}"
   }
+}
+
+fn Writer.section(edit self, section: Section) -> Text {
+  start = if section.gate is some(gate) { "when {condition(gate)} " } else { "" }
+  "{start}{if section.is_afresh { "afresh " } else { "" }}{@body(section.body)}"
 }
 
 fn Writer.term(edit self, term: Term) -> Text {
@@ -45,6 +53,7 @@ fn Writer.term(edit self, term: Term) -> Text {
     :choose(condition, a, b) => "(if {@term(condition)} then {@term(a)} else {@term(b)})"
     :sampled(value, gate) => "({@term(value)} when {condition(gate)})"
     :block_use(call) => @call(call)
+    :passes(gate) => condition(gate)
   }
 }
 

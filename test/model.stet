@@ -3,7 +3,7 @@
 import /src/operators { Fault }
 import ./arithmetic { Answer }
 import ./listing { Listing }
-import ./programs { Call, Gate, Program, Statement, Term, all_outputs }
+import ./programs { Call, Gate, Program, Section, Statement, Term, all_outputs }
 
 // A constant, a held value or a past that's fed back has no rate of its own, and is `loose`.
 type Sample = absent | present(Answer) | loose(Answer)
@@ -14,13 +14,29 @@ pub type Mismatch {}
 // The signals that are present on a tick. If any of them has a fault, the tick is refused.
 pub data Outcome { signals: Map<Text, Answer> = Map(), faults: Map<Text, Fault> = Map() }
 
+// Sections are named by their paths and ids.
+data History {
+  ticks: Int = 0,
+  past: Map<Text, Dated> = Map(),
+  restarts: Map<Text, Int> = Map(),  // The tick of each section's latest restart.
+  left: Set<Text> = Set(),           // The sections that have been left since they last ran.
+}
+
+data Dated { value: Answer, tick: Int }
+
+// A section that's being run, and has restarted at some time. `own` has the names whose equations
+// are all inside it.
+data Restarted { path: Text, own: Set<Text>, tick: Int }
+
 // Signals are named by the path of uses that leads to them, as in "b1#2.b0#1.x".
 pub type Model {
   program: read Program,
   labels: Map<Int, Text>,
   reals: Set<Text>,  // These names have no paths, since a name has one type in every block.
-  past: Map<Text, Answer> = Map(),
+  history: History = History {},
   now: Outcome = Outcome {},
+  around: List<Restarted> = [],
+  equation_counts: List<Map<Text, Int>>,  // For each block.
 }
 
 pub fn Model.new(program: Program, listing: Listing) -> Model {
@@ -30,7 +46,24 @@ pub fn Model.new(program: Program, listing: Listing) -> Model {
     for body in program.blocks { add_reals(edit reals, body) }
   }
 
-  Model { program, labels: copy listing.labels, reals }
+  equation_counts = program.blocks.map(body => count_equations(body))
+  Model { program, labels: copy listing.labels, reals, equation_counts }
+}
+
+fn count_equations(statements: [Statement]) -> Map<Text, Int> {
+  var counts = Map<Text, Int>()
+  for name in targets(statements) { counts.increment(name) }
+
+  counts
+}
+
+fn targets(statements: [Statement]) -> List<Text> {
+  statements.flat_map(statement => match statement {
+    :define(name, _, _) => [name]
+    :unpack(names, _) => copy names
+    :chain(_, sections) => sections.flat_map(it => targets(it.body))
+    :restart(_, _, body) => targets(body)
+  })
 }
 
 fn add_reals(edit reals: Set<Text>, statements: [Statement]) {
@@ -40,10 +73,8 @@ fn add_reals(edit reals: Set<Text>, statements: [Statement]) {
       :unpack(names, _) => for index, name in names {
         if reals.has(all_outputs[index]) { reals.add(name) }
       }
-      :section(_, body, otherwise) => {
-        add_reals(edit reals, body)
-        add_reals(edit reals, otherwise)
-      }
+      :chain(_, sections) => for section in sections { add_reals(edit reals, section.body) }
+      :restart(_, _, body) => add_reals(edit reals, body)
     }
   }
 }
@@ -59,14 +90,18 @@ fn is_real(term: Term, reals: Set<Text>) -> Bool {
       operands.any(it => is_real(it, reals))
     :choose(_, a, b) => is_real(a, reals) or is_real(b, reals)
     :sampled(value, _) => is_real(value, reals)
-    :apply(_, _) | :block_use(_) => false
+    :apply(_, _) | :block_use(_) | :passes(_) => false
   }
 }
 
 pub fn Model.tick(edit self, readings: [Answer?]) -> Outcome {
+  (restarts, left) = (copy @history.restarts, copy @history.left)
   @run_block(@program.blocks.size - 1, "", readings)
   if @now.faults.is_empty() {
-    for name, value in @now.signals { @past[name] = value }
+    for name, value in @now.signals { @history.past[name] = Dated { value, tick: @history.ticks } }
+    @history.ticks += 1
+  } else {
+    (@history.restarts, @history.left) = (restarts, left)
   }
 
   replace(edit @now, Outcome {})
@@ -76,7 +111,7 @@ fn Model.run_block(edit self, block: Int, path: Str, inputs: [Answer?]) {
   for index, name in ["c", "x", "r", "z"] { @assign(path, name, inputs[index]) }
 
   program = @program
-  @run(program.blocks[block], path)
+  @run(program.blocks[block], block, path)
 }
 
 // The compiler may meet the faults in another order. So the model goes on after one, with any value
@@ -91,7 +126,7 @@ fn Model.assign(edit self, path: Str, name: Str, given: Answer?) {
   @now.signals["{path}{name}"] = if @reals.has(name) { value.as_real() } else { value }
 }
 
-fn Model.run(edit self, statements: [Statement], path: Str) {
+fn Model.run(edit self, statements: [Statement], block: Int, path: Str) {
   for statement in statements {
     match statement {
       :define(name, sort, term) => {
@@ -105,12 +140,63 @@ fn Model.run(edit self, statements: [Statement], path: Str) {
         inner = @call(call, path)
         for index, name in names { @assign(path, name, @value("{inner}{all_outputs[index]}")) }
       }
-      :section(gate, body, otherwise) => {
-        if @passes(gate, path) { @run(body, path) }
-        if @passes(gate.opposite(), path) { @run(otherwise, path) }
+      :chain(id, sections) => {
+        picked = @pick(sections, path) else continue
+        for index, section in sections {
+          name = "{path}{id}/{index}"
+          if index != picked {
+            @history.left.add(name)
+            continue
+          }
+
+          restarts = section.is_afresh and @history.left.has(name)
+          _ = @history.left.swap_remove(name)
+          @run_section(name, restarts, section.body, block, path)
+        }
+      }
+      :restart(id, condition, body) => {
+        restarts = @sample(condition, path).value() == :truth(true)
+        @run_section("{path}{id}", restarts, body, block, path)
       }
     }
   }
+}
+
+// Returns none if the chain stops at an absent condition, and its size if all of them are false.
+fn Model.pick(self, sections: [Section], path: Str) -> Int? {
+  for index, section in sections {
+    gate = section.gate else return index
+    if @value("{path}{gate.name}") is none { return none }
+    if @passes(gate, path) { return index }
+  }
+
+  sections.size
+}
+
+fn Model.run_section(
+  edit self,
+  name: Str,
+  restarts: Bool,
+  body: [Statement],
+  block: Int,
+  path: Str,
+) {
+  if restarts { @history.restarts[name] = @history.ticks }
+
+  tick = @history.restarts.get(name) else return @run(body, block, path)
+  var own = count_equations(body)
+  own.retain((signal, count) => @equation_counts[block].get(signal) == count)
+  @around.push(Restarted { path, own: Set.of(own.keys()), tick })
+  @run(body, block, path)
+  _ = @around.pop()
+}
+
+// A section with another path is around the whole of this use, so all of its signals are that
+// section's own.
+fn Model.past(self, path: Str, name: Str) -> Answer? {
+  last = try @history.past.get("{path}{name}")
+  is_forgotten = @around.any(it => last.tick < it.tick and (it.path != path or it.own.has(name)))
+  if is_forgotten { none } else { last.value }
 }
 
 // A term that's a real on some ticks is one on all of them.
@@ -128,13 +214,13 @@ fn Model.unwidened(edit self, term: Term, path: Str) -> Sample {
     :signal(name) => if @value("{path}{name}") is some(value) { :present(value) } else { :absent }
     :previous(name, first) => together(
       [@sample(first, path), @sample(:signal(name), path)],
-      given => @past.get("{path}{name}") else given[0],
+      given => @past(path, name) else given[0],
     )
     :feedback(name, first) =>
-      together([@sample(first, path)], given => @past.get("{path}{name}") else given[0])
+      together([@sample(first, path)], given => @past(path, name) else given[0])
     :held(name, first) => together(
       [@sample(first, path)],
-      given => @value("{path}{name}") else @past.get("{path}{name}") else given[0],
+      given => @value("{path}{name}") else @past(path, name) else given[0],
     )
     :apply(op, operands) => together(
       operands.map(it => @sample(it, path)),
@@ -162,6 +248,7 @@ fn Model.unwidened(edit self, term: Term, path: Str) -> Sample {
       inner = @call(call, path)
       @sample(:signal("y"), inner)
     }
+    :passes(gate) => together([@sample(:signal(gate.name), path)], _ => :truth(@passes(gate, path)))
   }
 }
 

@@ -4,6 +4,7 @@ import /src/machine { initial_memory, run_tick }
 import /src/step { Function }
 import /src/values { Value }
 import ./edges { draw_ticks }
+import ./listing { is_in_model }
 import ./programs { make_program }
 
 // Runs both for some ticks, and compares every signal of every use. Returns each tick's fault, or
@@ -37,11 +38,10 @@ fn compare(seed: Int, is_careless: Bool) -> List<Fault?>? {
   faults
 }
 
-// Leaves out those that the listing adds, whose names end in `_`.
 fn present_signals(function: Function, values: [Value?]) -> Map<Text, Answer> {
   var present = Map<Text, Answer>()
   for index, signal in function.signals {
-    if values[index] is some(value) and not signal.name.ends_with("_") {
+    if values[index] is some(value) and is_in_model(signal.name) {
       present[signal.name] = Answer.of(value)
     }
   }

@@ -22,6 +22,7 @@ pub type Term =
   | choose(test: Term, if_true: Term, if_false: Term)
   | sampled(Term, Gate)
   | block_use(Call)
+  | passes(Gate)
 
 pub data Call { block: Int, id: Int, arguments: List<Term> }
 
@@ -29,7 +30,11 @@ pub data Call { block: Int, id: Int, arguments: List<Term> }
 pub type Statement =
   | define(name: Text, Sort, Term)
   | unpack(names: List<Text>, Call)  // There's a name for each of `all_outputs`.
-  | section(Gate, body: List<Statement>, otherwise: List<Statement>)
+  | chain(id: Int, sections: List<Section>)
+  | restart(id: Int, condition: Term, body: List<Statement>)
+
+// Only an `else` has no gate.
+pub data Section { gate: Gate?, is_afresh: Bool, body: List<Statement> }
 
 // The last block is the controller.
 pub data Program { blocks: List<List<Statement>> }
@@ -75,11 +80,26 @@ fn Maker.statements(
   tested: [Text],
   count: Int,
 ) -> List<Statement> {
-  var statements = List<Statement>()
-  for _ in 0..count {
+  var statements = List<Statement>(), remaining = count
+  while remaining > 0 {
+    if @rng.chance(0.15) {
+      (outside, size) = (known.size, 1 + @rng.below(remaining))
+      body = @statements(edit known, tested, size)
+      statements.push(@restart(known[..outside], known[outside..], body))
+      remaining -= size
+      continue
+    }
+
+    remaining -= 1
     gate = @gate(known, tested)
     if gate is some(chosen) and @rng.chance(0.3) {
-      statements.push(@section(edit known, tested, chosen))
+      statements.push(
+        if @rng.chance(0.3) {
+          @chain(edit known, tested)
+        } else {
+          @section(edit known, tested, chosen)
+        }
+      )
       continue
     }
 
@@ -128,11 +148,17 @@ fn Maker.circle(edit self, edit known: List<Known>, pace: Gate?) -> List<Stateme
 // Both branches define one shared signal, and may define others of their own.
 fn Maker.section(edit self, edit known: List<Known>, tested: [Text], gate: Gate) -> Statement {
   (merged, sort) = (@new_name(), @number_or_amount())
-  var branches = List<List<Statement>>(), added = List<Known>()
+  var sections = List<Section>(), added = List<Known>()
   for side in [gate, gate.opposite()] {
     var inside = known.map(it => it.seen_from(side))
-    body = @statements(edit inside, tested + [gate.name], @rng.below(3))
-    branches.push(body + [:define(merged, sort, @definition(inside, merged, sort, none))])
+    var body = @statements(edit inside, tested + [gate.name], @rng.below(3))
+    body.push(:define(merged, sort, @definition(inside, merged, sort, none)))
+    if @rng.chance(0.1) {
+      body = [@restart(inside[..known.size], inside[known.size..], body)]
+    }
+
+    written: Gate? = if side == gate { gate } else { none }
+    sections.push(Section { gate: written, is_afresh: @rng.chance(0.25), body })
     for local in inside[known.size..] {
       added.push(Known {
         ..local,
@@ -143,7 +169,73 @@ fn Maker.section(edit self, edit known: List<Known>, tested: [Text], gate: Gate)
   }
 
   known.append(added + [Known { name: merged, sort }])
-  :section(gate, branches[0], branches[1])
+  :chain(@new_id(), sections)
+}
+
+// Up to three conditions, any of which may be slow, and perhaps an `else`. They share no signal.
+fn Maker.chain(edit self, edit known: List<Known>, tested_around: [Text]) -> Statement {
+  var rest = copy known, tested = copy tested_around, sections = List<Section>()
+  for _ in 0..1 + @rng.below(3) {
+    chosen = @rng.choice(
+      rest.filter(
+        it => it.sort is :truth | :mode and not it.is_elsewhere and not tested.has(it.name)
+      )
+    ) else break
+    if chosen.pace is some(pace) {
+      rest = rest.map(it => it.seen_from(pace))
+      tested.push(pace.name)
+    }
+
+    gate = @gate_on(chosen)
+    tested.push(gate.name)
+    sections.push(@lone_section(edit known, rest.map(it => it.seen_from(gate)), tested, gate))
+    rest = rest.map(it => it.seen_from(gate.opposite()))
+  }
+
+  if @rng.chance(0.5) { sections.push(@lone_section(edit known, rest, tested, none)) }
+
+  :chain(@new_id(), sections)
+}
+
+fn Maker.lone_section(
+  edit self,
+  edit known: List<Known>,
+  take inside: List<Known>,
+  tested: [Text],
+  take gate: Gate?,
+) -> Section {
+  outside = inside.size
+  body = @statements(edit inside, tested, @rng.below(3))
+  for local in inside[outside..] { known.push(Known { ..local, is_elsewhere: true }) }
+
+  Section { gate, is_afresh: @rng.chance(0.7), body }
+}
+
+// The condition tests the past of a number inside, a block's result, or a signal at any rate. It
+// can't fault, since the model has no name for it.
+fn Maker.restart(
+  edit self,
+  outside: [Known],
+  inside: [Known],
+  take body: List<Statement>,
+) -> Statement {
+  own = @rng.choice(inside.filter(it => it.sort is :number and it.is_at(none)))
+  condition: Term = match @rng.below(5) {
+    0 if own is some(it) => is_multiple_of_three(:feedback(it.name, whole(1)))
+    1 if @block > 0 =>
+      is_multiple_of_three(:block_use(@call(outside, none, 0, with_all_outputs: false)))
+    else => :passes(
+      @gate_on(
+        @rng.choice(outside.filter(it => it.sort is :truth | :mode)) else panic("c is known")
+      )
+    )
+  }
+
+  :restart(@new_id(), condition, body)
+}
+
+fn is_multiple_of_three(take number: Term) -> Term {
+  :apply(:equal, [:apply(:mod, [number, whole(3)]), whole(0)])
 }
 
 fn Known.seen_from(self, section: Gate) -> Known {
@@ -164,6 +256,10 @@ fn Maker.gate(edit self, known: [Known], tested: [Text]) -> Gate? {
   chosen = try @rng.choice(
     known.filter(it => it.sort is :truth | :mode and it.is_at(none) and not tested.has(it.name))
   )
+  @gate_on(chosen)
+}
+
+fn Maker.gate_on(edit self, chosen: Known) -> Gate {
   gate = Gate { name: chosen.name, sort: chosen.sort, cases: [@rng.below(2)] }
   if @rng.chance(0.5) { gate } else { gate.opposite() }
 }
@@ -258,8 +354,7 @@ fn Maker.call(edit self, known: [Known], pace: Gate?, depth: Int, with_all_outpu
   c: Term = if pace is some(gate) { :sampled(:signal(truth), gate) } else { :signal(truth) }
   fast: Term = if pace is some(gate) { :sampled(:signal("x"), gate) } else { :signal("x") }
   z = Term.sampled(fast, is_true(truth))
-  @names_made += 1
-  id = @names_made
+  id = @new_id()
   blocks = List.filled_by(@block, it => it).filter(it => has_all_outputs(it) == with_all_outputs)
   block = @rng.choice(blocks) else panic("there's such a block above this one")
   Call {
@@ -289,7 +384,9 @@ fn Maker.number_or_amount(edit self) -> Sort {
   if @rng.chance(0.5) { :number } else { :amount }
 }
 
-fn Maker.new_name(edit self) -> Text {
+fn Maker.new_name(edit self) -> Text { "v{@new_id()}" }
+
+fn Maker.new_id(edit self) -> Int {
   @names_made += 1
-  "v{@names_made}"
+  @names_made
 }
