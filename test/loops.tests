@@ -38,13 +38,19 @@ data Equation { name: Text, line: Int, side: Side?, reads: List<Text> }
 
 type Wiring {
   rng: Rng,
+  has_restarts: Bool,
   lines: List<Text>,
   equations: List<Equation> = [],
   use_counts: Map<Text, Int> = Map(),
 }
 
-fn Wiring.new(seed: Int) -> Wiring {
-  var wiring = Wiring { rng: random.new(seed), lines: heading.lines().map(line => Text(line)) }
+fn Wiring.new(seed: Int, has_restarts: Bool) -> Wiring {
+  var wiring = Wiring {
+    rng: random.new(seed),
+    has_restarts,
+    lines: heading.lines().map(line => Text(line)),
+  }
+
   for node in 0..5 {
     if wiring.rng.chance(0.3) { wiring.define(node, none) } else { wiring.define_in_sections(node) }
   }
@@ -67,17 +73,32 @@ fn Wiring.define_in_sections(edit self, node: Int) {
     else => ("a", "a")
   }
 
-  @lines.push("when {condition} \{")
+  afresh = if @has_restarts { "afresh " } else { "" }
+  @lines.push("when {condition} {afresh}\{")
   if signal != condition { @note(signal, @lines.size, none, [source]) }
   @define(node, Side { signal, truth: true })
-  @lines.push("} else \{")
+  @lines.push("} else {afresh}\{")
   @define(node, Side { signal, truth: false })
   @lines.push("}")
 }
 
+// A restart's condition may stand in for a wire, and is needed by every equation inside it.
 fn Wiring.define(edit self, node: Int, side: Side?) {
+  wires = [0, 0, 1, 1, 1, 2][@rng.below(6)]
+  if not (@has_restarts and wires > 0 and @rng.chance(0.3)) {
+    return @add_equation(node, side, wires)
+  }
+
+  (condition, start) = (@source_for(node), @equations.size)
+  @lines.push("restart on {condition} \{")
+  @add_equation(node, side, wires - 1)
+  @lines.push("}")
+  for edit inside in @equations[start..] { inside.reads.push(condition) }
+}
+
+fn Wiring.add_equation(edit self, node: Int, side: Side?, wires: Int) {
   var value = "(not a)", reads = List<Text>()
-  for _ in 0..[0, 0, 1, 1, 1, 2][@rng.below(6)] {
+  for _ in 0..wires {
     source = @source_for(node)
     route = Route.all[@rng.below(Route.all.size)]
     (term, needed) = @wire(route, source, side)
@@ -197,9 +218,10 @@ fn checked_path(problem: Problem, source: Str, equations: [Equation]) -> List<Te
 
 test "a wiring is refused just if it has a loop, and the path is one" {
   set_time_limit(120s)
+  has_restarts = each(false, true)
   var paths = List<List<Text>>(), saved_by_sections = 0
   for seed in 0..2000 {
-    wiring = Wiring(seed)
+    wiring = Wiring(seed, has_restarts)
     source = wiring.lines.join("\n")
     _ = compile(source) catch Problem(problem) {
       paths.push(checked_path(problem, source, wiring.equations))

@@ -4,6 +4,8 @@
 import random { Rng }
 import /src/compiler { compile }
 import /src/machine { initial_memory, run_tick }
+import /src/problems { Problem }
+import /src/step { Function }
 import /src/values { Value }
 
 const library = """
@@ -53,25 +55,64 @@ fn definition(target: Str, depth: Int, edit rng: Rng) -> Text {
   }
 }
 
+fn definitions(edit rng: Rng) -> List<Text> {
+  ["u", "v", "y"].map(target => definition(target, 2, edit rng))
+}
+
+fn compile_body(lines: [Text]) -> Function {
+  compile(
+    "{library}\nblock main(a: bool, b: bool, slow: bool when a, m: M) -> (y: bool?) \{\n{lines.join("\n")}\n}"
+  )
+}
+
 // Returns whether the program was accepted.
 fn try_tangle(seed: Int) -> Bool {
   var rng = random.new(seed)
-  body = ["u", "v", "y"].map(target => definition(target, 2, edit rng)).join("\n")
-  source =
-    "{library}\nblock main(a: bool, b: bool, slow: bool when a, m: M) -> (y: bool?) \{\n{body}\n}"
-  function = compile(source) catch _ { return false }
+  function = compile_body(definitions(edit rng)) catch _ { return false }
+  run(function, edit rng)
+  true
+}
 
+fn run(function: Function, edit rng: Rng) {
   var memory = initial_memory(function)
   for _ in 0..40 {
     (a, b) = (rng.chance(0.5), rng.chance(0.5))
     slow: Value? = if a { :bool(rng.chance(0.5)) } else { none }
     _ = run_tick(function, edit memory, [:bool(a), :bool(b), slow, :mode(0, rng.below(3))])
   }
-
-  true
 }
 
 test "a tangled program is refused or runs safely" {
   set_time_limit(120s)
   expect List.filled_by(2000, seed => try_tangle(seed)).count(it => it) >= 100
+}
+
+fn rates(function: Function) -> List<Text> {
+  function.signals.filter(it => not it.name.has('@')).map(it => "{it.name} {it.rate_in_words}")
+}
+
+test "restarts change no rate of a tangled program, and can only add a loop through their conditions" {
+  set_time_limit(120s)
+  var accepted = 0, loops = 0
+  for seed in 0..6000 {
+    var rng = random.new(seed)
+    lines = definitions(edit rng)
+    plain = compile_body(lines) catch _ { continue }
+    conditions = lines.map(_ => condition(edit rng))
+    restarted = compile_body(List.filled_by(lines.size, index => {
+      "restart on {conditions[index]} \{ {lines[index].replace("\{", "afresh \{")} }"
+    })) catch Problem(problem) {
+      path = problem.message.strip_prefix("feedback loop without a delay: ")
+        else panic("seed {seed} gives `{problem.message}`")
+      expect not path.has('@') and conditions.any(it => path.words().has(it.trim_prefix("not ")))
+      loops += 1
+      continue
+    }
+
+    expect rates(restarted) == rates(plain)
+    run(restarted, edit rng)
+    accepted += 1
+  }
+
+  expect accepted >= 150 and loops >= 100
 }
