@@ -50,9 +50,8 @@ fn translate(take written: Network, lines: scan.LineIndex) -> Function {
   check_written_loops(written, timing)
   check_presence(written, timing, Wording.of(written, inferred, timing))
 
-  network = wire_restarts(written, timing, lines)
+  network = wire_restarts(written, edit timing, lines)
   inferred.append(network.signals[inferred.size..].map(signal => signal.declared))
-  timing.extend(network)
   needs = find_needs(network, timing)
 
   types = inferred.map(kind => kind else panic("only a loop leaves a type unknown"))

@@ -11,14 +11,14 @@ type Needed = value | presence
 // In `cycle`, each equation needs the next. The path is shown the way that values flow, from the
 // signal that was declared first, which is one of the outermost block's.
 pub fn loop_problem(cycle: [Int], network: Network, timing: Timing) -> Problem {
+  written = cycle.filter(equation => not network.equations[equation].carries_restart)
   var flow = List<Step>()
-  for index, equation in cycle {
-    needed = network.equations[cycle[(index + 1) % cycle.size]].target
+  for index, equation in written {
+    needed = network.equations[written[(index + 1) % written.size]].target
     flow.push(Step { equation })
     flow.append(steps_between(equation, needed, network, timing))
   }
 
-  flow.retain(step => not network.equations[step.equation].carries_restart)
   flow.reverse()
   start = flow.find_min_by(step => network.equations[step.equation].target)
     else panic("a cycle isn't empty")

@@ -14,27 +14,33 @@ type Wirer {
   network: Network,
   timing: read Timing,
   lines: read scan.LineIndex,
-  uses: Map<Size, Size>,                           // By their scopes.
-  restart_signals: Map<Size, Size> = Map(),        // By their scopes.
+  uses: Map<Size, Size>,  // By their scopes.
+  added_rates: List<Rate> = [],
+  restart_signals: Map<(Size, Rate), Size> = Map(),  // By the scope, and their own rate.
   waiting_flags: Map<(Size, Rate), Size> = Map(),  // By the scope, and the rate that's waited for.
-  picked_sections: Map<Size, Size> = Map(),        // By their chains.
+  picked_sections: Map<Size, Size> = Map(),  // By their chains.
   name_counts: Map<Text, Int> = Map(),
 }
 
 // Only adds what some delay needs, after the signals and equations that are there.
-pub fn wire_restarts(take network: Network, timing: Timing, lines: scan.LineIndex) -> Network {
+pub fn wire_restarts(take network: Network, edit timing: Timing, lines: scan.LineIndex) -> Network {
+  // No signal's rate changes.
+  claim every index, rate in old timing.signals { timing.signals.get(index) == rate }
+
   var uses = Map<Size, Size>()
   for index, block_use in network.uses { uses[block_use.scope] = index }
 
   var wirer = Wirer { network, timing, lines, uses }
   for equation, rate in timing.equations {
-    if not rate.is_empty() { wirer.wire_delays(equation) }
+    if not rate.is_empty() { wirer.wire_delays(equation, rate) }
   }
 
-  wirer.network
+  Wirer { network: wired, added_rates, .. } = take wirer
+  timing.add_signals(added_rates)
+  wired
 }
 
-fn Wirer.wire_delays(edit self, equation: Size) {
+fn Wirer.wire_delays(edit self, equation: Size, rate: Rate) {
   written_in = @network.equations[equation].scope
   if @nearest_restartable(written_in) is none { return }
 
@@ -42,7 +48,7 @@ fn Wirer.wire_delays(edit self, equation: Size) {
     if manner is :read | :tested { continue }
 
     scope = @nearest_restartable(@nearest_owner(signal, written_in)) else continue
-    is_forgotten = @restarted_since(scope, signal, @timing.signals[signal])
+    is_forgotten = @restarted_since(scope, signal, @timing.signals[signal], rate)
     @network.equations[equation].forgets[signal] = is_forgotten
   }
 }
@@ -72,13 +78,14 @@ fn Wirer.nearest_restartable(self, scope: Size) -> Size? {
   }
 }
 
-// A signal that exists when the scope runs. It's true if the scope restarts now, or one around it
-// has since the scope last ran.
-fn Wirer.restart_signal(edit self, scope: Size) -> Size {
-  if @restart_signals.get(scope) is some(signal) { return signal }
+// A signal that's true if the scope restarts now, or one around it has since the scope last ran. It
+// exists on the ticks of `reading`, at least.
+fn Wirer.restart_signal(edit self, scope: Size, reading: Rate) -> Size {
+  rate = @shared_rate(scope, reading)
+  if @restart_signals.get((scope, rate)) is some(signal) { return signal }
 
-  signal = @add_signal(scope, "restart", @place_of(scope), :bool)
-  @restart_signals[scope] = signal
+  signal = @add_signal(scope, "restart", @place_of(scope), :bool, rate)
+  @restart_signals[(scope, rate)] = signal
   var causes = List<Expr>()
   if @network.scopes[scope] is :restart(_, _, cause) {
     causes.push(@trigger(cause))
@@ -87,11 +94,30 @@ fn Wirer.restart_signal(edit self, scope: Size) -> Size {
   }
 
   if @nearest_restartable(@parent(scope)) is some(outer) {
-    causes.push(@restarted_since(outer, signal, @timing.scopes[scope]))
+    running = @timing.scopes[scope]
+    causes.push(@restarted_since(outer, @restart_signal(scope, running), running, rate))
   }
 
-  @define(signal, scope, if causes is [only] { only } else { expr(:apply(:either, causes)) })
+  @define(signal, if causes is [only] { only } else { expr(:apply(:either, causes)) })
   signal
+}
+
+// The delays in a scope usually share one restart signal. But a signal that ran in two modes could
+// close a loop that the equations don't have. So this keeps the tests that decide whether the scope
+// runs, or which equations give the conditions of the restarts around it.
+fn Wirer.shared_rate(self, scope: Size, reading: Rate) -> Rate {
+  var kept = Set.of(@timing.scopes[scope].conditions.map(it => it.signal)), around = scope
+  while @network.scopes[around].parent() is some(parent) {
+    if @network.scopes[around] is :restart(_, _, :condition(tested)) {
+      for equation in @network.signals[tested.condition.signal].equations {
+        for condition in @timing.equations[equation].conditions { kept.add(condition.signal) }
+      }
+    }
+
+    around = parent
+  }
+
+  Rate { conditions: reading.conditions.filter(it => kept.has(it.signal)) }
 }
 
 fn Wirer.trigger(edit self, cause: Cause) -> Expr {
@@ -108,7 +134,7 @@ fn Wirer.picked_section(edit self, chain: Size) -> Size {
   if @picked_sections.get(chain) is some(signal) { return signal }
 
   Chain { scope, conditions } = copy @network.chains[chain]
-  signal = @add_signal(scope, "picked_section", conditions[0].at, :int)
+  signal = @add_signal(scope, "picked_section", conditions[0].at, :int, @timing.scopes[scope])
   @picked_sections[chain] = signal
   var picked = number(conditions.size)
   for section, tested in reverse conditions {
@@ -116,21 +142,22 @@ fn Wirer.picked_section(edit self, chain: Size) -> Size {
     picked = if_present(tested.condition.signal, decided, last_pick(signal))
   }
 
-  @define(signal, scope, picked)
+  @define(signal, picked)
   signal
 }
 
 // Whether the scope has restarted since the last tick of a signal inside it, which has this rate.
-fn Wirer.restarted_since(edit self, scope: Size, signal: Size, rate: Rate) -> Expr {
-  now = expr(:read(@restart_signal(scope)))
-  if @timing.scopes[scope].is_within(rate) { return now }
+// The answer is only good on the ticks of `reading`.
+fn Wirer.restarted_since(edit self, scope: Size, signal: Size, rate: Rate, reading: Rate) -> Expr {
+  (now, running) = (@restart_signal(scope, reading), @timing.scopes[scope])
+  if running.is_within(rate) { return expr(:read(now)) }
   if @waiting_flags.get((scope, rate)) is some(flag) { return or_waiting(now, flag) }
 
-  flag = @add_signal(scope, "restart_waiting", @place_of(scope), :bool)
+  flag = @add_signal(scope, "restart_waiting", @place_of(scope), :bool, running)
   @waiting_flags[(scope, rate)] = flag
-  is_due = or_waiting(now, flag)
-  @define(flag, scope, if_present(signal, truth(false), is_due))
-  is_due
+  is_due = or_waiting(@restart_signal(scope, running), flag)
+  @define(flag, if_present(signal, truth(false), is_due))
+  or_waiting(now, flag)
 }
 
 // Where the innermost restart around the scope is written.
@@ -146,38 +173,46 @@ fn Wirer.parent(self, scope: Size) -> Size {
   @network.scopes[scope].parent() else panic("every search ends below the top")
 }
 
-// It goes by its line, as a condition does.
-fn Wirer.add_signal(edit self, scope: Size, word: Str, at: Size, kind: Type) -> Size {
+// It goes by its line, as a condition does. Its formula may name it, so that's left for `define`.
+fn Wirer.add_signal(
+  edit self,
+  scope: Size,
+  word: Str,
+  at: Size,
+  kind: Type,
+  take rate: Rate,
+) -> Size {
   owner = @use_of(scope)
   var name = "{@network.uses[owner].prefix}{word}@{@lines.line_at(at)}"
   edit count = @name_counts.get_or_insert(name, 0)
   count += 1
   if count > 1 { name += ".{count}" }
 
-  depth = @network.uses[owner].depth
-  @network.signals.push(Signal { name, at, owner, role: :local, depth, declared: kind })
-  @network.signals.size - 1
-}
-
-fn Wirer.define(edit self, target: Size, scope: Size, take value: Expr) {
-  at = @network.signals[target].at
-  @network.signals[target].equations.push(@network.equations.size)
+  (target, depth) = (@network.signals.size, @network.uses[owner].depth)
+  equations: List<Size> = [@network.equations.size]
+  @network.signals.push(Signal { name, at, owner, role: :local, depth, declared: kind, equations })
   @network.equations.push(Equation {
     at,
     line: @lines.line_at(at),
     target,
-    value,
+    value: expr(:read(target)),
     scope,
-    is_inlined: @network.signals[target].depth > 0,
-    pace: scope,
+    is_inlined: depth > 0,
     carries_restart: true,
   })
+
+  @added_rates.push(rate)
+  target
+}
+
+fn Wirer.define(edit self, signal: Size, take value: Expr) {
+  @network.equations[@network.signals[signal].equations[0]].value = value
 }
 
 fn last_pick(signal: Size) -> Expr { expr(:previous(signal, number(-1))) }
 
-fn or_waiting(take now: Expr, flag: Size) -> Expr {
-  expr(:apply(:either, [now, expr(:previous(flag, truth(false)))]))
+fn or_waiting(now: Size, flag: Size) -> Expr {
+  expr(:apply(:either, [expr(:read(now)), expr(:previous(flag, truth(false)))]))
 }
 
 fn formula_of(tested: Test) -> Expr {

@@ -97,3 +97,16 @@ test "a chain takes one cell for all its `afresh` sections, if they have a past 
   expect memory_of("when a afresh \{ y = sum(1) } else afresh \{ y = sum(2) }")
     == "picked_section@5 sum#1.total sum#2.total"
 }
+
+test "sections that exclude each other can restart each other" {
+  up = "restart on {each("v > 1", "c")} \{ when a \{ u = sum(1) } }"
+  down = "restart on u > 1 \{ when not a \{ v = prev(v, 0) + 1 } }"
+  merge = "when a \{ y = u; c = false } else \{ y = -v; c = v > 1 }"
+  expect outputs("{up}; {down}; {merge}", "TFTFFT") == "1 -1 2 -1 -2 1"
+}
+
+test "a section's condition can be fed from inside it in another mode, with `afresh` as without" {
+  inner = "when c {each("", "afresh")} \{ when s is off \{ k = prev(k, 0) + 1 } }"
+  feedback = "y = hold(k, 0); when s is off \{ c = a } else \{ c = y > 1 }"
+  expect outputs("when s is off | low \{ {inner} }; {feedback}", "TT") == "1 2"
+}

@@ -45,20 +45,12 @@ pub fn Timing.of(network: Network) -> Timing {
   timing
 }
 
-// Gives rates to the signals that have been added to the network since, which have one equation
-// each.
-pub fn Timing.extend(edit self, network: Network) {
-  // Wiring the restarts never changes a signal's rate.
-  claim every index, rate in old @signals { @signals.get(index) == rate }
-
-  for equation in network.equations[@equations.size..] {
-    @equations.push(@in_test_order(@equation_rate(equation)))
-  }
-
-  for signal in @signals.size..network.signals.size {
-    @signals.push(@equations[network.signals[signal].equations[0]])
-    @originals.push(signal)
-  }
+// Takes the rates of signals that have been added to the network, with one equation each.
+pub fn Timing.add_signals(edit self, rates: [Rate]) {
+  ordered = rates.map(rate => @in_test_order(rate))
+  @originals.append(List.filled_by(rates.size, index => Size(@signals.size + index)))
+  @equations.extend(ordered)
+  @signals.append(ordered)
 }
 
 fn needs(network: Network) -> List<List<Int>> {
