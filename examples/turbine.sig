@@ -36,7 +36,7 @@ block turbine(wind: real, rotor: real, fresh: bool, gearbox: real when fresh)
   too_warm = low_pass(gearbox, 0.5) > 80  # This only exists when there's a fresh reading.
   hot = hold(too_warm, false)
 
-  when state is producing {
+  when state is producing afresh {  # The PI drops its integral after a stop.
     wanted_pitch = pi(rotor - rated_speed, 4, 1, 30)
   } else {
     wanted_pitch = feathered

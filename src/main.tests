@@ -28,7 +28,7 @@ fn with_tool(scene: fn()) {
   )
 }
 
-// The pitch at 10:06 and after comes from the integral that was kept through the storm.
+// The pitch at 10:08 would be 3 if the PI had kept its integral through the storm.
 test "the turbine rides out a gust" with scenarios {
   stdout = """
     time,state,pitch,hot,report,too_warm
@@ -40,7 +40,7 @@ test "the turbine rides out a gust" with scenarios {
     10:05,parked,90,false,,
     10:06,producing,90,true,,true
     10:07,producing,90,true,,
-    10:08,producing,3,false,12.4375,false
+    10:08,producing,0,false,12.4375,false
 
     """
   with_tool(() => {
@@ -137,24 +137,26 @@ test "the step function is printed in C" with scenarios {
 
 test "check shows what was inferred" with scenarios {
   stdout = """
-    signal         type   exists                   memory
-    wind           real   on every tick
-    rotor          real   on every tick
-    fresh          bool   on every tick
-    gearbox        real   when fresh
-    state          State  on every tick            last value
-    pitch          real   on every tick
-    hot            bool   on every tick
-    report         real   when every#1.tick
-    mean_wind      real   on every tick
-    too_warm       bool   when fresh               last value
-    wanted_pitch   real   on every tick
-    was            State  on every tick
-    low_pass#1.y   real   on every tick            first-tick flag, last value
-    low_pass#2.y   real   when fresh               first-tick flag, last value
-    pi#1.integral  real   when state is producing  last value
-    condition@46   bool   on every tick
-    every#1.count  int    on every tick            last value
+    signal             type   exists                   memory
+    wind               real   on every tick
+    rotor              real   on every tick
+    fresh              bool   on every tick
+    gearbox            real   when fresh
+    state              State  on every tick            last value
+    pitch              real   on every tick
+    hot                bool   on every tick
+    report             real   when every#1.tick
+    mean_wind          real   on every tick
+    too_warm           bool   when fresh               last value
+    wanted_pitch       real   on every tick
+    was                State  on every tick
+    low_pass#1.y       real   on every tick            first-tick flag, last value
+    low_pass#2.y       real   when fresh               first-tick flag, last value
+    pi#1.integral      real   when state is producing  last value
+    condition@46       bool   on every tick
+    every#1.count      int    on every tick            last value
+    restart@39         bool   when state is producing
+    picked_section@39  int    on every tick            last value
 
     """
   with_tool(() => {
