@@ -9,13 +9,19 @@ block sum(x: real) -> (total: real) { total = prev(total, 0) + x }
 block meter(gear: Gear,
             x: real when gear is high) -> (total: real?) { total = sum(x) }
 block inverse(x: real) -> (y: real?) { y = 1 / x }
+block day(clear: bool, on: bool, x: real) -> (energy: real?, run: real?) {
+  restart on clear { when on { energy = sum(x) } }
+  when on afresh { run = sum(x) }
+}
 END
 "$PROGRAM" compile plant.sig --block meter > meter.c
 "$PROGRAM" compile plant.sig --block sum > sum.c
 "$PROGRAM" compile plant.sig --block inverse > inverse.c
+"$PROGRAM" compile plant.sig --block day > day.c
 
 cat > firmware.c <<'END'
 #include <assert.h>
+#include "day.c"
 #include "inverse.c"
 #include "meter.c"
 #include "sum.c"
@@ -41,6 +47,17 @@ int main(void) {
   inverse_reset(&empty);
   assert(inverse_step(&empty, &(inverse_inputs){0}, &result) == 5 && !result.has_y);
   assert(inverse_step(&empty, &(inverse_inputs){4}, &result) == 0 && result.has_y && result.y == 0.25);
+
+  // A refused tick causes no restart, and uses up none that's waiting.
+  day_memory sums;
+  day_outputs day;
+  day_reset(&sums);
+  assert(day_step(&sums, &(day_inputs){false, true, 1}, &day) == 0);
+  assert(day_step(&sums, &(day_inputs){true, false, NAN}, &day) == 6);
+  assert(day_step(&sums, &(day_inputs){false, true, 2}, &day) == 0 && day.energy == 3 && day.run == 3);
+  assert(day_step(&sums, &(day_inputs){true, false, 4}, &day) == 0 && sums.last_sum1_total == 3);
+  assert(day_step(&sums, &(day_inputs){false, true, NAN}, &day) == 6);
+  assert(day_step(&sums, &(day_inputs){false, true, 8}, &day) == 0 && day.energy == 8 && day.run == 8);
 }
 END
 cc -std=c99 -Wall -Wextra -Werror -O2 firmware.c -o firmware -lm

@@ -38,3 +38,13 @@ grep -q 'int chain_step' out
 } > curve.sig
 printf 'wind\n0\n249\n250\n' | "$PROGRAM" run curve.sig - > out
 test "$(echo $(cat out))" = 'power 1 62500 0'
+
+# A timer for each of 250 bands of wind, all inside a restart.
+{
+  echo 'block count() -> (n: int) { n = prev(n, 0) + 1 }'
+  echo 'block bands(wind: int, clear: bool) -> (stay: int) { restart on clear {'
+  seq 250 | awk '{ print "when wind < " $1 " afresh { stay = count() } else" }'
+  echo '{ stay = 0 } } }'
+} > bands.sig
+printf 'wind,clear\n249,0\n249,0\n0,0\n249,0\n249,0\n249,1\n' | "$PROGRAM" run bands.sig - > out
+test "$(echo $(cat out))" = 'stay 1 2 1 1 2 1'
