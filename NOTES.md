@@ -54,7 +54,7 @@ None.
 - A loop may pass through a block whose output only needs its input's past. An `if` doesn't break a
   loop, and nor does `hold` or a test that every mode passes.
 - Two signals may feed each other in opposite directions in sections that exclude each other. That's
-  a loop only if a signal between them runs in both.
+  a loop only if a signal between them runs in both. Such sections may restart each other too.
 - It isn't a loop if a copy only decides when its own block runs. If `f` hands its first input
   straight back, `d = f(a when a, 1 when d)` is accepted, since d is just a.
 - `prev(x, 0)` only exists when x does, so it's a loop if it decides whether x exists. A loop that's

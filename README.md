@@ -43,6 +43,8 @@ outputs is used as `a, b = f(x)`. [examples/turbine.sig](examples/turbine.sig) i
 | `hold(x, first)` | The latest x, including this tick's, or `first` if there's been none. It can be read at any rate. |
 | `e when c` | e, but only on the ticks when c is true. |
 | `when c { … } else when d { … } else { … }` | Sections, which run only on those ticks. Each `else` is optional. |
+| `when c afresh { … }`, `else afresh { … }` | A section that restarts when it next runs after being left. |
+| `restart on c { … }` | A section that restarts on each tick when c is true. |
 | `m is a \| b` | A test of a mode. |
 | `if c then a else b` | A choice of values. Blocks in both branches keep running. |
 | `+ - * / div mod`, `< <= > >= == !=`, `and or not`, `min max abs sqrt floor` | Arithmetic and logic. `/` gives a real, and `div` and `mod` round down. |
@@ -58,6 +60,29 @@ real. Only inputs and outputs declare theirs.
   its ticks.
 - A block runs at the rate of its arguments, and is paused on other ticks. So `f(x when c)` pauses
   f, as a section does, while `f(x) when c` runs it on every tick and samples its result.
+
+**Restarts.** A paused section resumes where it stopped, unless you have it start afresh:
+
+    restart on midnight { energy = total(power) }
+    yesterday = prev(energy, 0) when midnight
+    when wind > 25 afresh { trip = count(wind) >= 10 } else { trip = false }
+
+A section's *own* signals are those whose equations are all inside it, and all the signals of the
+blocks used inside it. When it restarts, every `prev` and `hold` inside it or in those blocks forgets
+what its own signals were before this tick. Nothing else is forgotten. So `yesterday` sees the whole
+past, and a pitch that also has an equation in another section doesn't jump. A section's condition
+is outside it, with any blocks that the condition uses.
+- `restart on c` pauses nothing, and has no `else`. c is any bool, at any rate. It restarts nothing
+  while it's absent, or while what's around the `restart` is paused. It may use the `prev` of a
+  signal inside, but needing this tick's value is a loop.
+- `afresh` can come before the `{` of any `when`, `else when` or `else`, and applies to that section
+  alone. A section is left when its chain picks another, or finds every condition false. It isn't
+  left when the chain stops at an absent condition, or while what's around the whole chain is paused.
+- Both nest in any order, and a restart reaches everything inside its section. A block in there
+  that's paused starts afresh when it next runs.
+- `check` shows the memory that they need, named by their lines. `restart_waiting@7` keeps a restart
+  for something that's paused or absent, and `picked_section@9` is the section that a chain picked
+  last. `restart@7` carries a restart within a tick, and has no memory.
 
 **Mistakes** are reported with their place. A loop also gets its path, in which `gain#1.x` is the
 signal x in the first use of the block `gain`:
@@ -116,8 +141,10 @@ signal's ticks, but its listing of the saves is only tested. So is the fact that
 
 **Proved of `run`,** for every function that has passed the audit:
 - A signal is never read while it's absent, and is present on just the ticks of its rate.
-- A paused block keeps its memory unchanged, and so does any absent signal. A refused tick changes
-  no memory.
+- A paused block keeps its memory unchanged, even on the tick of a restart, and so does any absent
+  signal. A refused tick changes no memory, including that of restarts.
+- A signal's last value is only ever replaced by its present one, so a restart erases no past. Which
+  `prev` and `hold` ignore that past is only tested.
 - No use of a block writes another's memory. The only memory of another's that it reads is the past
   of a result that it called for, as in `prev(f(x), 0)`.
 - No signal or memory holds an infinite or undefined real, whether it came from a reading, a literal
@@ -125,6 +152,9 @@ signal's ticks, but its listing of the saves is only tested. So is the fact that
 - On ints, `+`, `-`, `*`, `div`, `mod`, `min`, `max`, `abs`, negation and `floor` give the exact
   answer, or a fault just when it doesn't fit or the divisor is 0. `floor` of a real rounds down, and
   faults just when that doesn't fit. That each is given the right operands is only tested.
+
+**Proved of restarts:** the pass that adds their signals changes no rate that has been inferred. That
+the same rates are inferred with them as without them is only tested.
 
 **Proved of the C's names:** in the table of names that the C is printed from, no member of a group
 goes by the plain spelling of another in that group, or by a name that was already taken. How a name
@@ -149,10 +179,12 @@ reported a loss. That every row is handed to that library is only tested.
   resumes, and that each call is a use of its own. Every signal of every use is compared with a plain
   model, which has its own types and arithmetic. The programs are made up and shuffled, and have
   ints, reals, faults, blocks with several outputs, and feedback through other signals.
+- That both kinds of restart forget just what they should, and when they should, against the same
+  model. A restarted block is also compared with a new use of it.
 - Arithmetic on reals, comparisons and the folding of constants, against the same model.
 - That your equations are rejected just if they have a loop without a delay, as NOTES.md defines one,
   and that its path skips no step. The made-up wirings go through sections, conditions and their
-  copies, `if`, `hold`, delays and blocks.
+  copies, `if`, `hold`, delays, restarts and blocks.
 - That `e when c` computes and faults as a section does, on made-up formulas without blocks.
 - That the C gives the same values as the model and `run`, and faults on the same line as `run`.
   These tests need a C compiler, `cc`.
