@@ -36,7 +36,7 @@ None.
 - `restart on c` is accepted where the signal c never exists, and never restarts. A formula that reads
   c there is a mistake, as in any equation.
 - `restart on prev(n, 0) > 9 { when x > 0 { n = … } }` is accepted, although the section decides
-  whether the condition exists. It's a loop if deciding that takes a past that the restart forgets.
+  whether the `prev` exists. It's a loop if deciding that takes a past that the restart forgets.
 - The step function is printed in C99.
 - A fault, such as a division by zero or an overflow, refuses the tick, which then changes nothing.
   It causes no restart, leaves no section, and uses up no restart that's waiting.

@@ -1,6 +1,7 @@
 // Finds which equations have to run before which within a tick, and refuses feedback loops that
 // have no delay.
 import graph
+import ./fixpoint { settle }
 import ./loop_paths { loop_problem }
 import ./network { Mention, Network }
 import ./rates { Rate }
@@ -19,6 +20,55 @@ pub fn check_written_loops(network: Network, timing: Timing) {
   })
 
   refuse_loop(needs, network, timing)
+}
+
+// A restart's condition also needs whatever pauses a block that it comes from. The written loops
+// don't show that if the block ignores its arguments' values, as a counter may.
+pub fn check_restart_loops(network: Network, timing: Timing) {
+  if not network.scopes.any(scope => scope is :restart(_, _, :condition(_))) { return }
+
+  tests = undelayed_tests(network, timing)
+  needs = List.filled_by(network.equations.size, equation => {
+    var mentions = network.mentions(equation)
+    for argument in network.arguments_around(equation) {
+      for signal in tests[network.equations[argument].target] {
+        mentions.push(Mention { signal, manner: :tested })
+      }
+    }
+
+    sources(written_reads(equation, mentions, timing), network, timing)
+  })
+
+  refuse_loop(needs, network, timing)
+}
+
+// For each signal, those that its rate tests, apart from any that it only gets through a `prev`.
+fn undelayed_tests(network: Network, timing: Timing) -> List<List<Size>> {
+  var written = List.filled(network.signals.size, Set<Size>())
+  var givers = List.filled(network.signals.size, Set<Int>())
+  for index, equation in network.equations {
+    for Mention { signal, manner } in network.mentions(index) {
+      if manner is :tested { written[equation.target].add(timing.originals[signal]) }
+      if manner is :tested | :read { givers[equation.target].add(signal) }
+    }
+
+    for argument in network.arguments_around(index) {
+      givers[equation.target].add(network.equations[argument].target)
+    }
+  }
+
+  var tests = List.filled(network.signals.size, List<Size>())
+  _ = settle(givers.map(it => it.keys()), signal => {
+    var found = copy written[signal]
+    for giver in givers[signal] { found.extend(tests[giver]) }
+
+    before = tests[signal].size
+    tests[signal] =
+      timing.signals[signal].conditions.map(it => it.signal).filter(it => found.has(it))
+    tests[signal].size > before
+  })
+
+  tests
 }
 
 // For each equation, lists the equations whose results it needs on the same tick. That includes the

@@ -85,6 +85,21 @@ test "a section may decide whether its restart's condition exists, but not by wh
   expect loop_in("{start}; d = sum(n) > 0 }") == "y -> c -> sum#2.total -> d -> y"
 }
 
+fn loop_with_count(body: Str) -> Text {
+  count = "block count(x: int) -> (k: int) \{ k = prev(k, 0) + 1 }"
+  verdict_on("{count} {with_body(body)}").trim_prefix("feedback loop without a delay: ")
+}
+
+test "a section can't pause a block in its restart's condition, except through a `prev`" {
+  section = "restart on c \{ d = n > 0; when d \{ z = sum(n) } }; y = 1"
+  expect loop_with_count("c = count(n when d) > 2; {section}")
+    == "c -> d -> count#1.x -> count#1.k -> c"
+  expect loop_with_count("c = count(u) > 2; u = n when d; {section}")
+    == "c -> d -> u -> count#1.x -> count#1.k -> c"
+  expect loop_with_count("c = count({each("prev(z, 0)", "u")}) > 2; u = prev(z, 0); {section}")
+    == "accepted"
+}
+
 type Node = Int where 0 <= it <= 4
 data Wire { from: Node, to: Node, is_delayed: Bool }
 

@@ -1,7 +1,7 @@
 // The compiler's passes, in order.
 import scan
 import ./audit { passes_audit }
-import ./causality { check_written_loops, find_needs }
+import ./causality { check_restart_loops, check_written_loops, find_needs }
 import ./globals { Globals }
 import ./grouping { arrange }
 import ./inlining { inline_block }
@@ -49,6 +49,7 @@ fn translate(take written: Network, lines: scan.LineIndex) -> Function {
   // A written loop can make rates clash, and rates that clash can make a loop of their own.
   check_written_loops(written, timing)
   check_presence(written, timing, Wording.of(written, inferred, timing))
+  check_restart_loops(written, timing)
 
   network = wire_restarts(written, edit timing, lines)
   inferred.append(network.signals[inferred.size..].map(signal => signal.declared))

@@ -87,10 +87,7 @@ fn tested_copy(equation: Size, original: Size, network: Network, timing: Timing)
 // that it names, and to the inputs of the blocks around it.
 fn rate_givers(equation: Size, tested: Size, network: Network, timing: Timing) -> List<Int> {
   var givers = network.mentions(equation).flat_map(it => copy network.signals[it.signal].equations)
-  for scope in network.scopes_around(equation) {
-    if network.scopes[scope] is :block_use(_, arguments) { givers.extend(arguments) }
-  }
-
+  givers.append(network.arguments_around(equation))
   givers.retain(giver => {
     rate = timing.signals[network.equations[giver].target]
     rate.conditions.any(condition => condition.signal == tested)

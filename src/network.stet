@@ -155,6 +155,16 @@ pub fn Network.mentions(self, equation: Size) -> List<Mention> {
   mentions
 }
 
+// The equations for the inputs that decide when the blocks around this one run.
+pub fn Network.arguments_around(self, equation: Size) -> List<Size> {
+  var found = List<Size>()
+  for scope in @scopes_around(equation) {
+    if @scopes[scope] is :block_use(_, arguments) { found.extend(arguments) }
+  }
+
+  found
+}
+
 // The scopes that have to run for the equation to, from the inside out.
 pub fn Network.scopes_around(self, equation: Size) -> List<Size> {
   var around = List<Size>(), scope = @equations[equation].pace else @equations[equation].scope
