@@ -21,6 +21,8 @@ None.
 10. From a restart on, each block used in the section gives just what a new use of it would give for
     the same arguments.
 11. A restart never changes a signal's rate, or the past that's seen from outside its section.
+12. `prev(x, first, 1)` gives just what `prev(x, first)` does.
+13. The C allocates nothing.
 
 ## Other rules
 
@@ -31,8 +33,15 @@ None.
   `restart on` or `afresh`. A restart that waits for a paused block is in its caller's memory.
 - Only `else when` continues a chain. In `else { when c afresh { … } }` the inner `when` is a chain of
   its own, which is paused, and not left, while the `else` doesn't run.
-- An `afresh` section isn't left on a tick when its own condition is false, if the chain then stops at
-  a later condition that's absent.
+- A chain that stops at an absent condition leaves the sections before it, whose conditions it found
+  false. It doesn't look at a later condition, so that one's section isn't left even if it's false.
+- `prev(x, first, 0)` is no delay, so a loop through it is rejected, and it keeps nothing of x. `first`
+  isn't evaluated, but counts for the type, the rate and loops, and any block in it still runs.
+- `prev(c, first, 0)` isn't a plain copy of the condition c, so tuning n to 0 changes no rate.
+- The n of `prev(x, first, n)` can't be a real, even `2.0`, or a formula, even `2 * window`. A constant
+  that's defined by a formula will do.
+- A signal that's looked back at by more than one tick keeps one history, as long as the largest n.
+  All of its delays share that.
 - `restart on c` is accepted where the signal c never exists, and never restarts. A formula that reads
   c there is a mistake, as in any equation.
 - `restart on prev(n, 0) > 9 { when x > 0 { n = … } }` is accepted, although the section decides
