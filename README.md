@@ -76,13 +76,14 @@ is outside it, with any blocks that the condition uses.
   while it's absent, or while what's around the `restart` is paused. It may use the `prev` of a
   signal inside, but needing this tick's value is a loop.
 - `afresh` can come before the `{` of any `when`, `else when` or `else`, and applies to that section
-  alone. A section is left when its chain picks another, or finds every condition false. It isn't
-  left when the chain stops at an absent condition, or while what's around the whole chain is paused.
+  alone. A section is left when its chain picks another, or finds the section's own condition false,
+  whatever comes later. A chain that stops at an absent condition leaves neither that condition's
+  section nor those after it. None is left while what's around the whole chain is paused.
 - Both nest in any order, and a restart reaches everything inside its section. A block in there
   that's paused starts afresh when it next runs.
 - `check` shows the memory that they need, named by their lines. `restart_waiting@7` keeps a restart
   for something that's paused or absent, and `picked_section@9` is the section that a chain picked
-  last. `restart@7` carries a restart within a tick, and has no memory.
+  last, until it's left. `restart@7` carries a restart within a tick, and has no memory.
 
 **Mistakes** are reported with their place. A loop also gets its path, in which `gain#1.x` is the
 signal x in the first use of the block `gain`:

@@ -508,3 +508,20 @@ test "a loop through a restart's condition is rejected with its path" with scena
     expect run_command("check a.sig") == CommandResult { exit_code: 1, stderr }
   })
 }
+
+test "calm ticks between a thermometer's readings restart the gust timer" with scenarios {
+  equations = """
+    block b(wind: real, fresh: bool, gearbox: real when fresh) -> (gust: int?, hot: int?) \{
+      when wind > 25 afresh \{
+        gust = prev(gust, 0) + 1
+      } else when gearbox > 80 afresh \{
+        hot = prev(hot, 0) + 1
+      }
+    }
+    """
+  expect_run(
+    equations,
+    "wind,fresh,gearbox 30,0, 30,0, 10,0, 30,0, 10,1,90 10,0, 10,1,90",
+    "gust,hot 1, 2, , 1, ,1 , ,2",
+  )
+}

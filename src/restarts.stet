@@ -128,8 +128,8 @@ fn Wirer.trigger(edit self, cause: Cause) -> Expr {
   }
 }
 
-// A signal for the section that the chain has picked most recently. A missing `else` counts as one,
-// and a chain that stops at an absent condition picks nothing.
+// A signal for the section that the chain has picked most recently, until that section is left. A
+// missing `else` counts as one.
 fn Wirer.picked_section(edit self, chain: Size) -> Size {
   if @picked_sections.get(chain) is some(signal) { return signal }
 
@@ -139,7 +139,7 @@ fn Wirer.picked_section(edit self, chain: Size) -> Size {
   var picked = number(conditions.size)
   for section, tested in reverse conditions {
     decided = expr(:choose(formula_of(tested), number(section), picked))
-    picked = if_present(tested.condition.signal, decided, last_pick(signal))
+    picked = if_present(tested.condition.signal, decided, pick_after_stop(signal, section))
   }
 
   @define(signal, picked)
@@ -209,7 +209,17 @@ fn Wirer.define(edit self, signal: Size, take value: Expr) {
   @network.equations[@network.signals[signal].equations[0]].value = value
 }
 
-fn last_pick(signal: Size) -> Expr { expr(:previous(signal, number(-1))) }
+const no_section = -1
+
+fn last_pick(signal: Size) -> Expr { expr(:previous(signal, number(no_section))) }
+
+// A chain that stops at this section's absent condition has left just the sections before it.
+fn pick_after_stop(signal: Size, section: Size) -> Expr {
+  if section == 0 { return last_pick(signal) }
+
+  is_left = expr(:apply(:less, [last_pick(signal), number(section)]))
+  expr(:choose(is_left, number(no_section), last_pick(signal)))
+}
 
 fn or_waiting(now: Size, flag: Size) -> Expr {
   expr(:apply(:either, [expr(:read(now)), expr(:previous(flag, truth(false)))]))

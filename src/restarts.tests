@@ -74,15 +74,25 @@ test "an `afresh` section restarts once its chain has picked another, or none" {
   expect outputs("when a afresh \{ {count} } else \{ y = 7 }", "TFT") == "1 7 8"
 }
 
-test "a section isn't left when its chain stops at an absent condition, earlier or later" {
+test "a section isn't left when its chain stops at its own absent condition, or an earlier one" {
   chain = each(
     "when slow > 0 afresh \{ {count} }",
     "when slow < 0 \{} else when b afresh \{ {count} }",
+    "when slow < 0 \{} else when a afresh \{ {count} }",
     "when slow < 0 \{} else afresh \{ {count} }",
-    "when n != 2 afresh \{ {count} } else when slow > 0 \{}",
-    "c = slow > 0; when a afresh \{ {count} } else when c \{} else \{}",
+    "when not b \{} else when slow > 0 afresh \{ {count} }",
+    "when not b \{} else when slow < 0 \{} else afresh \{ {count} }",
   )
   expect outputs(chain, "TFT") == "1 - 2"
+}
+
+test "a section is left when its own condition is false, even if a later one is absent" {
+  chain = each(
+    "when n != 2 afresh \{ {count} } else when slow > 0 \{}",
+    "c = slow > 0; when a afresh \{ {count} } else when c \{} else \{}",
+    "when not b \{} else when n != 2 afresh \{ {count} } else when n < 0 \{} else when slow > 0 \{}",
+  )
+  expect outputs(chain, "TFTT") == "1 - 1 2"
 }
 
 test "a chain inside another section is paused with it, even inside an `else`" {

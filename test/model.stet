@@ -141,7 +141,7 @@ fn Model.run(edit self, statements: [Statement], block: Int, path: Str) {
         for index, name in names { @assign(path, name, @value("{inner}{all_outputs[index]}")) }
       }
       :chain(id, sections) => {
-        picked = @pick(sections, path) else continue
+        picked = @pick(id, sections, path) else continue
         for index, section in sections {
           name = "{path}{id}/{index}"
           if index != picked {
@@ -163,11 +163,13 @@ fn Model.run(edit self, statements: [Statement], block: Int, path: Str) {
 }
 
 // Returns none if the chain stops at an absent condition, and its size if all of them are false.
-fn Model.pick(self, sections: [Section], path: Str) -> Int? {
+// Each section whose condition it finds false is left.
+fn Model.pick(edit self, id: Int, sections: [Section], path: Str) -> Int? {
   for index, section in sections {
     gate = section.gate else return index
     if @value("{path}{gate.name}") is none { return none }
     if @passes(gate, path) { return index }
+    @history.left.add("{path}{id}/{index}")
   }
 
   sections.size
