@@ -11,8 +11,8 @@ import ./values { Value }
 // Why a tick was refused.
 pub type Stop = no_reading(input: Size) | arithmetic(Fault, signal: Size, line: Int)
 
-// The tick in progress. An absent signal is none.
-type Tick { signals: List<Value?>, next_memory: List<Value> }
+// The tick in progress. An absent signal is none. `saves` marks the cells to save when it ends.
+type Tick { signals: List<Value?>, saves: List<Bool> }
 
 // What a tick reads and doesn't change.
 type Given { function: read Function, memory: [Value], readings: [Value?] }
@@ -130,28 +130,52 @@ pub fn run_tick(function: Function, edit memory: List<Value>, readings: [Value?]
     }
   }
 
-  var running = Tick { signals: List.filled(function.signals.size, none), next_memory: memory }
+  var running = Tick {
+    signals: List.filled(function.signals.size, none),
+    saves: List.filled(function.cells.size, false),
+  }
+
   running.execute_all(function.body, Given { function, memory, readings })
-  memory = take running.next_memory
+  running.save_cells(function, edit memory)
   running.signals
 }
 
-spec fn Tick.is_consistent(self, given: Given) -> Bool {
-  @signals.size == given.function.signals.size
-    and keeps_absent_memory(given.function, @signals, given.memory, @next_memory)
-    and saves_own_signals(given.function, @signals, given.memory, @next_memory)
+fn Tick.save_cells(self, function: Function, edit memory: List<Value>) {
+  proved require @is_consistent(function) and memory.size == function.cells.size
+
+  claim keeps_absent_memory(function, @signals, old memory, memory)
+  claim saves_own_signals(function, @signals, old memory, memory)
+
+  for index, cell in function.cells {
+    if not @saves[index] { continue }
+
+    memory[index] = match cell.holds {
+      :last_value => @read(cell.signal)
+      :has_existed => :bool(true)
+    }
+  }
+}
+
+spec fn Tick.is_consistent(self, function: Function) -> Bool {
+  @signals.size == function.signals.size
+    and @saves.size == function.cells.size
+    and every index, cell in function.cells {
+      if @saves[index] {
+        cell.signal < @signals.size and @signals[cell.signal] is not none
+      }
+    }
 }
 
 // The tick isn't fully known until it ends. So the claims are about each one that's still possible.
 fn Tick.execute_all(edit self, statements: [Statement], given: Given) {
-  proved require @is_consistent(given)
+  proved require @is_consistent(given.function)
   proved require every tick: List<Int> {
     if describes(tick, given.function, @signals) {
       dry_run(given.function, statements, 0, tick, presence(@signals)) is not none
     }
   }
 
-  claim @is_consistent(given)
+  claim @is_consistent(given.function)
   claim every tick: List<Int> {
     if succeeds and describes(tick, given.function, @signals) {
       describes(tick, given.function, old @signals)
@@ -174,14 +198,14 @@ fn Tick.execute_all(edit self, statements: [Statement], given: Given) {
 }
 
 fn Tick.execute(edit self, statement: Statement, given: Given) {
-  proved require @is_consistent(given)
+  proved require @is_consistent(given.function)
   proved require every tick: List<Int> {
     if describes(tick, given.function, @signals) {
       dry_step(given.function, statement, tick, presence(@signals)) is not none
     }
   }
 
-  claim @is_consistent(given)
+  claim @is_consistent(given.function)
   claim every tick: List<Int> {
     if succeeds and describes(tick, given.function, @signals) {
       describes(tick, given.function, old @signals)
@@ -197,14 +221,7 @@ fn Tick.execute(edit self, statement: Statement, given: Given) {
         fail Stop.arithmetic(fault, signal, line)
       }
     }
-    :save(index) => {
-      cell = given.function.cells[index]
-      value = @read(cell.signal)
-      @next_memory[index] = match cell.holds {
-        :last_value => value
-        :has_existed => :bool(true)
-      }
-    }
+    :save(cell) => @saves[cell] = true
     :branch(condition, body, otherwise) => {
       if @meets(condition, given.function) {
         @execute_all(body, given)
