@@ -201,7 +201,8 @@ fn Auditor.allows_expr(self, function: Function, target: Size, expr: Expr, under
   match expr.form {
     :literal(_) | :input(_) => true
     :read(signal) => @allows_read(function, signal, under) and may_name(function, target, signal)
-    :recall(cell) => may_name(function, target, function.cells[cell].signal)
+    :recall(cell) | :history_size(cell) | :look_back(cell, _) =>
+      may_name(function, target, function.cells[cell].signal)
     :widen(value) | :is_one_of(value, _) => @allows_expr(function, target, value, under)
     :apply(_, operands) => operands.all(operand => @allows_expr(function, target, operand, under))
     :choose(condition, if_true, if_false) => @allows_expr(function, target, condition, under)

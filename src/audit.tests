@@ -91,14 +91,14 @@ fn can_take(y: (Size, Role), x: (Size, Role), form: Form) -> Bool {
 }
 
 test "a use sees its own signals and the outputs of its calls, and can pass either on" {
-  form = each(Form.recall(0), Form.read(1))
+  form = each(Form.recall(0), Form.history_size(0), Form.look_back(0, 1), Form.read(1))
   expect can_take((1, :output), (1, :local), form) and can_take((1, :local), (1, :input), form)
   expect can_take((0, :local), (1, :output), form)
   expect can_take((1, :input), (0, :local), form) and can_take((2, :input), (1, :output), form)
 }
 
 test "a use that reaches into another's memory or signals is caught" {
-  form = each(Form.recall(0), Form.read(1))
+  form = each(Form.recall(0), Form.history_size(0), Form.look_back(0, 1), Form.read(1))
   expect not can_take((2, :local), (1, :local), form)
   expect not can_take((2, :output), (1, :output), form)
   expect not can_take((1, :local), (0, :output), form)

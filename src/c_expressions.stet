@@ -67,6 +67,8 @@ fn ExprWriter.unchecked(edit self, expr: Expr) -> Code {
     }
     :read(signal) => Code { text: @signal(signal) }
     :recall(cell) => Code { text: "memory->{@names.cells[cell]}" }
+    :history_size(cell) => Code { text: "memory->{@names.cells[cell]}.size" }
+    :look_back(cell, ticks) => @look_back(cell, ticks)
     :widen(value) => Code { text: "(double){@checked(value).operand()}" }
     :apply(operator, operands) => @operation(operator, operands)
     :is_one_of(value, allowed) => @case_test(@checked(value), value.kind, allowed)
@@ -75,6 +77,14 @@ fn ExprWriter.unchecked(edit self, expr: Expr) -> Code {
     :choose_by_rate(rate, if_in, if_out) =>
       choice(@rate_test(rate), @checked(if_in), @checked(if_out))
   }
+}
+
+// A history is a ring, whose newest value is just before `end`.
+fn ExprWriter.look_back(self, cell: Size, ticks: Size) -> Code {
+  :history(length) = @function.cells[cell].holds else panic("only a history is looked back in")
+  ring = "memory->{@names.cells[cell]}"
+  slot = if ticks == length { "{ring}.end" } else { "({ring}.end + {length - ticks}) % {length}" }
+  Code { text: "{ring}.values[{slot}]" }
 }
 
 fn ExprWriter.operation(edit self, operator: Operator, operands: [Expr]) -> Code {

@@ -1,5 +1,6 @@
 // Writes a step function as one file of C99, which allocates nothing and has no global state.
 import ./c_expressions { ExprWriter }
+import ./c_memory
 import ./c_names { Names }
 import ./soundness { is_sound }
 import ./step { Function, Statement }
@@ -64,15 +65,11 @@ fn types(function: Function, names: Names) -> List<Text> {
     outputs.push(field(output, function, names))
   }
 
-  cells = List.filled_by(function.cells.size, cell => {
-    "{names.of_type(function.cells[cell].initial.kind())} {names.cells[cell]};"
-  })
-
   prefix = names.prefix
   enums + [
     record("{prefix}_inputs", inputs),
     record("{prefix}_outputs", outputs),
-    record("{prefix}_memory", cells),
+    record("{prefix}_memory", c_memory.fields(function, names)),
   ]
 }
 
@@ -98,10 +95,7 @@ fn record(name: Str, take fields: List<Text>) -> Text {
 }
 
 fn reset_function(function: Function, names: Names, writer: ExprWriter) -> Text {
-  var lines = List.filled_by(function.cells.size, cell => {
-    "memory->{names.cells[cell]} = {writer.literal(function.cells[cell].initial)};"
-  })
-
+  var lines = c_memory.reset(function, names, writer)
   if lines.is_empty() { lines.push("memory->unused = 0;") }
 
   """
@@ -117,7 +111,8 @@ fn step_function(function: Function, names: Names, edit writer: ExprWriter) -> T
   prefix = names.prefix
   work = statements(function.body, function, names, edit writer)
 
-  var ending: List<Text> = ["if (fault) return fault;", "*memory = next;"]
+  var ending: List<Text> = ["if (fault) return fault;"]
+  ending.append(c_memory.store_next(function, names))
   for output in function.outputs {
     store = "out->{names.signals[output]} = {writer.signal(output)};"
     if names.presence_flags.get(output) is some(flag) {
@@ -128,7 +123,7 @@ fn step_function(function: Function, names: Names, edit writer: ExprWriter) -> T
     }
   }
 
-  var locals: List<Text> = ["{prefix}_memory next = *memory;", "int fault = 0;"]
+  var locals = c_memory.declare_next(function, names) + ["int fault = 0;"]
   if function.inputs.is_empty() { locals.push("(void)in;") }
   for index, signal in function.signals {
     if signal.rate.is_empty() { continue }

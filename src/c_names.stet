@@ -79,7 +79,11 @@ pub fn Names.of(function: Function, globals: [Text]) -> Names {
 
   names.cells = function.cells.map(cell => {
     owner = function.signals[cell.signal].name
-    names.choose(if cell.holds is :last_value { "last_{owner}" } else { "had_{owner}" })
+    names.choose(match cell.holds {
+      :last_value => "last_{owner}"
+      :has_existed => "had_{owner}"
+      :history(_) => "past_{owner}"
+    })
   })
 
   names

@@ -11,17 +11,20 @@ import ./values { Value }
 // Why a tick was refused.
 pub type Stop = no_reading(input: Size) | arithmetic(Fault, signal: Size, line: Int)
 
+// What's in a cell, newest first. Any cell but a history has just one value.
+pub type Kept = Deque<Value>
+
 // The tick in progress. An absent signal is none. `saves` marks the cells to save when it ends.
 type Tick { signals: List<Value?>, saves: List<Bool> }
 
 // What a tick reads and doesn't change.
-type Given { function: read Function, memory: [Value], readings: [Value?] }
+type Given { function: read Function, memory: [Kept], readings: [Value?] }
 
 pub spec fn keeps_absent_memory(
   function: Function,
   signals: [Value?],
-  before: [Value],
-  after: [Value],
+  before: [Kept],
+  after: [Kept],
 ) -> Bool {
   before.size == function.cells.size
     and after.size == before.size
@@ -35,18 +38,26 @@ pub spec fn keeps_absent_memory(
 pub spec fn saves_own_signals(
   function: Function,
   signals: [Value?],
-  before: [Value],
-  after: [Value],
+  before: [Kept],
+  after: [Kept],
 ) -> Bool {
   before.size == function.cells.size
     and after.size == before.size
     and every index, cell in function.cells {
-      identical(after[index], before[index]) or match cell.holds {
-        :last_value =>
-          signals.get(cell.signal) is some(some(value)) and identical(after[index], value)
-        :has_existed => after[index] is :bool(true)
-      }
+      identical(after[index], before[index])
+        or (signals.get(cell.signal) is some(some(value)) and match cell.holds {
+          :last_value => is_shifted_in(value, 1, before[index], after[index])
+          :has_existed => is_shifted_in(:bool(true), 1, before[index], after[index])
+          :history(length) => is_shifted_in(value, length, before[index], after[index])
+        })
     }
+}
+
+// The value comes first, and then as many of the earlier ones as there's room for, in their order.
+pub spec fn is_shifted_in(value: Value, room: Int, before: Kept, after: Kept) -> Bool {
+  after.size == min(before.size + 1, room) and every age in 0..after.size {
+    identical(after[age], if age == 0 { value } else { before[age - 1] })
+  }
 }
 
 pub spec fn is_finite(value: Value) -> Bool {
@@ -83,13 +94,13 @@ spec fn tick_of(function: Function, signals: [Value?]) -> [Int] {
 
 spec fn presence(signals: [Value?]) -> [Bool] { signals.map(signal => signal is not none) }
 
-pub fn initial_memory(function: Function) -> List<Value> {
-  function.cells.map(cell => cell.initial)
+pub fn initial_memory(function: Function) -> List<Kept> {
+  function.cells.map(cell => Deque.of(if cell.holds is :history(_) { [] } else { [cell.initial] }))
 }
 
 // Takes a reading for each input, and returns the value of every signal, or none if it's absent.
 // The reading for an input that's absent on this tick isn't looked at.
-pub fn run_tick(function: Function, edit memory: List<Value>, readings: [Value?]) -> List<Value?> {
+pub fn run_tick(function: Function, edit memory: List<Kept>, readings: [Value?]) -> List<Value?> {
   require memory.size == function.cells.size
   proved require is_sound(function)
 
@@ -123,7 +134,10 @@ pub fn run_tick(function: Function, edit memory: List<Value>, readings: [Value?]
 
   // No signal or cell is ever infinite or undefined, wherever its number came from. That follows
   // from the type Real, and is claimed here so that the type can't be loosened.
-  claim every value in memory { is_finite(value) }
+  claim every kept in memory {
+    every age in 0..kept.size { is_finite(kept[age]) }
+  }
+
   claim if succeeds {
     every signal in result {
       if signal is some(value) { is_finite(value) }
@@ -140,7 +154,7 @@ pub fn run_tick(function: Function, edit memory: List<Value>, readings: [Value?]
   running.signals
 }
 
-fn Tick.save_cells(self, function: Function, edit memory: List<Value>) {
+fn Tick.save_cells(self, function: Function, edit memory: List<Kept>) {
   proved require @is_consistent(function) and memory.size == function.cells.size
 
   claim keeps_absent_memory(function, @signals, old memory, memory)
@@ -149,11 +163,19 @@ fn Tick.save_cells(self, function: Function, edit memory: List<Value>) {
   for index, cell in function.cells {
     if not @saves[index] { continue }
 
-    memory[index] = match cell.holds {
-      :last_value => @read(cell.signal)
-      :has_existed => :bool(true)
+    match cell.holds {
+      :last_value => shift_in(@read(cell.signal), 1, edit memory[index])
+      :has_existed => shift_in(:bool(true), 1, edit memory[index])
+      :history(length) => shift_in(@read(cell.signal), length, edit memory[index])
     }
   }
+}
+
+fn shift_in(value: Value, room: Size, edit kept: Kept) {
+  claim is_shifted_in(value, room, old kept, kept)
+
+  kept.push_front(value)
+  while kept.size > room { kept.pop_back() }
 }
 
 spec fn Tick.is_consistent(self, function: Function) -> Bool {
@@ -247,7 +269,9 @@ fn Tick.evaluate(self, expr: Expr, target: ProofOnly<Size>, given: Given) -> Val
     :literal(value) => value
     :input(index) => given.readings[index] else fail Stop.no_reading(index)
     :read(signal) => @read(signal)
-    :recall(cell) => given.recall(cell, target)
+    :recall(cell) => given.recall(cell, target)[0]
+    :history_size(cell) => :int(given.recall(cell, target).size)
+    :look_back(cell, ticks) => given.recall(cell, target)[ticks - 1]
     :widen(value) => @evaluate(value, target, given).widened(:real)
     :apply(operator, operands) => {
       first = @evaluate(operands[0], target, given)
@@ -305,7 +329,7 @@ fn Tick.read(self, signal: Size) -> Value {
   @signals[signal] else panic("the compiler let a signal be read while it's absent")
 }
 
-fn Given.recall(self, index: Size, target: ProofOnly<Size>) -> Value {
+fn Given.recall(self, index: Size, target: ProofOnly<Size>) -> read Kept {
   // No equation sees inside the memory of another use.
   proved require @function.cells.get(index) is some(cell)
     and is_in_reach(@function, target, cell.signal)

@@ -37,12 +37,26 @@ test "memory carries a value to the next tick that runs" {
 }
 
 test "a refused tick leaves the memory as it was, even after a save" {
-  var memory: List<Value> = [:int(4)]
+  var memory: List<Kept> = [Deque.of([Value.int(4)])]
   expect run_tick(sample(), edit memory, [:bool(true), :int(-4)]) fails :arithmetic(
     :division_by_zero,
     2,
     3,
   )
   expect run_tick(sample(), edit memory, [:bool(true), none]) fails :no_reading(1)
-  expect memory == [:int(4)]
+  expect memory == [Deque.of([Value.int(4)])]
+}
+
+test "a history keeps its signal's latest values, and skips the ticks that are absent or refused" {
+  var function = sample()
+  function.cells.push(Cell { signal: 1, holds: :history(3), initial: :int(0) })
+  if edit function.body[1] is :branch(_, body, _) { body.insert(1, :save(1)) }
+
+  var memory = initial_memory(function), histories = List<Text>()
+  for (on, x) in [(false, 9), (true, 1), (true, -1), (true, 1), (false, 9), (true, 1), (true, 1)] {
+    _ = run_tick(function, edit memory, [:bool(on), :int(x)]) catch _ { [] }
+    histories.push(memory[1].map(value => value.spelling([])).join(" "))
+  }
+
+  expect histories == ["", "1", "1", "2 1", "2 1", "3 2 1", "4 3 2"]
 }

@@ -1,7 +1,7 @@
 // Runs a step function against a CSV table of readings, which has a row for each tick.
 import csv
 import system
-import ./machine { Stop, initial_memory, run_tick }
+import ./machine { Kept, Stop, initial_memory, run_tick }
 import ./soundness { is_sound }
 import ./step { Function }
 import ./values { Type, Value }
@@ -22,7 +22,7 @@ pub unique type Replay {
   layout: Layout,
   reader: csv.LineReader,
   writer: csv.Writer,
-  memory: List<Value>,
+  memory: List<Kept>,
   columns: Columns? = none,
   first_blank_line: Int? = none,
 }

@@ -111,7 +111,7 @@ pub spec fn can_evaluate(
   match expr.form {
     :literal(_) | :input(_) => true
     :read(signal) => is_present(signal, present) and is_in_reach(function, target, signal)
-    :recall(index) =>
+    :recall(index) | :history_size(index) | :look_back(index, _) =>
       function.cells.get(index) is some(cell) and is_in_reach(function, target, cell.signal)
     :widen(value) | :is_one_of(value, _) => can_evaluate(function, target, value, tick, present)
     :apply(_, operands) => every operand in operands {

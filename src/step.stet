@@ -44,8 +44,9 @@ pub type Role = input | output | local
 // A piece of memory, which belongs to one signal.
 pub data Cell { signal: Size, holds: Content, initial: Value }
 
-// `has_existed` is false until the signal's first tick has ended.
-pub type Content = last_value | has_existed
+// `has_existed` is false until the signal's first tick has ended. A history has the signal's latest
+// values, up to `length` of them. It starts empty, so its `initial` only fills the unused room.
+pub type Content = last_value | has_existed | history(length: Size)
 
 // What's saved is only seen on later ticks, so a save needn't wait for those who recall the cell.
 pub type Statement =
@@ -62,6 +63,8 @@ pub type Form =
   | input(index: Size)
   | read(signal: Size)
   | recall(cell: Size)
+  | history_size(cell: Size)
+  | look_back(cell: Size, ticks: Size)  // The history has to have that many values.
   | widen(Expr)
   | apply(Operator, operands: List<Expr>)
   | is_one_of(Expr, allowed: List<Bool>)

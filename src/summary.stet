@@ -9,6 +9,7 @@ pub fn summary(function: Function) -> Text {
     memory.get_or_insert(cell.signal, []).push(match cell.holds {
       :last_value => "last value"
       :has_existed => "first-tick flag"
+      :history(length) => "last {length} values"
     })
   }
 

@@ -1,7 +1,7 @@
 // Uses a made-up block where it can be paused and restarted, beside the same block run by itself.
 import random
 import /src/compiler { compile }
-import /src/machine { initial_memory, run_tick }
+import /src/machine { Kept, initial_memory, run_tick }
 import /src/step { Function }
 import /src/values { Value }
 import ./edges { draw_ticks }
@@ -30,7 +30,7 @@ fn signals_of(prefix: Str, function: Function, values: [Value?]) -> Map<Text, Va
 fn tick(
   prefix: Str,
   function: Function,
-  edit memory: List<Value>,
+  edit memory: List<Kept>,
   readings: [Value?],
 ) -> Map<Text, Value>? {
   values = run_tick(function, edit memory, readings) catch _ { return none }
