@@ -106,7 +106,7 @@ fn sources(reads: [Read], network: Network, timing: Timing) -> List<Int> {
 
 fn written_reads(equation: Size, mentions: [Mention], timing: Timing) -> List<Read> {
   mentions
-    .filter(mention => mention.manner is not :previous)
+    .filter(mention => mention.manner is not :previous(_))
     .map(mention => Read { signal: mention.signal, under: timing.equations[equation] })
 }
 

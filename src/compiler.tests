@@ -1,4 +1,4 @@
-import ./fixtures { network_of, outputs, refusal_of, with_body }
+import ./fixtures { network_of, outputs, refusal_of, verdict_on, with_body }
 import ./machine { initial_memory, run_tick }
 
 fn cell_count(body: Str) -> Int { compile(with_body(body)).cells.size }
@@ -14,6 +14,46 @@ test "`prev` gives the value from the signal's last tick, or the first value" {
   expect outputs("y = prev(slow, slow + 1)", "FTFT") == "- 21 - 20"
   expect outputs("y = prev(n, 0.5)", "TT") == "0.5 1"
   expect outputs("u = prev(v, 1); v = prev(u, 2); y = u", "TTT") == "1 2 1"
+}
+
+test "`prev` looks back by its signal's own ticks, and until then gives this tick's first value" {
+  expect outputs("y = prev(n, -n, 3)", "TTTTTTTT") == "-1 -2 -3 1 2 3 4 5"
+  expect outputs("y = prev(slow, 0.5, 2)", "TFTTFT") == "0.5 - 0.5 10 - 30"
+  expect outputs("y = prev(y, 0, 2) + prev(y, 1)", "TTTTTT") == "1 1 2 3 5 8"
+  expect outputs("y = hold(slow, -1); z = prev(slow, 0, 2)", "FTFTF") == "-1 20 20 40 40"
+  expect outputs("y = prev(n, 4 / (3 - n), 2)", "TTT") == "2 4 1"
+}
+
+test "looking back by 0 gives the signal itself, with the type and the rate of any `prev`" {
+  expect outputs("y = prev(n, 1 / 0, 0)", "TT") == "1 2"
+  expect outputs("y = prev(n, 0.5, 0) * 9223372036854775807 * 0", "TT") == "0 0"
+
+  body = each(
+    "y = prev(n, true@)",
+    "y = prev(n, 0.5@) mod 2",
+    "y = prev(n, slow@)",
+    "y = prev(x, y@)",
+    "when not a \{ y = prev(slow, 0@) }",
+    "c = prev(a, false@); y = slow + (n when c)",
+  )
+  mistake = verdict_on(with_body(body.replace("@", "")))
+  expect mistake != "accepted"
+  expect verdict_on(with_body(body.replace("@", ", {each(0, 1, 2)}"))) == mistake
+}
+
+test "looking back by 0 is no delay, so it doesn't break a loop" {
+  (body, path) = each(
+    ("y = prev(y, 0, @) + 1", "y -> y"),
+    ("y = sum(k); k = floor(prev(y, 0, @))", "y -> k -> sum#1.x -> sum#1.total -> y"),
+    ("restart on prev(y, 0, @) > 1 \{ y = 1 }", "y -> condition@5 -> y"),
+  )
+  expect verdict_on(with_body(body.replace("@", "0"))) == "feedback loop without a delay: {path}"
+  expect verdict_on(with_body(body.replace("@", each("1", "2")))) == "accepted"
+}
+
+test "all the delays of a signal share one history, which is just long enough" {
+  body = "y = prev(x, 1) + prev(x, 2, 3) + prev(x, x, 7) + hold(x, 3) + prev(n, 0, 0)"
+  expect compile(with_body(body)).cells.map(cell => cell.holds) == [:history(7)]
 }
 
 test "`hold` gives the latest value, at any rate" {

@@ -4,6 +4,7 @@ import scan
 import ./globals { Globals, already_taken, check_count, function_named }
 import ./network {
   BlockUse, Cause, Chain, Equation, Expr, Form, Mention, Network, Scope, Signal, Test,
+  max_look_back,
 }
 import ./problems { Problem }
 import ./rates { Condition }
@@ -283,18 +284,36 @@ fn Inliner.sample_conditions(edit self, instance: Instance, value: Expr, samplin
 }
 
 fn built_in(at: Size, name: Str, take arguments: List<Expr>) -> Form {
+  if name == "prev" and arguments.size > 2 { return look_back(at, arguments) }
   if name is "prev" | "hold" {
     [Expr { form: :read(signal), .. }, first] = arguments else fail Problem {
       at,
       message: "`{name}` takes a signal's name and a first value, as in `{name}(x, 0)`",
     }
 
-    return if name == "prev" { :previous(signal, first) } else { :held(signal, first) }
+    return if name == "prev" { :previous(signal, first, 1) } else { :held(signal, first) }
   }
 
   operator = function_named(name) else fail Problem { at, message: "there's no block `{name}`" }
   check_count(at, name, operator.arity, arguments.size)
   :apply(operator, arguments)
+}
+
+// A constant's name has become a literal by now, and no formula has.
+fn look_back(at: Size, arguments: [Expr]) -> Form {
+  [Expr { form: :read(signal), .. }, first, count] = arguments else fail Problem {
+    at,
+    message: "`prev` takes a signal's name, a first value and perhaps a number of ticks, as in `prev(x, 0, 5)`",
+  }
+
+  if count.form is :literal(:int(ticks)) and 0 <= ticks <= max_look_back {
+    return :previous(signal, first, ticks)
+  }
+
+  fail Problem {
+    at: count.at,
+    message: "the number of ticks has to be an int from 0 to {max_look_back}, written as a number or a constant's name",
+  }
 }
 
 // Rates are made of tests on signals, so any other condition is first given a signal of its own.

@@ -60,3 +60,23 @@ test "a block can't use itself, even through another" {
   expect refusal("block f() -> (y: int) \{ y = g() }  block g() -> (y: int) \{ y = f() }")
     == "the block `g` uses itself: g -> f -> g"
 }
+
+fn refusal_of_ticks(ticks: Str) -> Text {
+  constants = "const most = 10 * 100  const over = most + 1  const under = -1  const half = 4 / 2"
+  refusal("{with_body("y = prev(x, 0, {ticks})")}\n{constants}")
+}
+
+test "a number of ticks is an int from 0 to 1000, written as a number or a constant's name" {
+  expect refusal_of_ticks(each("0", "1", "1000", "most")) == "accepted"
+
+  wrong = each("1001", "-1", "over", "under", "half", "2.0", "1 + 1", "true", "low", "n", "sum(1)")
+  expect refusal_of_ticks(wrong)
+    == "the number of ticks has to be an int from 0 to 1000, written as a number or a constant's name"
+}
+
+test "only the `prev` of a signal takes a number of ticks" {
+  expect refusal(with_body("y = prev({each("x + 1, 0, 0", "1, 0, 2", "x, 0, 2, 2")})"))
+    == "`prev` takes a signal's name, a first value and perhaps a number of ticks, as in `prev(x, 0, 5)`"
+  expect refusal(with_body("y = hold(x, 0, 2)"))
+    == "`hold` takes a signal's name and a first value, as in `hold(x, 0)`"
+}

@@ -49,7 +49,7 @@ pub fn loop_problem(cycle: [Int], network: Network, timing: Timing) -> Problem {
 // An equation can need a signal that it doesn't name, since an inferred rate tests it. This follows
 // the rate back to where that test is written, and then the tested copy back to its original.
 fn steps_between(equation: Size, needed: Size, network: Network, timing: Timing) -> List<Step> {
-  if network.mentions(equation).any(it => it.signal == needed and it.manner is not :previous) {
+  if network.mentions(equation).any(it => it.signal == needed and it.manner is not :previous(_)) {
     return []
   }
 

@@ -1,5 +1,5 @@
 // Turns each equation into statements, and allocates the memory that its delays need.
-import ./network { Equation, Network }
+import ./network { Equation, Mention, Network, Past }
 import ./operators { Operator }
 import ./rates { Rate }
 import ./step { Cell, Content, Expr, Statement }
@@ -14,12 +14,14 @@ type Lowerer {
   network: read Network,
   types: [Type],
   timing: read Timing,
+  depths: List<Size>,  // How many ticks each signal is looked back at, at most.
   cells: List<Cell> = [],
   cells_of: List<List<Size>>,  // Each signal's cells.
 }
 
 pub fn lower(network: Network, types: [Type], timing: Timing) -> Lowered {
-  var lowerer = Lowerer { network, types, timing, cells_of: List.filled(types.size, []) }
+  depths = find_depths(network, timing)
+  var lowerer = Lowerer { network, types, timing, depths, cells_of: List.filled(types.size, []) }
   var statements = List.filled(network.equations.size, List<Statement>())
   for index, equation in network.equations {
     if timing.equations[index].is_empty() { continue }
@@ -39,15 +41,33 @@ pub fn lower(network: Network, types: [Type], timing: Timing) -> Lowered {
   Lowered { cells: lowerer.cells, statements }
 }
 
+fn find_depths(network: Network, timing: Timing) -> List<Size> {
+  var depths = List.filled(network.signals.size, Size(0))
+  for index, equation in network.equations {
+    if timing.equations[index].is_empty() { continue }
+
+    for Mention { signal, manner } in equation.value.mentions() {
+      if manner is :previous(ticks) { depths[signal] = max(depths[signal], ticks) }
+    }
+  }
+
+  depths
+}
+
 // The expression is a part of the equation, and is evaluated on the ticks of `rate`.
 fn Lowerer.expr(edit self, expr: network.Expr, equation: Equation, rate: Rate) -> Expr {
   match expr.form {
     :literal(value) => literal(value)
     :input(index) => Expr { kind: @types[@network.inputs[index]], form: :input(index) }
     :read(signal) => @read(signal)
-    :previous(signal, first) => @previous(signal, @expr(first, equation, rate), equation, rate)
+    :previous(signal, first, 0) => {
+      unused = @expr(first, equation, rate)
+      widened(@read(signal), shared_type(@types[signal], unused.kind))
+    }
+    :previous(signal, first, ticks) =>
+      @previous(Past { signal, ticks }, @expr(first, equation, rate), equation, rate)
     :held(signal, first) => {
-      earlier = @previous(signal, @expr(first, equation, rate), equation, rate)
+      earlier = @previous(Past { signal, ticks: 1 }, @expr(first, equation, rate), equation, rate)
       @by_presence(signal, widened(@read(signal), earlier.kind), earlier, rate)
     }
     :apply(operator, operands) =>
@@ -88,19 +108,28 @@ fn Lowerer.by_presence(
 
 fn Lowerer.read(self, signal: Size) -> Expr { Expr { kind: @types[signal], form: :read(signal) } }
 
-// A constant first value is just what the cell starts with. Any other takes a flag as well.
+// If the signal needs a history, all its delays read that. Otherwise a constant first value is just
+// what the cell starts with, and any other takes a flag as well.
 fn Lowerer.previous(
   edit self,
-  signal: Size,
+  past: Past,
   take first: Expr,
   equation: Equation,
   rate: Rate,
 ) -> Expr {
-  kind = @types[signal]
-  forgetting: Expr? = if equation.forgets.get(signal) is some(it) {
+  (signal, kind) = (past.signal, @types[past.signal])
+  forgetting: Expr? = if equation.forgets.get(past) is some(it) {
     @expr(it, equation, rate)
   } else {
     none
+  }
+
+  if @depths[signal] > 1 {
+    history = @allocate(Cell { signal, holds: :history(@depths[signal]), initial: zero(kind) })
+    size = Expr { kind: :int, form: :history_size(history) }
+    has_enough = applied(:greater_or_equal, [size, literal(:int(past.ticks))])
+    earlier = Expr { kind, form: :look_back(history, past.ticks) }
+    return chosen(unless(has_enough, forgetting), earlier, first)
   }
 
   if first.form is :literal(value) and value.kind().fits(kind) {
@@ -108,24 +137,31 @@ fn Lowerer.previous(
     return if forgetting is some(is_forgotten) { chosen(is_forgotten, first, last) } else { last }
   }
 
-  var has_past = @recall(signal, :has_existed, :bool(false))
-  if forgetting is some(is_forgotten) {
-    has_past = applied(:both, [has_past, applied(:invert, [is_forgotten])])
-  }
+  has_past = @recall(signal, :has_existed, :bool(false))
+  chosen(unless(has_past, forgetting), @recall(signal, :last_value, zero(kind)), first)
+}
 
-  chosen(has_past, @recall(signal, :last_value, zero(kind)), first)
+fn unless(take condition: Expr, exception: Expr?) -> Expr {
+  if exception is some(it) {
+    applied(:both, [condition, applied(:invert, [it])])
+  } else {
+    condition
+  }
+}
+
+fn Lowerer.recall(edit self, signal: Size, holds: Content, initial: Value) -> Expr {
+  Expr { kind: initial.kind(), form: :recall(@allocate(Cell { signal, holds, initial })) }
 }
 
 // Delays of one signal that start alike share a cell.
-fn Lowerer.recall(edit self, signal: Size, holds: Content, initial: Value) -> Expr {
-  cell = Cell { signal, holds, initial }
-  if @cells_of[signal].first_where(index => @cells[index] == cell) is some(index) {
-    return Expr { kind: initial.kind(), form: :recall(index) }
+fn Lowerer.allocate(edit self, cell: Cell) -> Size {
+  if @cells_of[cell.signal].first_where(index => @cells[index] == cell) is some(index) {
+    return index
   }
 
-  @cells_of[signal].push(@cells.size)
+  @cells_of[cell.signal].push(@cells.size)
   @cells.push(cell)
-  Expr { kind: initial.kind(), form: :recall(@cells.size - 1) }
+  @cells.size - 1
 }
 
 table zero(kind: Type) -> Value {
@@ -144,8 +180,10 @@ fn widened(take expr: Expr, wanted: Type) -> Expr {
   Expr { kind: wanted, form: :widen(expr) }
 }
 
+fn shared_type(a: Type, b: Type) -> Type { a.shared_with(b) else panic("types are checked") }
+
 fn chosen(take condition: Expr, take if_true: Expr, take if_false: Expr) -> Expr {
-  kind = if_true.kind.shared_with(if_false.kind) else panic("types are checked")
+  kind = shared_type(if_true.kind, if_false.kind)
   Expr { kind, form: :choose(condition, widened(if_true, kind), widened(if_false, kind)) }
 }
 

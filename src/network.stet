@@ -69,9 +69,14 @@ pub data Equation {
   scope: Size,
   is_inlined: Bool,                  // It's written inside a block that the outermost one uses.
   pace: Size? = none,                // An input's equation runs just when this scope does.
-  forgets: Map<Size, Expr> = Map(),  // When its delays have to ignore each of these signals' past.
+  forgets: Map<Past, Expr> = Map(),  // When its delays have to ignore each of these values.
   carries_restart: Bool = false,     // It isn't in the source, and was added by `wire_restarts`.
 }
+
+// A signal's value from this many of its own ticks ago.
+pub data Past { signal: Size, ticks: Size }
+
+pub const max_look_back = 1000
 
 pub data Expr { at: Size, form: Form }
 
@@ -79,7 +84,7 @@ pub type Form =
   | literal(Value)
   | input(index: Size)
   | read(signal: Size)
-  | previous(signal: Size, first: Expr)
+  | previous(signal: Size, first: Expr, ticks: Size)  // With 0 ticks, it's no delay.
   | held(signal: Size, first: Expr)
   | apply(Operator, operands: List<Expr>)
   | is_one_of(Expr, family: Int, allowed: List<Bool>)
@@ -89,7 +94,7 @@ pub type Form =
 
 // A signal that an expression names, and what it does with it.
 pub data Mention { signal: Size, manner: Manner }
-pub type Manner = read | previous | held | tested | restarting
+pub type Manner = read | previous(ticks: Size) | held | tested | restarting
 
 pub fn Expr.mentions(self) -> List<Mention> {
   var mentions = List<Mention>()
@@ -104,8 +109,8 @@ fn Expr.add_mentions(self, edit mentions: List<Mention>) {
   match @form {
     :literal(_) | :input(_) => {}
     :read(signal) => mentions.push(Mention { signal, manner: :read })
-    :previous(signal, first) => {
-      mentions.push(Mention { signal, manner: :previous })
+    :previous(signal, first, ticks) => {
+      mentions.push(Mention { signal, manner: if ticks == 0 { :read } else { :previous(ticks) } })
       first.add_mentions(edit mentions)
     }
     :held(signal, first) => {

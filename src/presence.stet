@@ -48,7 +48,7 @@ fn Checker.rate_of(self, expr: Expr, around: Rate) -> Rate? {
   match expr.form {
     :literal(_) | :input(_) => none
     :read(signal) => @rate_of_read(expr.at, signal, around)
-    :previous(signal, first) =>
+    :previous(signal, first, _) =>
       @common_rate(expr.at, @rate_of_read(expr.at, signal, around), @rate_of(first, around))
     :held(_, value) | :is_one_of(value, _, _) => @rate_of(value, around)
     :apply(_, operands) => {

@@ -2,10 +2,13 @@
 //
 // A restart erases nothing, since a signal's past may also be read from outside the section, and a
 // paused block's memory mustn't change. Instead a delay ignores that past until the signal has
-// existed again. A restart is handed inward one scope at a time, and into a block as an extra
-// input. Wherever the next scope or the signal is slower, it waits in a flag on the outer side.
+// existed again, as often as it looks back. A restart is handed inward one scope at a time, and
+// into a block as an extra input. Wherever the next scope or the signal is slower, it waits in a
+// flag on the outer side.
 import scan
-import ./network { Cause, Chain, Equation, Expr, Form, Mention, Network, Signal, Test }
+import ./network {
+  Cause, Chain, Equation, Expr, Form, Mention, Network, Past, Signal, Test, max_look_back,
+}
 import ./rates { Rate }
 import ./timing { Timing }
 import ./values { Type }
@@ -18,6 +21,7 @@ type Wirer {
   added_rates: List<Rate> = [],
   restart_signals: Map<(Size, Rate), Size> = Map(),  // By the scope, and their own rate.
   waiting_flags: Map<(Size, Rate), Size> = Map(),  // By the scope, and the rate that's waited for.
+  tick_counts: Map<(Size, Rate), Size> = Map(),  // By the scope, and the rate that's counted.
   picked_sections: Map<Size, Size> = Map(),  // By their chains.
   name_counts: Map<Text, Int> = Map(),
 }
@@ -48,8 +52,9 @@ fn Wirer.wire_delays(edit self, equation: Size, rate: Rate) {
     if manner is :read | :tested { continue }
 
     scope = @nearest_restartable(@nearest_owner(signal, written_in)) else continue
-    is_forgotten = @restarted_since(scope, signal, @timing.signals[signal], rate)
-    @network.equations[equation].forgets[signal] = is_forgotten
+    past = Past { signal, ticks: if manner is :previous(ticks) { ticks } else { 1 } }
+    is_forgotten = @restarted_after(scope, past, rate)
+    @network.equations[equation].forgets[past] = is_forgotten
   }
 }
 
@@ -160,6 +165,31 @@ fn Wirer.restarted_since(edit self, scope: Size, signal: Size, rate: Rate, readi
   or_waiting(now, flag)
 }
 
+// Whether the scope has restarted after a signal inside it had this value. The answer is only good
+// on the ticks of `reading`.
+fn Wirer.restarted_after(edit self, scope: Size, past: Past, reading: Rate) -> Expr {
+  rate = @timing.signals[past.signal]
+  if past.ticks == 1 { return @restarted_since(scope, past.signal, rate, reading) }
+
+  now = @restart_signal(scope, reading)
+  count = last_count(@tick_count(scope, past.signal, rate))
+  expr(:apply(:either, [expr(:read(now)), expr(:apply(:less, [count, number(past.ticks)]))]))
+}
+
+// A signal for how often one inside the scope, which has this rate, has existed since the scope
+// restarted. It stops counting where no delay could tell the difference.
+fn Wirer.tick_count(edit self, scope: Size, signal: Size, rate: Rate) -> Size {
+  if @tick_counts.get((scope, rate)) is some(count) { return count }
+
+  running = @timing.scopes[scope]
+  count = @add_signal(scope, "ticks_since_restart", @place_of(scope), :int, running)
+  @tick_counts[(scope, rate)] = count
+  before = expr(:choose(expr(:read(@restart_signal(scope, running))), number(0), last_count(count)))
+  total = expr(:apply(:add, [before, if_present(signal, number(1), number(0))]))
+  @define(count, expr(:apply(:minimum, [total, number(max_look_back)])))
+  count
+}
+
 // Where the innermost restart around the scope is written.
 fn Wirer.place_of(self, scope: Size) -> Size {
   if @network.scopes[scope] is :restart(_, at, _) { return at }
@@ -211,7 +241,7 @@ fn Wirer.define(edit self, signal: Size, take value: Expr) {
 
 const no_section = -1
 
-fn last_pick(signal: Size) -> Expr { expr(:previous(signal, number(no_section))) }
+fn last_pick(signal: Size) -> Expr { expr(:previous(signal, number(no_section), 1)) }
 
 // A chain that stops at this section's absent condition has left just the sections before it.
 fn pick_after_stop(signal: Size, section: Size) -> Expr {
@@ -221,8 +251,10 @@ fn pick_after_stop(signal: Size, section: Size) -> Expr {
   expr(:choose(is_left, number(no_section), last_pick(signal)))
 }
 
+fn last_count(signal: Size) -> Expr { expr(:previous(signal, number(0), 1)) }
+
 fn or_waiting(now: Size, flag: Size) -> Expr {
-  expr(:apply(:either, [expr(:read(now)), expr(:previous(flag, truth(false)))]))
+  expr(:apply(:either, [expr(:read(now)), expr(:previous(flag, truth(false), 1))]))
 }
 
 fn formula_of(tested: Test) -> Expr {

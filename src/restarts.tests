@@ -66,6 +66,24 @@ test "a restart only takes memory to wait for a slower rate, and none of a pause
   expect memory_of("restart on b \{ y = gate(a, slow) }") == "gate#1.restart_waiting@5 gate#1.x"
 }
 
+test "after a restart, each delay waits for as many ticks as it looks back" {
+  body = "restart on a \{ k = n; y = 100 * prev(k, 0, 3) + 10 * prev(k, 0, 2) + prev(k, 0) }"
+  expect outputs(body, "FFFFTFFF") == "0 1 12 123 0 5 56 567"
+  expect memory_of(body) == "k ticks_since_restart@5"
+  expect outputs("restart on a \{ k = n; y = prev(k, 0, 0) }", "FTF") == "1 2 3"
+  expect outputs("when a afresh \{ k = n; y = prev(k, 0, 2) }", "TTTFTTT") == "0 0 1 - 0 0 5"
+}
+
+test "after a restart, a delay only counts the ticks of its signal" {
+  inside = each("k = slow; y = prev(k, 0, 2)", "when a \{ k = slow; y = prev(k, 0, 2) }")
+  expect outputs("restart on n == 4 \{ {inside} }", "TTTFFTFTT") == "0 0 10 - - 0 - 0 60"
+}
+
+test "a long delay forgets nothing unless both it and its signal are inside the section" {
+  body = each("restart on a \{ y = prev(n, 0, 2) }", "restart on a \{ k = n }; y = prev(k, 0, 2)")
+  expect outputs(body, "FFTF") == "0 0 1 2"
+}
+
 test "an `afresh` section restarts once its chain has picked another, or none" {
   expect outputs("when a afresh \{ {each(count, "y = sum(1)")} }", "TTFTT") == "1 2 - 1 2"
   expect outputs("when not a \{} else {each("", "when b")} afresh \{ {count} }", "TTFT")

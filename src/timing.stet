@@ -110,7 +110,7 @@ fn Timing.slowed_by(self, expr: Expr, take rate: Rate) -> Rate {
   match expr.form {
     :literal(_) | :input(_) => rate
     :read(signal) => rate.intersection(@signals[signal])
-    :previous(signal, first) => @slowed_by(first, rate.intersection(@signals[signal]))
+    :previous(signal, first, _) => @slowed_by(first, rate.intersection(@signals[signal]))
     :held(_, value) | :is_one_of(value, _, _) => @slowed_by(value, rate)
     :apply(_, operands) => {
       for operand in operands { rate = @slowed_by(operand, rate) }

@@ -70,7 +70,7 @@ fn Typer.type_of(self, expr: Expr) -> Type? {
     :literal(value) => value.kind()
     :input(index) => @types[@network.inputs[index]]
     :read(signal) => @types[signal]
-    :previous(signal, first) | :held(signal, first) =>
+    :previous(signal, first, _) | :held(signal, first) =>
       @shared(first.at, @types[signal], @type_of(first))
     :apply(operator, operands) => {
       known = operands.filter_map(operand => @type_of(operand))
