@@ -525,3 +525,111 @@ test "calm ticks between a thermometer's readings restart the gust timer" with s
     "gust,hot 1, 2, , 1, ,1 , ,2",
   )
 }
+
+test "a moving mean drops the reading that leaves its window" with scenarios {
+  equations = """
+    const window = 4
+
+    block b(wind: real) -> (mean: real) \{
+      sum = prev(sum, 0) + wind - prev(wind, 0, window)
+      mean = sum / window
+    }
+    """
+  expect_run(equations, "wind 4 8 12 16 2 6", "mean 1 3 6 10 9.5 9")
+}
+
+test "a dead time can be tuned down to nothing" with scenarios {
+  equations = """
+    const dead_time = 0
+
+    block b(x: int) -> (now: int, one: int, three: int, echo: int) \{
+      now = prev(x, -1, dead_time)
+      one = prev(x, -1, 1)
+      three = prev(x, 10 * x, 3)
+      echo = prev(echo, 0, 2) + x
+    }
+    """
+  expect_run(
+    equations,
+    "x 1 2 3 4 5",
+    "now,one,three,echo 1,-1,10,1 2,1,20,2 3,2,30,4 4,3,1,6 5,4,2,9",
+  )
+}
+
+test "looking back skips the ticks when a signal is absent or its block is paused" with scenarios {
+  equations = """
+    block late(x: int) -> (y: int) \{
+      y = prev(x, 0, 2)
+    }
+
+    block b(x: int, fresh: bool, t: int when fresh) -> (slow: int?, outer: int?, paused: int?) \{
+      slow = prev(t, 0, 2)
+      when fresh \{
+        outer = prev(x, 0, 2)
+        paused = late(x)
+      }
+    }
+    """
+  expect_run(
+    equations,
+    "x,fresh,t 1,1,70 2,0, 3,1,71 4,0, 5,0, 6,1,72 7,1,73",
+    "slow,outer,paused 0,0,0 ,, 0,1,0 ,, ,, 70,4,1 71,5,3",
+  )
+}
+
+test "a restart hides a history from inside its section, but not from outside" with scenarios {
+  equations = """
+    block b(x: int, clear: bool) -> (inside: int, outside: int) \{
+      restart on clear \{
+        own = 10 * x
+        inside = prev(own, -1, 2)
+      }
+      outside = prev(own, -1, 2)
+    }
+    """
+  expect_run(
+    equations,
+    "x,clear 1,0 2,0 3,0 4,1 5,0 6,0",
+    "inside,outside -1,-1 -1,-1 10,10 -1,20 -1,30 40,40",
+  )
+}
+
+test "a wrong number of ticks is reported with its place" with scenarios {
+  (inputs, good, bad) = each(("x: real", "1000", "1001"), ("x: real, n: int", "2", "n"))
+  equations = """
+    block b({inputs}) -> (y: real, z: real) \{
+      y = prev(x, 0, {good})
+      z = prev(x, 0, {bad})
+    }
+    """
+  stderr = """
+    a.sig:3:18: the number of ticks has to be an int from 0 to 1000, written as a number or a constant's name
+        z = prev(x, 0, {bad})
+                       ^
+
+    """
+  with_tool(() => {
+    scenarios.write_file("a.sig", equations)
+    expect run_command("check a.sig") == CommandResult { exit_code: 1, stderr }
+  })
+}
+
+test "check shows how many values a signal keeps, if that's more than one" with scenarios {
+  equations = """
+    block b(wind: real, one: int, now: int) -> (y: real) \{
+      y = prev(wind, 0) + prev(wind, wind, 600) + prev(one, 0, 1) + prev(now, 0, 0)
+    }
+    """
+  stdout = """
+    signal  type  exists         memory
+    wind    real  on every tick  last 600 values
+    one     int   on every tick  last value
+    now     int   on every tick
+    y       real  on every tick
+
+    """
+  with_tool(() => {
+    scenarios.write_file("a.sig", equations)
+    expect run_command("check a.sig") == CommandResult { stdout }
+  })
+}
