@@ -47,7 +47,8 @@ fn Writer.term(edit self, term: Term) -> Text {
   match term {
     :constant(number) => number.written()
     :signal(name) => name
-    :previous(name, first) | :feedback(name, first) => "prev({name}, {@term(first)})"
+    :previous(name, first, ticks) | :feedback(name, first, ticks) =>
+      "prev({name}, {@term(first)}{ticks.map(it => ", {it}") else ""})"
     :held(name, first) => "hold({name}, {@term(first)})"
     :apply(op, operands) => op.written(operands.map(it => @term(it)))
     :choose(condition, a, b) => "(if {@term(condition)} then {@term(a)} else {@term(b)})"

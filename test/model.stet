@@ -17,9 +17,9 @@ pub data Outcome { signals: Map<Text, Answer> = Map(), faults: Map<Text, Fault> 
 // Sections are named by their paths and ids.
 data History {
   ticks: Int = 0,
-  past: Map<Text, Dated> = Map(),
-  restarts: Map<Text, Int> = Map(),  // The tick of each section's latest restart.
-  left: Set<Text> = Set(),           // The sections that have been left since they last ran.
+  past: Map<Text, List<Dated>> = Map(),  // Every value that each signal has had.
+  restarts: Map<Text, Int> = Map(),      // The tick of each section's latest restart.
+  left: Set<Text> = Set(),               // The sections that have been left since they last ran.
 }
 
 data Dated { value: Answer, tick: Int }
@@ -83,7 +83,7 @@ fn is_real(term: Term, reals: Set<Text>) -> Bool {
   match term {
     :constant(number) => number is :real(_)
     :signal(name) => reals.has(name)
-    :previous(name, first) | :feedback(name, first) | :held(name, first) =>
+    :previous(name, first, _) | :feedback(name, first, _) | :held(name, first) =>
       reals.has(name) or is_real(first, reals)
     :apply(:over | :root, _) => true
     :apply(:plus | :minus | :times | :least | :most | :negative | :abs, operands) =>
@@ -98,7 +98,10 @@ pub fn Model.tick(edit self, readings: [Answer?]) -> Outcome {
   (restarts, left) = (copy @history.restarts, copy @history.left)
   @run_block(@program.blocks.size - 1, "", readings)
   if @now.faults.is_empty() {
-    for name, value in @now.signals { @history.past[name] = Dated { value, tick: @history.ticks } }
+    for name, value in @now.signals {
+      @history.past.get_or_insert(name, []).push(Dated { value, tick: @history.ticks })
+    }
+
     @history.ticks += 1
   } else {
     (@history.restarts, @history.left) = (restarts, left)
@@ -195,10 +198,13 @@ fn Model.run_section(
 
 // A section with another path is around the whole of this use, so all of its signals are that
 // section's own.
-fn Model.past(self, path: Str, name: Str) -> Answer? {
-  last = try @history.past.get("{path}{name}")
-  is_forgotten = @around.any(it => last.tick < it.tick and (it.path != path or it.own.has(name)))
-  if is_forgotten { none } else { last.value }
+fn Model.past(self, path: Str, name: Str, ticks: Int) -> Answer? {
+  if ticks == 0 { return @value("{path}{name}") }
+
+  values = try @history.past.get("{path}{name}")
+  wanted = try values.get(values.size - ticks)
+  is_forgotten = @around.any(it => wanted.tick < it.tick and (it.path != path or it.own.has(name)))
+  if is_forgotten { none } else { wanted.value }
 }
 
 // A term that's a real on some ticks is one on all of them.
@@ -214,15 +220,15 @@ fn Model.unwidened(edit self, term: Term, path: Str) -> Sample {
   match term {
     :constant(number) => :loose(number)
     :signal(name) => if @value("{path}{name}") is some(value) { :present(value) } else { :absent }
-    :previous(name, first) => together(
+    :previous(name, first, ticks) => together(
       [@sample(first, path), @sample(:signal(name), path)],
-      given => @past(path, name) else given[0],
+      given => @past(path, name, ticks else 1) else given[0],
     )
-    :feedback(name, first) =>
-      together([@sample(first, path)], given => @past(path, name) else given[0])
+    :feedback(name, first, ticks) =>
+      together([@sample(first, path)], given => @past(path, name, ticks else 1) else given[0])
     :held(name, first) => together(
       [@sample(first, path)],
-      given => @value("{path}{name}") else @past(path, name) else given[0],
+      given => @value("{path}{name}") else @past(path, name, 1) else given[0],
     )
     :apply(op, operands) => together(
       operands.map(it => @sample(it, path)),

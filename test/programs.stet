@@ -12,11 +12,12 @@ pub type Sort = number | amount | truth | mode
 // Passes if the signal is one of these cases: false and true, or off, low and high, counted from 0.
 pub data Gate { name: Text, sort: Sort, cases: List<Int> }
 
+// A `prev` has no third argument if its `ticks` is none.
 pub type Term =
   | constant(Answer)
   | signal(Text)
-  | previous(Text, first: Term)
-  | feedback(Text, first: Term)  // The past of a signal at this rate that isn't defined yet.
+  | previous(Text, first: Term, ticks: Int?)
+  | feedback(Text, first: Term, ticks: Int?)  // Its signal has this rate, but isn't defined yet.
   | held(Text, first: Term)
   | apply(Op, operands: List<Term>)
   | choose(test: Term, if_true: Term, if_false: Term)
@@ -135,11 +136,11 @@ fn Maker.unpack(edit self, edit known: List<Known>) -> Statement {
 fn Maker.circle(edit self, edit known: List<Known>, pace: Gate?) -> List<Statement> {
   sort = @number_or_amount()
   names = List.filled_by(2 + @rng.below(2), _ => @new_name())
-  var statements = List<Statement>(), link = Term.feedback(names[names.size - 1], @constant(sort))
+  var statements = List<Statement>(), link = @feedback(names[names.size - 1], @constant(sort))
   for name in names {
     statements.push(:define(name, sort, mix(sort, @term(known, sort, pace, 1), link)))
     known.push(Known { name, sort, pace })
-    link = if @rng.chance(0.7) { :signal(name) } else { :previous(name, @constant(sort)) }
+    link = if @rng.chance(0.7) { :signal(name) } else { @previous(name, @constant(sort)) }
   }
 
   statements
@@ -221,7 +222,7 @@ fn Maker.restart(
 ) -> Statement {
   own = @rng.choice(inside.filter(it => it.sort is :number and it.is_at(none)))
   condition: Term = match @rng.below(5) {
-    0 if own is some(it) => is_multiple_of_three(:feedback(it.name, whole(1)))
+    0 if own is some(it) => is_multiple_of_three(@feedback(it.name, whole(1)))
     1 if @block > 0 =>
       is_multiple_of_three(:block_use(@call(outside, none, 0, with_all_outputs: false)))
     else => :passes(
@@ -271,7 +272,7 @@ fn Maker.definition(edit self, known: [Known], name: Str, sort: Sort, pace: Gate
   if sort is :truth | :mode { return @term(known, :number, pace, 2) }
 
   value = @term(known, sort, pace, 2)
-  if @rng.chance(0.5) { mix(sort, value, :feedback(name, @constant(sort))) } else { value }
+  if @rng.chance(0.5) { mix(sort, value, @feedback(name, @constant(sort))) } else { value }
 }
 
 // A number or an amount that exists when `pace` passes.
@@ -288,8 +289,8 @@ fn Maker.term(edit self, known: [Known], sort: Sort, pace: Gate?, depth: Int) ->
   name = (suitable else panic("x exists in every section")).name
   match if depth == 0 { 0 } else { @rng.below(10) } {
     0 => :signal(name)
-    1 => :previous(name, @constant(sort))
-    2 => :previous(name, @term(known, sort, pace, depth - 1))
+    1 => @previous(name, @constant(sort))
+    2 => @previous(name, @term(known, sort, pace, depth - 1))
     3 => mix(sort, :signal(name), :held(any_number, @constant(sort)))
     4 => :held(any_number, @term(known, sort, pace, depth - 1))
     5 => :choose(
@@ -301,6 +302,18 @@ fn Maker.term(edit self, known: [Known], sort: Sort, pace: Gate?, depth: Int) ->
     7 => mix(sort, @term(known, sort, pace, depth - 1), @term(known, sort, pace, depth - 1))
     else => @formula(known, sort, pace, depth - 1)
   }
+}
+
+fn Maker.previous(edit self, name: Str, take first: Term) -> Term {
+  :previous(name, first, @ticks(fewest: 0))
+}
+
+fn Maker.feedback(edit self, name: Str, take first: Term) -> Term {
+  :feedback(name, first, @ticks(fewest: 1))
+}
+
+fn Maker.ticks(edit self, fewest: Int) -> Int? {
+  if @rng.chance(0.5) { none } else { fewest + @rng.below(5) }
 }
 
 // Keeps a number small, and doesn't make an amount a real unless one of its parts is.
