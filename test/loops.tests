@@ -13,7 +13,7 @@ const heading = """
   block main(a: bool, b: bool, slow: bool when a) -> (v0: bool) \{
   """
 
-// The ways for one signal to lead to another. Only the last two have a delay.
+// The ways for one signal to lead to another. Only the last three have a delay.
 type Route =
   | direct
   | chosen
@@ -27,8 +27,10 @@ type Route =
   | nested
   | steering
   | forked_now
+  | no_ticks_back
   | forked_late
   | previous
+  | two_ticks_back
 
 // The ticks on which a signal has this truth.
 data Side { signal: Text, truth: Bool }
@@ -122,6 +124,8 @@ fn Wiring.wire(edit self, route: Route, source: Str, side: Side?) -> (Text, List
     :first_held => ("hold(slow, {source})", [source])
     :held => ("hold({source}, false)", [source])
     :previous => ("prev({source}, false)", [])
+    :no_ticks_back => ("prev({source}, false, 0)", [source])
+    :two_ticks_back => ("prev({source}, false, 2)", [])
     :sampled => {
       @lines.push("{link}_on = not prev({link}_on, false); {link} = {source} when {link}_on")
       @note("{link}_on", line, side, [])

@@ -2,6 +2,7 @@
 // conditions feed back into themselves. Each has to be refused, or else pass its audit and run
 // without reading an absent signal. Either failure would be a panic.
 import random { Rng }
+import /src/c_file { c_file }
 import /src/compiler { compile }
 import /src/machine { initial_memory, run_tick }
 import /src/problems { Problem }
@@ -25,6 +26,7 @@ fn condition(edit rng: Rng) -> Text {
   pick("a,not a,b,not b,slow,u,not u,v,not v,y,m is off,m is low | high,m is off | low", edit rng)
 }
 
+// An @ marks where a `prev` may get a third argument.
 fn expression(depth: Int, edit rng: Rng) -> Text {
   if depth == 0 {
     return if rng.chance(0.4) { "true" } else { name(edit rng) }
@@ -33,7 +35,7 @@ fn expression(depth: Int, edit rng: Rng) -> Text {
   (x, first, second) =
     (name(edit rng), expression(depth - 1, edit rng), expression(rng.below(depth), edit rng))
   match rng.below(10) {
-    0 | 1 => "prev({x}, {first})"
+    0 | 1 => "prev({x}, {first}@)"
     2 => "hold({x}, {first})"
     3 => "({first} != {second})"
     4 | 5 => "({first} when {condition(edit rng)})"
@@ -59,9 +61,10 @@ fn definitions(edit rng: Rng) -> List<Text> {
   ["u", "v", "y"].map(target => definition(target, 2, edit rng))
 }
 
-fn compile_body(lines: [Text]) -> Function {
+fn compile_body(lines: [Text], ticks: Int? = none) -> Function {
+  body = lines.join("\n").replace("@", ticks.map(it => ", {it}") else "")
   compile(
-    "{library}\nblock main(a: bool, b: bool, slow: bool when a, m: M) -> (y: bool?) \{\n{lines.join("\n")}\n}"
+    "{library}\nblock main(a: bool, b: bool, slow: bool when a, m: M) -> (y: bool?) \{\n{body}\n}"
   )
 }
 
@@ -115,4 +118,42 @@ test "restarts change no rate of a tangled program, and can only add a loop thro
   }
 
   expect accepted >= 150 and loops >= 100
+}
+
+fn verdict(lines: [Text], ticks: Int?) -> Text {
+  _ = compile_body(lines, ticks) catch Problem(problem) { return problem.message }
+  "accepted"
+}
+
+test "a number of ticks changes no rate, only 0 can add a loop, and 1 changes nothing at all" {
+  set_time_limit(120s)
+  var accepted = 0, loops = 0
+  for seed in 0..4000 {
+    var rng = random.new(seed)
+    lines = definitions(edit rng).map(line => {
+      if rng.chance(0.5) { return copy line }
+
+      "restart on {condition(edit rng)} \{ {line.replace("\{", "afresh \{")} }"
+    })
+
+    plain = compile_body(lines) catch Problem(problem) {
+      expect verdict(lines, 1 + seed % 2) == problem.message and verdict(lines, 0) != "accepted"
+      continue
+    }
+
+    expect c_file(compile_body(lines, 1)) == c_file(plain)
+    for ticks in [3, 0] {
+      tuned = compile_body(lines, ticks) catch Problem(problem) {
+        expect ticks == 0 and problem.message.starts_with("feedback loop without a delay: ")
+        loops += 1
+        continue
+      }
+
+      expect rates(tuned) == rates(plain)
+      run(tuned, edit rng)
+      accepted += 1
+    }
+  }
+
+  expect accepted >= 200 and loops >= 20
 }
