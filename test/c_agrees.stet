@@ -46,6 +46,16 @@ const awkward: List<Text> = [
     """,
 ]
 
+// The longest delays, of every type, with a restart that comes after the rings have gone around.
+const long_delays = """
+  modes M = off | low | high
+  block f(a: bool, i: int, x: real when a, m: M) -> (b: bool, j: int, y: real?, end: M) \{
+    b = prev(a, true, 1000); y = prev(x, -x, 1000) - prev(x, 0, 2); end = prev(m, high, 999)
+    past_i = prev(past_i, 0) + 1
+    restart on past_i == 1234 \{ own = i; j = prev(own, i, 1000) + prev(own, 7) + prev(i, 0, 3) }
+  }
+  """
+
 // Each is tried on ints, on reals and on one of each.
 const formulas = """
   a + b; a - b; a * b; a / b; -a; abs(a); min(a, b); max(a, b); sqrt(a); floor(a); a < b; a <= b
@@ -194,6 +204,7 @@ fn trials() -> List<Trial> {
   var rng = random.new(1), all = List<Trial>()
   all.push(random_trial(turbine, 2000, edit rng))
   for source in awkward { all.push(random_trial(source, 50, edit rng)) }
+  all.push(random_trial(long_delays, 2500, edit rng))
   for seed in 0..100 { all.push(model_trial(seed)) }
 
   for formula in formulas.replace("\n", ";").split(';') {

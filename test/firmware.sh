@@ -13,16 +13,20 @@ block day(clear: bool, on: bool, x: real) -> (energy: real?, run: real?) {
   restart on clear { when on { energy = sum(x) } }
   when on afresh { run = sum(x) }
 }
+block lag(x: real) -> (old: real, share: real) { old = prev(x, -1, 1000); share = 1 / x }
 END
 "$PROGRAM" compile plant.sig --block meter > meter.c
 "$PROGRAM" compile plant.sig --block sum > sum.c
 "$PROGRAM" compile plant.sig --block inverse > inverse.c
 "$PROGRAM" compile plant.sig --block day > day.c
+"$PROGRAM" compile plant.sig --block lag > lag.c
 
 cat > firmware.c <<'END'
 #include <assert.h>
+#include <string.h>
 #include "day.c"
 #include "inverse.c"
+#include "lag.c"
 #include "meter.c"
 #include "sum.c"
 
@@ -58,7 +62,22 @@ int main(void) {
   assert(day_step(&sums, &(day_inputs){true, false, 4}, &day) == 0 && sums.last_sum1_total == 3);
   assert(day_step(&sums, &(day_inputs){false, true, NAN}, &day) == 6);
   assert(day_step(&sums, &(day_inputs){false, true, 8}, &day) == 0 && day.energy == 8 && day.run == 8);
+
+  // A refused tick leaves every byte of a history alone, whether it's full or not.
+  lag_memory past, before;
+  lag_outputs lag;
+  memset(&past, 0x55, sizeof past);
+  lag_reset(&past);
+  for (int tick = 1; tick <= 2500; tick++) {
+    memcpy(&before, &past, sizeof past);
+    assert(lag_step(&past, &(lag_inputs){0}, &lag) == 10 && memcmp(&before, &past, sizeof past) == 0);
+    assert(lag_step(&past, &(lag_inputs){tick}, &lag) == 0 && lag.old == (tick > 1000 ? tick - 1000 : -1));
+  }
 }
 END
 cc -std=c99 -Wall -Wextra -Werror -O2 firmware.c -o firmware -lm
 ./firmware
+
+# The history's 8,000 bytes are never put on the stack, or allocated.
+cc -std=c99 -Werror -Wframe-larger-than=256 -c lag.c
+test "$(grep -c alloc lag.c)" -eq 0

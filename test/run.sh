@@ -48,3 +48,13 @@ test "$(echo $(cat out))" = 'power 1 62500 0'
 } > bands.sig
 printf 'wind,clear\n249,0\n249,0\n0,0\n249,0\n249,0\n249,1\n' | "$PROGRAM" run bands.sig - > out
 test "$(echo $(cat out))" = 'stay 1 2 1 1 2 1'
+
+# The longest window, which starts afresh every 3,000 ticks, beside a formula for its sum.
+cat > window.sig <<'END'
+block window(x: int) -> (sum: int) { sum = prev(sum, 0) + x - prev(x, 0, 1000) }
+block shifts(n: int) -> (sum: int) { restart on n mod 3000 == 1 { sum = window(n) } }
+END
+{ echo n; seq 1000000; } | "$PROGRAM" run window.sig - > out
+seq 1000000 | awk '
+  BEGIN { print "sum" }
+  { k = ($1 - 1) % 3000 + 1; if (k > 1000) k = 1000; printf "%d\n", k * $1 - k * (k - 1) / 2 }' | cmp - out
