@@ -174,6 +174,9 @@ fn Tick.save_cells(self, function: Function, edit memory: List<Kept>) {
 fn shift_in(value: Value, room: Size, edit kept: Kept) {
   claim is_shifted_in(value, room, old kept, kept)
 
+  // Most cells have one value, and it's quicker to overwrite that.
+  if room == 1 and kept.size == 1 { return kept.set(0, value) }
+
   kept.push_front(value)
   while kept.size > room { kept.pop_back() }
 }
