@@ -39,7 +39,8 @@ outputs is used as `a, b = f(x)`. [examples/turbine.sig](examples/turbine.sig) i
 
 | Write | For |
 |-|-|
-| `prev(x, first)` | The signal x on the last tick when it existed, or `first` if there was none. This is the only delay. |
+| `prev(x, first)` | The signal x on the last tick when it existed, or `first` if there was none. `prev` is the only delay. |
+| `prev(x, first, n)` | x as it was n of its own ticks ago, or `first` until it has that much past. |
 | `hold(x, first)` | The latest x, including this tick's, or `first` if there's been none. It can be read at any rate. |
 | `e when c` | e, but only on the ticks when c is true. |
 | `when c { … } else when d { … } else { … }` | Sections, which run only on those ticks. Each `else` is optional. |
@@ -60,6 +61,23 @@ real. Only inputs and outputs declare theirs.
   its ticks.
 - A block runs at the rate of its arguments, and is paused on other ticks. So `f(x when c)` pauses
   f, as a section does, while `f(x) when c` runs it on every tick and samples its result.
+
+**Looking back.** With a third argument, `prev` gives a moving window or a dead time:
+
+    const window = 600
+    block moving_mean(x: real) -> (mean: real) {
+      sum = prev(sum, 0) + x - prev(x, 0, window)
+      mean = sum / window
+    }
+
+- Only the ticks when x existed are counted. Until there have been n of them, the result is `first`,
+  as computed on this tick. Its type and rate are as with two arguments, which is the same as n = 1.
+- n is an int from 0 to 1000, written as a number or as a constant's name. With 0 the result is x
+  itself. That's no delay, so a feedback loop through it needs another.
+- A restart that makes `prev(x, first)` forget makes this forget too, and it takes n more of x's ticks
+  to fill again. To restart a moving sum, keep it in a block as above. Written straight in the
+  section, `sum` would be forgotten while an x from outside kept its past.
+- `check` shows how many values a signal keeps, as in `last 600 values`.
 
 **Restarts.** A paused section resumes where it stopped, unless you have it start afresh:
 
@@ -83,7 +101,8 @@ is outside it, with any blocks that the condition uses.
   that's paused starts afresh when it next runs.
 - `check` shows the memory that they need, named by their lines. `restart_waiting@7` keeps a restart
   for something that's paused or absent, and `picked_section@9` is the section that a chain picked
-  last, until it's left. `restart@7` carries a restart within a tick, and has no memory.
+  last, until it's left. `ticks_since_restart@7` counts how far a `prev` may look back. `restart@7`
+  carries a restart within a tick, and has no memory.
 
 **Mistakes** are reported with their place. A loop also gets its path, in which `gain#1.x` is the
 signal x in the first use of the block `gain`:
@@ -118,6 +137,9 @@ the numbers that `run` does, build it with `-ffp-contract=off` and without `-ffa
 the memory nor the outputs have changed. Every output that's declared with `?` has a flag, like
 `has_report`. If the output exists on every tick, its flag is true after each successful one.
 
+The values that `prev(x, first, n)` keeps are an array inside the memory, at 8 bytes for each int or
+real. A tick never copies that array, so its time and its stack don't grow with n.
+
 **Names** in the C are lower-case ASCII, so `Año` is `ano`, `Δp` is `p` and `ω` is `v`. There are
 three groups of them: the controller's inputs, its outputs together with their flags, and the file's
 modes. A name that meets a reserved word, or a name outside its group, gets a number, so `long` is
@@ -144,8 +166,9 @@ signal's ticks, but its listing of the saves is only tested. So is the fact that
 - A signal is never read while it's absent, and is present on just the ticks of its rate.
 - A paused block keeps its memory unchanged, even on the tick of a restart, and so does any absent
   signal. A refused tick changes no memory, including that of restarts.
-- A signal's last value is only ever replaced by its present one, so a restart erases no past. Which
-  `prev` and `hold` ignore that past is only tested.
+- A signal's last value is only ever replaced by its present one. A longer history only changes by
+  gaining that value, once, and losing its oldest if it's full, while the rest keep their order. So a
+  restart erases no past. Which `prev` and `hold` ignore that past is only tested.
 - No use of a block writes another's memory. The only memory of another's that it reads is the past
   of a result that it called for, as in `prev(f(x), 0)`.
 - No signal or memory holds an infinite or undefined real, whether it came from a reading, a literal
@@ -173,7 +196,7 @@ reported a loss. That every row is handed to that library is only tested.
 - They end at the step function and its names, so nothing about the text of the C is proved.
 - They rule out the panic for an absent signal, but not every panic. In particular they don't show
   that a value has its signal's type. A run checks that an operator can take its operands, and that a
-  tested signal has one of its type's cases.
+  tested signal has one of its type's cases. It also checks that a history has the value that's read.
 
 **Only tested**
 - That results and faults are what the equations say, that a block pauses when it should and then
@@ -182,13 +205,15 @@ reported a loss. That every row is handed to that library is only tested.
   ints, reals, faults, blocks with several outputs, and feedback through other signals.
 - That both kinds of restart forget just what they should, and when they should, against the same
   model. A restarted block is also compared with a new use of it.
+- That `prev(x, first, n)` picks the right value, against the same model for n up to 5, and by
+  examples for 1000. On made-up programs, n changes no rate, and 1 gives the very same C as no n.
 - Arithmetic on reals, comparisons and the folding of constants, against the same model.
 - That your equations are rejected just if they have a loop without a delay, as NOTES.md defines one,
   and that its path skips no step. The made-up wirings go through sections, conditions and their
   copies, `if`, `hold`, delays, restarts and blocks.
 - That `e when c` computes and faults as a section does, on made-up formulas without blocks.
 - That the C gives the same values as the model and `run`, and faults on the same line as `run`.
-  These tests need a C compiler, `cc`.
+  Also that it keeps a history off the heap and the stack. These tests need a C compiler, `cc`.
 - That `compile` refuses just the names that clash in a group, on made-up headers and modes, and that
   the fields of the inputs and outputs don't depend on the equations.
 - Parsing, types, grouping and reading tables. That includes refusing an int that's too large in a
