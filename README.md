@@ -155,20 +155,21 @@ is audited before it's run or printed, and sigstep stops with a panic if the aud
 that the audit can't be skipped, and that on every tick of a function that passes it:
 - Each signal is computed once if the tick is one of its own, and otherwise not at all. None is read
   before it's been computed.
-- A paused block has no signals, and nor do the blocks inside it.
+- Every signal of a paused block is absent, and so are those of the blocks inside it.
 - An equation's formula only takes values, present or past, from the use of a block that it's
   written in, and from the outputs of the blocks that this use calls.
 
-src/soundness.stet says that exactly. The audit also checks that memory is saved on each of its
-signal's ticks, but its listing of the saves is only tested. So is the fact that good equations pass.
+src/soundness.stet says that exactly. The audit also checks that a signal's memory is saved on each
+of its ticks, but that check is only tested. So is the fact that good equations pass the audit.
 
-**Proved of `run`,** for every function that has passed the audit:
+**Proved of each tick of `run`,** for every function that has passed the audit:
 - A signal is never read while it's absent, and is present on just the ticks of its rate.
 - A paused block keeps its memory unchanged, even on the tick of a restart, and so does any absent
   signal. A refused tick changes no memory, including that of restarts.
-- A signal's last value is only ever replaced by its present one. A longer history only changes by
-  gaining that value, once, and losing its oldest if it's full, while the rest keep their order. So a
-  restart erases no past. Which `prev` and `hold` ignore that past is only tested.
+- The values that are kept of a signal change in just one way: its present value is added, once, and
+  the oldest is dropped if there's no room. The rest keep their order.
+- So a restart erases no values. It works by having a `prev` or `hold` ignore them, and that the right
+  ones do so is only tested.
 - No use of a block writes another's memory. The only memory of another's that it reads is the past
   of a result that it called for, as in `prev(f(x), 0)`.
 - No signal or memory holds an infinite or undefined real, whether it came from a reading, a literal
@@ -177,22 +178,24 @@ signal's ticks, but its listing of the saves is only tested. So is the fact that
   answer, or a fault just when it doesn't fit or the divisor is 0. `floor` of a real rounds down, and
   faults just when that doesn't fit. That each is given the right operands is only tested.
 
-**Proved of restarts:** the pass that adds their signals changes no rate that has been inferred. That
-the same rates are inferred with them as without them is only tested.
+**Partly proved of restarts:** a restart never changes a signal's rate. It's proved that adding signals
+such as `restart@7` changes no other's rate. That a restart has no effect on how the rates are first
+inferred is only tested.
 
-**Proved of the C's names:** in the table of names that the C is printed from, no member of a group
-goes by the plain spelling of another in that group, or by a name that was already taken. How a name
-is spelled is only tested. So is the fact that each input, output, flag and mode is entered in its
-group, and printed under that name.
+**Proved of the C's names:** when the compiler names an input, output, flag or mode, it never picks a
+name that's taken, or one that belongs to another in the same group. It's only tested that each is
+spelled correctly, put in the right group and printed under the name that was picked.
 
 **Proved of the exit code:** it's never 0 or 3 if the library that writes standard output has
 reported a loss. That every row is handed to that library is only tested.
 
 **Where the proofs stop**
-- They take the compiler's word for each signal's rate, for the use that it belongs to, and for when
-  each use is paused. That these match your equations is only tested.
-- They say when a signal exists and whose memory may change, but not what a formula's value is. A run
-  that never saved its memory, or refused every tick, would meet them too.
+- They take the compiler's word for each signal's rate, the use that it belongs to, how many of its
+  values are kept, and when each use is paused. That these match your equations is only tested.
+- They say when a signal exists and whose memory may change, but not what a formula's value is, even
+  that of a `prev`. A run that never saved its memory, or refused every tick, would meet them too.
+- They cover one tick at a time. Reading the table, carrying the memory from row to row and printing
+  the results are only tested. So is all that `check` prints.
 - They end at the step function and its names, so nothing about the text of the C is proved.
 - They rule out the panic for an absent signal, but not every panic. In particular they don't show
   that a value has its signal's type. A run checks that an operator can take its operands, and that a
@@ -216,7 +219,6 @@ reported a loss. That every row is handed to that library is only tested.
   Also that it keeps a history off the heap and the stack. These tests need a C compiler, `cc`.
 - That `compile` refuses just the names that clash in a group, on made-up headers and modes, and that
   the fields of the inputs and outputs don't depend on the equations.
-- Parsing, types, grouping and reading tables. That includes refusing an int that's too large in a
-  literal or a reading.
+- Parsing, types and grouping, and that an int that's too large is refused, in a literal or a reading.
 
 src/compiler.stet lists the passes in order, and NOTES.md has the rules that the spec left open.
