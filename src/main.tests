@@ -633,3 +633,36 @@ test "check shows how many values a signal keeps, if that's more than one" with 
     expect run_command("check a.sig") == CommandResult { stdout }
   })
 }
+
+test "a decimal comma in `prev` is refused, and isn't taken for a delay" with scenarios {
+  stderr = """
+    a.sig:2:19: this could be a decimal comma, so write `0.5` for a real or `0, 5` for a delay
+        y = prev(wind, 0,5)
+                        ^
+
+    """
+  with_tool(() => {
+    scenarios.write_file("a.sig", "block b(wind: real) -> (y: real) \{\n  y = prev(wind, 0,5)\n}\n")
+    expect run_command("run a.sig -", input: "wind\n1\n2\n3\n4\n5\n6\n7\n")
+      == CommandResult { exit_code: 1, stderr }
+  })
+}
+
+test "no other comma in `prev` needs a space" with scenarios {
+  equations = """
+    const two = 2
+    const w0 = 9
+    block b(wind: real) -> (half: real, late: real, by_name: real, from_name: real, least: real) \{
+      half = prev(wind,0.5)
+      late = prev(wind,0, 2)
+      by_name = prev(wind,0,two)
+      from_name = prev(wind,w0,2)
+      least = prev(wind, min(7,8), 3)
+    }
+    """
+  expect_run(
+    equations,
+    "wind 1 2 3 4",
+    "half,late,by_name,from_name,least 0.5,0,0,9,7 1,0,0,9,7 2,1,1,1,7 3,2,2,2,1",
+  )
+}
