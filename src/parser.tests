@@ -80,3 +80,46 @@ test "a restart has no `else`" {
   expect refusal("block b() -> (y: int) \{ restart on c \{} else \{} }")
     == "expected the end of the line, but found `else`"
 }
+
+// Arguments, and whether each has a written number at its end, or at its start.
+const argument_ends: List<(Text, Bool)> = [
+  ("0", true),
+  ("-12", true),
+  ("1.5", true),
+  ("2.", true),
+  ("1e3", true),
+  ("x * 3", true),
+  ("if c then 1 else 2", true),
+  ("w0", false),
+  ("true", false),
+  ("(1)", false),
+  ("min(7,8)", false),
+]
+
+const argument_starts: List<(Text, Bool)> = [
+  ("5", true),
+  ("025", true),
+  ("5e3", true),
+  ("5 * x", true),
+  ("n5", false),
+  ("false", false),
+  ("(5)", false),
+  ("-5", false),
+]
+
+test "a comma is refused just if it joins two numbers before the third argument of `prev`" {
+  ((left, ends_in_number), (right, starts_with_number)) =
+    (each(argument_ends), each(argument_starts))
+  for start in ["prev(x, ", "f(1,2,prev(g(3,4),", "prev(", "prev(x, a, ", "hold(x, ", "f(x, "] {
+    for comma in [",", ", ", " ,", ",\n", ",#\n"] {
+      before = "const c = {start}{left}"
+      closing = ")".repeat(start.count("(") - start.count(")"))
+      var refused_at: Int? = none
+      _ = parse("{before}{comma}{right}{closing}") catch problem { refused_at = problem.at }
+
+      is_third = start is "prev(x, " | "f(1,2,prev(g(3,4),"
+      is_unclear = is_third and comma == "," and ends_in_number and starts_with_number
+      expect refused_at == if is_unclear { some(before.size) } else { none }
+    }
+  }
+}
