@@ -40,6 +40,8 @@ None.
 - `prev(c, first, 0)` isn't a plain copy of the condition c, so tuning n to 0 changes no rate.
 - The n of `prev(x, first, n)` can't be a real, even `2.0`, or a formula, even `2 * window`. A constant
   that's defined by a formula will do.
+- The comma before the third argument of `prev` is refused if a written number touches it on each side,
+  even in `prev(x, 1.5,2)` or `prev(x, y - 1,2)`. No other comma needs a space.
 - A signal that's looked back at by more than one tick keeps one history, as long as the largest n.
   All of its delays share that.
 - `restart on c` is accepted where the signal c never exists, and never restarts. A formula that reads

@@ -74,6 +74,8 @@ real. Only inputs and outputs declare theirs.
   as computed on this tick. Its type and rate are as with two arguments, which is the same as n = 1.
 - n is an int from 0 to 1000, written as a number or as a constant's name. With 0 the result is x
   itself. That's no delay, so a feedback loop through it needs another.
+- `prev(x, 0,5)` is a mistake, since it could have a decimal comma. Write `0.5` for a real, or `0, 5`
+  for a delay.
 - A restart that makes `prev(x, first)` forget makes this forget too, and it takes n more of x's ticks
   to fill again. To restart a moving sum, keep it in a block as above. Written straight in the
   section, `sum` would be forgotten while an x from outside kept its past.

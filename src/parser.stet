@@ -181,9 +181,25 @@ fn Parser.operand(edit self) -> Expr {
   if not @eat("(") { return Expr { at, form: :name(name.text) } }
 
   var arguments = List<Expr>()
-  while @has_item(is_first: arguments.is_empty()) { arguments.push(@expression()) }
+  while @has_item(is_first: arguments.is_empty()) {
+    if name.text == "prev" and arguments.size == 2 { @refuse_decimal_comma() }
+    arguments.push(@expression())
+  }
 
   Expr { at, form: :call(name.text, arguments) }
+}
+
+// Looks at the comma that was just read. The third argument of `prev` is optional, so counting the
+// arguments can't show whether `0,5` is one number or two.
+fn Parser.refuse_decimal_comma(self) {
+  [before, comma, after] = @tokens[@next - 2..@next + 1] else panic("that's three tokens")
+  is_unspaced = before.at + before.text.size == comma.at and after.at == comma.at + 1
+  if is_unspaced and before.is_number() and after.is_number() {
+    fail Problem {
+      at: comma.at,
+      message: "this could be a decimal comma, so write `0.5` for a real or `0, 5` for a delay",
+    }
+  }
 }
 
 // Steps to the next item of a list in parentheses, or past the `)`. The last may have a comma too.

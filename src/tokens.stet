@@ -9,6 +9,8 @@ pub type Kind = name | fixed | literal(Value) | end
 
 pub data Token { kind: Kind, text: Text, at: Size, starts_line: Bool }
 
+pub fn Token.is_number(self) -> Bool { @kind is :literal(:int(_) | :real(_)) }
+
 const keywords: List<Text> = [
   "and", "block", "const", "div", "else", "if", "is", "mod", "modes", "not", "or", "then", "when",
 ]
