@@ -666,3 +666,42 @@ test "no other comma in `prev` needs a space" with scenarios {
     "half,late,by_name,from_name,least 0.5,0,0,9,7 1,0,0,9,7 2,1,1,1,7 3,2,2,2,1",
   )
 }
+
+fn with_gusts(more: Str) -> Text {
+  """
+    block gusts(wind: real, fresh: bool) -> (alarm: bool?, peak: real?) \{
+      high = wind > 25
+      alarm = high when fresh
+      peak = wind when high
+    }
+    block b(wind: real, fresh: bool) -> (alarm: bool?, peak: real?) \{
+      alarm, peak = gusts(wind, fresh)
+      {more}
+    }
+    """
+}
+
+test "check doesn't name a rate by a copy that may be absent" with scenarios {
+  stdout = """
+    signal  type  exists             memory
+    wind    real  on every tick
+    fresh   bool  on every tick
+    alarm   bool  when fresh
+    peak    real  when gusts#1.high
+
+    """
+  with_tool(() => {
+    scenarios.write_file("a.sig", with_gusts(""))
+    expect run_command("check a.sig") == CommandResult { stdout }
+  })
+}
+
+test "a message doesn't name a rate by a copy that may be absent" with scenarios {
+  with_tool(() => {
+    scenarios.write_file("a.sig", with_gusts("excess = peak - (25 when alarm)"))
+    refusal = run_command("check a.sig")
+    expect refusal.exit_code == 1 and refusal.stdout == ""
+    expect refusal.stderr.lines()[0]
+      == "a.sig:8:17: this mixes a value that exists when gusts#1.high with one that exists when fresh and alarm"
+  })
+}
