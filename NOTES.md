@@ -23,6 +23,8 @@ None.
 11. A restart never changes a signal's rate, or the past that's seen from outside its section.
 12. `prev(x, first, 1)` gives just what `prev(x, first)` does.
 13. The C allocates nothing.
+14. A rate that `check` or a message shows, read as it's written, picks just the ticks when that
+    value exists.
 
 ## Other rules
 
@@ -74,6 +76,9 @@ None.
   never divides by zero, but it can with the two conditions swapped.
 - A condition that's a formula goes by its line, as `condition@7`, and the next one on that line as
   `condition@7.2`.
+- In a rate, a condition from inside a block goes by its outermost copy that exists whenever it does.
+  The conditions before it count, so with `alarm = high when fresh` in `gusts`, one rate is
+  `when gusts#1.high` and another is `when fresh and alarm`.
 - A signal that's defined in several sections is one signal, with one memory.
 - A signal that no output needs is still computed, and can fault. `if`, `and` and `or` only evaluate
   the side that they need.

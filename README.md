@@ -216,6 +216,8 @@ reported a loss. That every row is handed to that library is only tested.
 - That your equations are rejected just if they have a loop without a delay, as NOTES.md defines one,
   and that its path skips no step. The made-up wirings go through sections, conditions and their
   copies, `if`, `hold`, delays, restarts and blocks.
+- That a rate's words pick just the ticks when its value exists, in `check` and in the message about
+  mixed rates. They're read back and compared with a run, on made-up controllers.
 - That `e when c` computes and faults as a section does, on made-up formulas without blocks.
 - That the C gives the same values as the model and `run`, and faults on the same line as `run`.
   Also that it keeps a history off the heap and the stack. These tests need a C compiler, `cc`.

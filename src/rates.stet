@@ -41,7 +41,7 @@ pub fn Condition.negated(self) -> Condition {
 
 pub fn Condition.allows_all(self) -> Bool { @allowed.all(is_allowed => is_allowed) }
 
-fn Condition.implies(self, other: Condition) -> Bool {
+pub fn Condition.implies(self, other: Condition) -> Bool {
   @signal == other.signal
     and every case in 0..@allowed.size { not @allows(case) or other.allows(case) }
 }

@@ -4,29 +4,45 @@ import ./rates { Condition, Rate }
 import ./timing { Timing }
 import ./values { Type }
 
-pub type Wording { network: read Network, types: [Type?], shown_as: List<Int> }
+pub type Wording { network: read Network, types: [Type?], aliases: List<List<Alias>> }
 
-// A signal deep inside a block goes by the name of its outermost copy.
+// A copy of a signal, further out than the original, and what it takes for the copy to exist too.
+data Alias { signal: Size, conditions: List<Condition> }
+
 pub fn Wording.of(network: Network, types: [Type?], timing: Timing) -> Wording {
-  var shown_as = List.filled_by(network.signals.size, signal => signal)
+  var aliases = List.filled(network.signals.size, List<Alias>())
   for signal, original in timing.originals {
-    if network.signals[signal].depth < network.signals[shown_as[original]].depth {
-      shown_as[original] = signal
+    if network.signals[signal].depth < network.signals[original].depth {
+      conditions =
+        timing.signals[signal].conditions.filter(it => not timing.signals[original].ensures(it))
+      aliases[original].push(Alias { signal, conditions })
     }
   }
 
-  Wording { network, types, shown_as }
+  for edit copies in aliases { copies.sort_by(alias => network.signals[alias.signal].depth) }
+
+  Wording { network, types, aliases }
 }
 
 pub fn Wording.rate(self, rate: Rate) -> Text {
   if rate.conditions.is_empty() { return "on every tick" }
   if rate.is_empty() { return "on no tick" }
 
-  "when {rate.conditions.map(condition => @condition(condition)).join(" and ")}"
+  conditions = rate.conditions
+  words = List.filled_by(conditions.size, at => @condition(conditions[at], conditions[..at]))
+  "when {words.join(" and ")}"
 }
 
-fn Wording.condition(self, condition: Condition) -> Text {
-  name = @network.signals[@shown_as[condition.signal]].name
+// A signal deep inside a block goes by the name of its outermost copy that's sure to exist, given
+// the earlier conditions. A copy that might be absent would leave out some of the rate's ticks.
+fn Wording.shown_as(self, signal: Size, earlier: [Condition]) -> Size {
+  @aliases[signal].first_where(alias => {
+    alias.conditions.all(needed => earlier.any(it => it.implies(needed)))
+  })?.signal else signal
+}
+
+fn Wording.condition(self, condition: Condition, earlier: [Condition]) -> Text {
+  name = @network.signals[@shown_as(condition.signal, earlier)].name
   some(:mode(family)) = @types[condition.signal] else {
     return if condition.allows(1) { name } else { "not {name}" }
   }
