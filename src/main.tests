@@ -705,3 +705,38 @@ test "a message doesn't name a rate by a copy that may be absent" with scenarios
       == "a.sig:8:17: this mixes a value that exists when gusts#1.high with one that exists when fresh and alarm"
   })
 }
+
+test "a Spanish spreadsheet's bools are read, and are kept as they're written" with scenarios {
+  equations = """
+    block b(on: bool, x: real) -> (off: bool, y: real) \{
+      off = not on
+      y = if on then x else 0
+    }
+    """
+  input = "on;x\nVERDADERO;1,5\nFALSO;2,5\nVerdadero;3,5\ntrue;4,5\n"
+  stdout = "on;off;y\nVERDADERO;false;1,5\nFALSO;true;0\nVerdadero;false;3,5\ntrue;false;4,5\n"
+  with_tool(() => {
+    scenarios.write_file("a.sig", equations)
+    expect run_command("run a.sig - --decimal-comma --keep on", input: input)
+      == CommandResult { stdout }
+  })
+}
+
+test "a mode may be named `falso`, and a part of `verdadero` is no bool" with scenarios {
+  equations = """
+    modes Aviso = cierto | falso
+    block b(on: bool, aviso: Aviso) -> (off: bool, visto: Aviso) \{
+      off = not on
+      visto = aviso
+    }
+    """
+  input = "on,aviso\nfalso,falso\nverdadero,cierto\nVERDAD,falso\n"
+  with_tool(() => {
+    scenarios.write_file("a.sig", equations)
+    expect run_command("run a.sig -", input: input) == CommandResult {
+      exit_code: 3,
+      stdout: "off,visto\ntrue,falso\nfalse,cierto\n",
+      stderr: "standard input:4: `on` needs bool, but its cell has `VERDAD`\n",
+    }
+  })
+}
