@@ -91,3 +91,25 @@ test "with decimal commas, a point is refused" {
   expect replayed(source, "fresh;x;n;s\n1;2,5;2;on\n1;1.500;2;on", decimal_comma: true)
     == "y;t\n1,25;off\n3: `x` needs real, but its cell has `1.500`"
 }
+
+// Each bit of `capitals` says whether a letter is in upper case.
+fn in_mixed_case(word: Str, capitals: Int) -> Text {
+  List
+    .filled_by(word.size, at => {
+      letter = word[at..at + 1]
+      if ((capitals >> at) & 1) == 1 { letter.upper_ascii() } else { Text(letter) }
+    })
+    .join("")
+}
+
+test "a bool is read in either language, in any letter case and in either layout" (capitals: u16) {
+  (word, value) = each(("true", true), ("false", false), ("verdadero", true), ("falso", false))
+  (cell, decimal_comma) = (in_mixed_case(word, capitals), each(false, true))
+  echo = "block b(x: bool) -> (y: bool) \{ y = x }"
+  expect replayed(echo, "x\n{cell}", decimal_comma, kept: ["x"])
+    == if decimal_comma { "x;y\n{cell};{value}\n" } else { "x,y\n{cell},{value}\n" }
+  for wrong in [Text(cell[1..]), Text(cell[..cell.size - 1]), "{cell}s"] {
+    expect replayed(echo, "x\n{wrong}", decimal_comma)
+      == "y\n2: `x` needs bool, but its cell has `{wrong}`"
+  }
+}
