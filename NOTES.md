@@ -84,9 +84,10 @@ None.
   the side that they need.
 - The names of modes and constants belong to the whole file, so two kinds of mode can't share one,
   and no signal can have one. A constant can use only the constants above it.
-- In a table, a bool is `true`, `false` (in any case), `1` or `0`, and spaces around a cell are
-  dropped. Blank lines are skipped, except between the rows of a table with one column, where one is
-  a missing reading. With `--decimal-comma`, a real with a point is refused.
+- In a table, spaces around a cell are dropped. Blank lines are skipped, except between the rows of a
+  table with one column, where one is a missing reading. With `--decimal-comma`, a real with a point
+  is refused.
+- `verdadero` and `falso` are only bools in the cell of a bool input. Anywhere else they're names.
 - A run ends as soon as it finds that output was lost, so a bad row further on isn't reported. If a
   refused row or an unreadable table stops it first, that's reported and then the loss.
 - Where names from different groups meet in the C, the modes choose first, then the inputs, then the

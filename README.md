@@ -121,6 +121,9 @@ standard input. An absent input's cell is ignored, and an absent output's is lef
 `--decimal-comma` reads and writes `1,5;2,5`, as a Spanish spreadsheet does. The run stops at a
 missing reading, an overflow, a division by zero or the square root of a negative number.
 
+A bool is `true`, `verdadero` or `1`, or else `false`, `falso` or `0`, in any letter case and with or
+without `--decimal-comma`. Outputs are always `true` and `false`, and `--keep` copies a cell as it is.
+
 A table has to be UTF-8, so save it as "CSV UTF-8", which a Spanish spreadsheet doesn't by default.
 One in Windows-1252 is refused at its first accent, even in a column that isn't used.
 

@@ -106,12 +106,15 @@ fn Replay.run_row(edit self) {
   for signal in @layout.shown_signals { @writer.write_cell(@cell(signals[signal])) }
 }
 
+const true_cells: List<Text> = ["1", "true", "verdadero"]
+const false_cells: List<Text> = ["0", "false", "falso"]
+
 // Returns none for a cell that's empty or can't be read, which only matters if the input is
 // present.
 fn Replay.reading(self, cell: Str, kind: Type) -> Value? {
   match kind {
-    :bool if cell == "1" or cell.equals_no_case_ascii("true") => :bool(true)
-    :bool if cell == "0" or cell.equals_no_case_ascii("false") => :bool(false)
+    :bool if true_cells.any(it => cell.equals_no_case_ascii(it)) => :bool(true)
+    :bool if false_cells.any(it => cell.equals_no_case_ascii(it)) => :bool(false)
     :bool => none
     :int => :int(try cell.to_int())
     :real if not @layout.decimal_comma => Value.parse_real(cell)
