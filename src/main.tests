@@ -740,3 +740,27 @@ test "a mode may be named `falso`, and a part of `verdadero` is no bool" with sc
     }
   })
 }
+
+fn double_with(modes: Str) -> Text {
+  "modes {modes}\n\nblock double(x: real) -> (y: real) \{\n  y = 2 * x\n}\n"
+}
+
+test "a mode or a kind of mode that meets a name in C's headers gets a number" with scenarios {
+  (modes, declaration) = each(
+    ("Fase = R | S | T", "typedef enum \{ double_r, double_s, double_t_2 } double_fase;"),
+    ("T = cold | hot", "typedef enum \{ double_cold, double_hot } double_t_2;"),
+  )
+  with_tool(() => {
+    c = compiled(double_with(modes))
+    expect c.exit_code == 0 and c.stdout.lines()[6] == declaration
+  })
+}
+
+test "a mode that's numbered past a name in C's headers can clash with another" with scenarios {
+  with_tool(() => {
+    refusal = compiled(double_with("Fase = T | T_2"))
+    expect refusal.exit_code == 1 and refusal.stdout == ""
+    expect refusal.stderr.lines()[0]
+      == "a.sig:1:18: the mode `T` and the mode `T_2` would both be `double_t_2` in the C"
+  })
+}
