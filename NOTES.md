@@ -25,6 +25,7 @@ None.
 13. The C allocates nothing.
 14. A rate that `check` or a message shows, read as it's written, picks just the ticks when that
     value exists.
+15. Whenever `compile` exits 0, it has printed valid C99.
 
 ## Other rules
 
@@ -93,6 +94,9 @@ None.
 - Where names from different groups meet in the C, the modes choose first, then the inputs, then the
   outputs and their flags. A local signal never takes a name from any of them, and is never refused
   for its own.
+- C99 lets a compiler add ints of other widths, such as `int24_t` or `uint_fast40_t`. Those names are
+  reserved for each multiple of 8 up to 128. `interval_t` isn't, and nor is a name that only POSIX or
+  GNU adds to the headers, such as `y1` or `gamma`.
 - The group of modes has every mode in the file, even one that the controller doesn't use. A kind of
   mode, such as `State`, is in no group, so the name of its type in C only ever gets a number.
 - Of several clashes in the C, the first among the modes is reported, or else the first among the

@@ -148,8 +148,10 @@ real. A tick never copies that array, so its time and its stack don't grow with 
 **Names** in the C are lower-case ASCII, so `Año` is `ano`, `Δp` is `p` and `ω` is `v`. There are
 three groups of them: the controller's inputs, its outputs together with their flags, and the file's
 modes. A name that meets a reserved word, or a name outside its group, gets a number, so `long` is
-`long_2`. If two in one group would be alike, as with `T, t` or `long, long_2`, `compile` reports a
-mistake, and you have to rename one. `check` and `run` accept them.
+`long_2`. The names that C99 gives to `<math.h>`, `<stdbool.h>` and `<stdint.h>` are reserved too, so
+an input `round` is `round_2`, and the mode `T` of a controller `double` is `double_t_2`. If two in
+one group would be alike, as with `T, t` or `long, long_2`, `compile` reports a mistake, and you have
+to rename one. `check` and `run` accept them.
 
     ctl.sig:1:20: the input `ω` and the input `v` would both be `v` in the C
 
@@ -224,6 +226,8 @@ reported a loss. That every row is handed to that library is only tested.
 - That `e when c` computes and faults as a section does, on made-up formulas without blocks.
 - That the C gives the same values as the model and `run`, and faults on the same line as `run`.
   Also that it keeps a history off the heap and the stack. These tests need a C compiler, `cc`.
+- That the C is valid C99. Those same programs are built, and each name that `cc` finds in the
+  included headers is tried as a signal, and as a mode or a kind of mode if it could be one.
 - That `compile` refuses just the names that clash in a group, on made-up headers and modes, and that
   the fields of the inputs and outputs don't depend on the equations.
 - Parsing, types and grouping, and that an int that's too large is refused, in a literal or a reading.

@@ -1,5 +1,6 @@
 // Chooses a C identifier for everything in a step function.
 import unicode
+import ./c_reserved { reserved_names }
 import ./problems { Note, Problem }
 import ./step { Function, Signal }
 import ./values { Type }
@@ -26,23 +27,13 @@ type Group = inputs | outputs | modes
 // `spelling` is its name in C before any number, and `wording` is what a message calls it.
 data Member { group: Group, spelling: Text, wording: Text, at: Size }
 
-// C's keywords, the library's names that could get in the way, and the step function's own. All
-// names are put in lower case, which keeps them clear of other macros.
-const reserved = """
-  alignas alignof asm auto bool break case char complex const constexpr continue default do double
-  else enum errno extern fabs false float fmax fmin for goto i386 if inline int int64_t linux long
-  math_errhandling nullptr register restrict return short signed sizeof sqrt static static_assert
-  stderr stdin stdout struct switch thread_local true typedef typeof typeof_unqual union unix
-  unsigned void volatile while fault in memory next out
-  """
-
 // `globals` are the endings of the other global names that the file may have. Fails if two
 // members of a group would have the same name.
 pub fn Names.of(function: Function, globals: [Text]) -> Names {
   var names = Names {
     prefix: identifier(function.name),
     signals: List.filled(function.signals.size, ""),
-    taken: Set.of(reserved.words().map(it => Text(it))),
+    taken: reserved_names,
   }
 
   for ending in globals { names.taken.add("{names.prefix}_{ending}") }

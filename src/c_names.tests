@@ -12,6 +12,11 @@ test "a name that meets a reserved one, or one outside its group, is numbered" {
   expect Names.of(function, ["step"]).signals == ["t", "long_2", "b_step_2", "t_2", "next_2"]
 }
 
+test "the ints of other compilers are reserved, but not the names that only look like C99's" {
+  function = compile("block b(int24_t: int, interval_t: int, gamma: int) -> (y1: int) \{ y1 = 1 }")
+  expect Names.of(function, []).signals == ["int24_t_2", "interval_t", "gamma", "y1"]
+}
+
 test "a local signal doesn't take the name of an output's flag" {
   function =
     compile("block b(x: int) -> (report: int?) \{ has_report = x > 0; report = x when has_report }")
