@@ -1,0 +1,34 @@
+#!/bin/sh
+# Gives the built program, $PROGRAM, long chains of sections. Each command has 10 s of processor time.
+set -eu
+
+quickly() { (ulimit -t 10; exec "$PROGRAM" "$@"); }
+
+# Takes a file whose controller is `farm`, a header, a row, and the output for that row.
+try() {
+  quickly check "$1" > out
+  quickly compile "$1" > out
+  grep -q '^int farm_step' out
+  printf '%s\n' "$2" "$3" | quickly run "$1" - > out
+  test "$(tail -n 1 out)" = "$4"
+}
+
+# A power curve of 250 sections, for each of 80 turbines.
+{
+  echo 'block curve(wind: int) -> (power: int) {'
+  seq 250 | sed 's/.*/when wind < & { power = & } else/'
+  echo '{ power = 0 } }'
+  echo 'block farm(wind: int) -> (total: int) { total = 0'
+  seq 80 | sed 's/.*/+ curve(wind + &)/'
+  echo '}'
+} > curves.sig
+try curves.sig wind 200 11074
+
+# A PI in each of 400 sections.
+{
+  cat "$(dirname "$0")/../examples/turbine.sig"
+  echo 'block farm(wind: real, error: real) -> (y: real) {'
+  seq 400 | sed 's/.*/when wind < & { y = pi(error, &, 1, 30) } else/'
+  echo '{ y = 0 } }'
+} > gains.sig
+try gains.sig wind,error 398.5,0.0625 25
