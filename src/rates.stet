@@ -51,8 +51,8 @@ pub fn Condition.excludes(self, other: Condition) -> Bool {
     and every case in 0..@allowed.size { not (@allows(case) and other.allows(case)) }
 }
 
-// Finds the condition on a signal, of which a rate has one at most. The rates of nested sections
-// begin alike, so it's usually at the same place as in the rate that this one is compared with.
+// Finds the condition on a signal, of which a rate has one at most. Two rates usually have their
+// shared conditions in the same order, so it's likely to come just after the last one found.
 fn Rate.find_test(self, signal: Size, likely: Size) -> Size? {
   claim if result is some(at) { at < @conditions.size and @conditions[at].signal == signal }
   claim (result is none) == every condition in @conditions { condition.signal != signal }
@@ -71,13 +71,31 @@ pub fn Rate.ensures(self, wanted: Condition) -> Bool {
   @conditions.any(condition => condition.implies(wanted))
 }
 
+// The first of the other rate's conditions that this one doesn't ensure.
+fn Rate.first_unensured(self, other: Rate) -> Condition? {
+  claim every tick: List<Int> {
+    if result is none and includes(self, tick) { includes(other, tick) }
+  }
+
+  claim if result is some(condition) { other.conditions.has(condition) }
+
+  var likely: Size = 0
+  for wanted in other.conditions {
+    at = @find_test(wanted.signal, likely) else return wanted
+    if not @conditions[at].implies(wanted) { return wanted }
+    likely = at + 1
+  }
+
+  none
+}
+
 // Whether every tick of this rate is a tick of the other.
 pub fn Rate.is_within(self, other: Rate) -> Bool {
   claim every tick: List<Int> {
     if result and includes(self, tick) { includes(other, tick) }
   }
 
-  @is_empty() or other.conditions.all(condition => @ensures(condition))
+  @is_empty() or @first_unensured(other) is none
 }
 
 pub fn Rate.is_same_as(self, other: Rate) -> Bool {
@@ -94,13 +112,28 @@ pub fn Rate.excludes(self, other: Rate) -> Bool {
     if result { not (includes(self, tick) and includes(other, tick)) }
   }
 
-  if @is_empty() or other.is_empty() { return true }
+  if @branches_off(other) or @is_empty() or other.is_empty() { return true }
 
   if @conditions.size <= other.conditions.size {
     @contradicts(other)
   } else {
     other.contradicts(self)
   }
+}
+
+// A quick test for two sections of one chain, which disagree near the end of the shorter rate.
+fn Rate.branches_off(self, other: Rate) -> Bool {
+  claim if result {
+    any mine in @conditions {
+      any theirs in other.conditions { mine.excludes(theirs) }
+    }
+  }
+
+  for at in reverse 0..min(@conditions.size, other.conditions.size) {
+    if @conditions[at].excludes(other.conditions[at]) { return true }
+  }
+
+  false
 }
 
 // This is quicker if the other rate is the longer.
@@ -111,9 +144,11 @@ fn Rate.contradicts(self, other: Rate) -> Bool {
     }
   }
 
-  for index, mine in @conditions {
-    at = other.find_test(mine.signal, index) else continue
+  var likely: Size = 0
+  for mine in @conditions {
+    at = other.find_test(mine.signal, likely) else continue
     if mine.excludes(other.conditions[at]) { return true }
+    likely = at + 1
   }
 
   false
@@ -135,7 +170,19 @@ pub fn Rate.narrow(edit self, condition: Condition) {
 
   at = @conditions.find_where(mine => mine.signal == condition.signal)
     else return @conditions.push(condition)
+  @narrow_at(at, condition)
+}
+
+fn Rate.narrow_at(edit self, at: Size, condition: Condition) {
+  require at < @conditions.size and @conditions[at].signal == condition.signal
+
+  claim every tick: List<Int> {
+    includes(self, tick) == (includes(old self, tick) and is_met(condition, tick))
+  }
+
   mine = @conditions[at]
+  if mine.implies(condition) { return }
+
   @conditions[at].allowed =
     List.filled_by(mine.allowed.size, case => mine.allows(case) and condition.allows(case))
 }
@@ -156,8 +203,15 @@ pub fn Rate.intersection(self, other: Rate) -> Rate {
     includes(result, tick) == (includes(self, tick) and includes(other, tick))
   }
 
-  var rate = copy self
-  for condition in other.conditions { rate.narrow(condition) }
+  var rate = copy self, likely: Size = 0
+  for condition in other.conditions {
+    if @find_test(condition.signal, likely) is some(at) {
+      rate.narrow_at(at, condition)
+      likely = at + 1
+    } else {
+      rate.conditions.push(condition)
+    }
+  }
 
   rate
 }
@@ -188,7 +242,8 @@ pub fn Rate.find_gap(self, parts: [Rate]) -> Rate? {
 
   if @is_empty() { return none }
 
-  touching = parts.first_where(it => not it.excludes(self)) else return self
-  split = try touching.conditions.first_where(condition => not @ensures(condition))
-  @narrowed(split).find_gap(parts) else @narrowed(split.negated()).find_gap(parts)
+  touching = parts.find_where(it => not it.excludes(self)) else return self
+  split = try @first_unensured(parts[touching])
+  rest = parts[touching..]
+  @narrowed(split).find_gap(rest) else @narrowed(split.negated()).find_gap(rest)
 }

@@ -1,14 +1,20 @@
 // These tests list the ticks of a small world, which has three signals with three cases each.
+import random
 
 // The cases that each signal may have, as a bit for each. With all three, there's no condition.
 type Mask = Int where 0 <= it <= 7
-data Drawn { first: Mask, second: Mask, third: Mask }
+data Drawn { first: Mask, second: Mask, third: Mask, order: Int? = none }
 
 fn Drawn.rate(self) -> Rate {
   var rate = Rate {}
   for signal, mask in [@first, @second, @third] {
     allowed = List.filled_by(3, case => ((mask >> case) & 1) == 1)
     if mask != 7 { rate.narrow(Condition { signal, allowed }) }
+  }
+
+  if @order is some(seed) {
+    var rng = random.new(seed)
+    rng.shuffle(edit rate.conditions)
   }
 
   rate
