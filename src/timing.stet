@@ -5,6 +5,7 @@
 import ./fixpoint { settle }
 import ./network { Equation, Expr, Network, Test }
 import ./rates { Condition, Rate }
+import ./test_order { in_test_order }
 
 pub type Timing {
   pub readonly signals: List<Rate>,
@@ -40,14 +41,15 @@ pub fn Timing.of(network: Network) -> Timing {
   })
 
   timing.order = order.filter(node => node < count)
-  timing.signals = timing.signals.map(rate => timing.in_test_order(rate))
-  timing.equations = network.equations.map(it => timing.in_test_order(timing.equation_rate(it)))
+  timing.signals = in_test_order(timing.signals, timing.signals)
+  timing.equations =
+    in_test_order(network.equations.map(it => timing.equation_rate(it)), timing.signals)
   timing
 }
 
 // Takes the rates of signals that have been added to the network, with one equation each.
 pub fn Timing.add_signals(edit self, rates: [Rate]) {
-  ordered = rates.map(rate => @in_test_order(rate))
+  ordered = in_test_order(rates, @signals)
   @originals.append(List.filled_by(rates.size, index => Size(@signals.size + index)))
   @equations.extend(ordered)
   @signals.append(ordered)
@@ -131,26 +133,6 @@ pub fn Timing.passing(self, tested: Test, rate: Rate) -> Rate {
   if tested.condition.allows_all() { return existing }
 
   existing.narrowed(Condition { ..tested.condition, signal: @originals[signal] })
-}
-
-// Puts each condition after those that say whether its signal exists, so that testing them from
-// first to last never reads an absent signal. Otherwise it keeps the order of the sections.
-fn Timing.in_test_order(self, rate: Rate) -> Rate {
-  var waiting = copy rate.conditions, ordered = Rate {}
-  while not waiting.is_empty() { @place(0, edit waiting, edit ordered) }
-
-  ordered
-}
-
-fn Timing.place(self, index: Size, edit waiting: List<Condition>, edit ordered: Rate) {
-  condition = waiting.remove(index)
-  for needed in @signals[condition.signal].conditions {
-    if waiting.find_where(it => it.signal == needed.signal) is some(earlier) {
-      @place(earlier, edit waiting, edit ordered)
-    }
-  }
-
-  ordered.conditions.push(condition)
 }
 
 // For a signal that's only a copy of another, as a block's input or result often is, gives that
