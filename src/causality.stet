@@ -7,8 +7,14 @@ import ./network { Mention, Network }
 import ./rates { Rate }
 import ./timing { Timing }
 
-// A signal whose value on this tick is needed, on the ticks of `under`.
-data Read { signal: Size, under: Rate }
+// Collects the equations whose results one equation needs. It runs on the ticks of `running`.
+type Needs {
+  network: read Network,
+  timing: read Timing,
+  running: read Rate,
+  ever_runs: Bool,
+  equations: Set<Int> = Set(),
+}
 
 // Refuses a loop among the signals that the equations read and test. Their rates can't show all of
 // these, since a rate skips the copies of a condition, and any test that always passes.
@@ -16,7 +22,7 @@ data Read { signal: Size, under: Rate }
 // A restart's condition counts for everything in its section, whether that has a past or not.
 pub fn check_written_loops(network: Network, timing: Timing) {
   needs = List.filled_by(network.equations.size, equation => {
-    sources(written_reads(equation, network.mentions(equation), timing), network, timing)
+    Needs.of(equation, network.mentions(equation), network, timing).equations.keys()
   })
 
   refuse_loop(needs, network, timing)
@@ -32,24 +38,24 @@ pub fn check_restart_loops(network: Network, timing: Timing) {
     var mentions = network.mentions(equation)
     for argument in network.arguments_around(equation) {
       for signal in tests[network.equations[argument].target] {
-        mentions.push(Mention { signal, manner: :tested })
+        mentions.push(Mention { signal, manner: :enclosing })
       }
     }
 
-    sources(written_reads(equation, mentions, timing), network, timing)
+    Needs.of(equation, mentions, network, timing).equations.keys()
   })
 
   refuse_loop(needs, network, timing)
 }
 
 // For each signal, those that its rate tests, apart from any that it only gets through a `prev`.
-fn undelayed_tests(network: Network, timing: Timing) -> List<List<Size>> {
+fn undelayed_tests(network: Network, timing: Timing) -> List<Set<Size>> {
   var written = List.filled(network.signals.size, Set<Size>())
   var givers = List.filled(network.signals.size, Set<Int>())
   for index, equation in network.equations {
     for Mention { signal, manner } in network.mentions(index) {
-      if manner is :tested { written[equation.target].add(timing.originals[signal]) }
-      if manner is :tested | :read { givers[equation.target].add(signal) }
+      if manner is :tested | :enclosing { written[equation.target].add(timing.originals[signal]) }
+      if manner is :tested | :enclosing | :read { givers[equation.target].add(signal) }
     }
 
     for argument in network.arguments_around(index) {
@@ -57,14 +63,14 @@ fn undelayed_tests(network: Network, timing: Timing) -> List<List<Size>> {
     }
   }
 
-  var tests = List.filled(network.signals.size, List<Size>())
+  var tests = List.filled(network.signals.size, Set<Size>())
   _ = settle(givers.map(it => it.keys()), signal => {
-    var found = copy written[signal]
-    for giver in givers[signal] { found.extend(tests[giver]) }
+    found = timing.signals[signal].conditions.map(it => it.signal).filter(tested => {
+      written[signal].has(tested) or givers[signal].any(giver => tests[giver].has(tested))
+    })
 
     before = tests[signal].size
-    tests[signal] =
-      timing.signals[signal].conditions.map(it => it.signal).filter(it => found.has(it))
+    tests[signal] = Set.of(found)
     tests[signal].size > before
   })
 
@@ -77,8 +83,13 @@ fn undelayed_tests(network: Network, timing: Timing) -> List<List<Size>> {
 pub fn find_needs(network: Network, timing: Timing) -> List<List<Int>> {
   needs = List.filled_by(network.equations.size, equation => {
     mentions = network.mentions(equation).filter(mention => mention.manner is not :restarting)
-    reads = written_reads(equation, mentions, timing) + rate_reads(equation, network, timing)
-    sources(reads, network, timing)
+    var found = Needs.of(equation, mentions, network, timing)
+    found.add_own_tests()
+    for Mention { signal, manner } in network.equations[equation].value.mentions() {
+      if manner is :held { found.add_presence_tests(signal) }
+    }
+
+    found.equations.keys()
   })
 
   refuse_loop(needs, network, timing)
@@ -91,44 +102,55 @@ fn refuse_loop(needs: [List<Int>], network: Network, timing: Timing) {
   }
 }
 
+fn Needs.of(equation: Size, mentions: [Mention], network: Network, timing: Timing) -> Needs {
+  running = timing.equations[equation]
+  var needs = Needs { network, timing, running, ever_runs: not running.is_empty() }
+  for Mention { signal, manner } in mentions {
+    match manner {
+      :previous(_) => {}
+      :enclosing => needs.add_test(signal, running)
+      :read | :held | :tested | :restarting => needs.add_read(signal, running)
+    }
+  }
+
+  needs
+}
+
 // A read doesn't need an equation that never runs on the same tick. So `a` may feed `b` in one
 // mode, and `b` may feed `a` in another.
-fn sources(reads: [Read], network: Network, timing: Timing) -> List<Int> {
-  var needed = Set<Int>()
-  for one in reads {
-    for source in network.signals[one.signal].equations {
-      if not timing.equations[source].excludes(one.under) { needed.add(source) }
-    }
+fn Needs.add_read(edit self, signal: Size, under: Rate) {
+  for source in @network.signals[signal].equations {
+    if not @timing.equations[source].excludes(under) { @equations.add(source) }
   }
-
-  needed.keys()
 }
 
-fn written_reads(equation: Size, mentions: [Mention], timing: Timing) -> List<Read> {
-  mentions
-    .filter(mention => mention.manner is not :previous(_))
-    .map(mention => Read { signal: mention.signal, under: timing.equations[equation] })
-}
-
-// What's read to find out whether the equation runs, and whether the signals that it holds exist.
-fn rate_reads(equation: Size, network: Network, timing: Timing) -> List<Read> {
-  running = timing.equations[equation]
-  var reads = List<Read>()
-  add_tests(edit reads, running, Rate {})
-  for mention in network.equations[equation].value.mentions() {
-    rate = timing.signals[mention.signal]
-    if mention.manner is :held and not rate.excludes(running) {
-      add_tests(edit reads, rate, copy running)
-    }
+// A read of a signal that's known to exist on some of the equation's ticks, if it has any. So a
+// signal's only equation is needed, with no comparing of rates, which are long in a long chain.
+fn Needs.add_test(edit self, signal: Size, under: Rate) {
+  if @ever_runs and @network.signals[signal].equations is [only] {
+    @equations.add(only)
+  } else {
+    @add_read(signal, under)
   }
-
-  reads
 }
 
-// Adds what has to be read to find out whether a tick of `under` is a tick of `rate`.
-fn add_tests(edit reads: List<Read>, rate: Rate, take under: Rate) {
+// Adds what's read to find out whether the equation runs.
+fn Needs.add_own_tests(edit self) {
+  var under = Rate {}
+  for condition in @running.conditions {
+    @add_test(condition.signal, under)
+    under.conditions.push(condition)
+  }
+}
+
+// Adds what the equation reads to find out whether a signal that it holds exists.
+fn Needs.add_presence_tests(edit self, signal: Size) {
+  rate = @timing.signals[signal]
+  if rate.excludes(@running) { return }
+
+  var under = copy @running
   for condition in rate.conditions {
-    if not under.ensures(condition) { reads.push(Read { signal: condition.signal, under }) }
+    if not @running.ensures(condition) { @add_test(condition.signal, under) }
     under.narrow(condition)
   }
 }

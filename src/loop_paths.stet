@@ -80,7 +80,9 @@ fn steps_between(equation: Size, needed: Size, network: Network, timing: Timing)
 // The original or a copy of it, if the equation or a section around it tests one.
 fn tested_copy(equation: Size, original: Size, network: Network, timing: Timing) -> Size? {
   network.mentions(equation)
-    .first_where(it => it.manner is :tested and timing.originals[it.signal] == original)?.signal
+    .first_where(
+      it => it.manner is :tested | :enclosing and timing.originals[it.signal] == original
+    )?.signal
 }
 
 // The equations from which this one may have taken a test of `tested`. They belong to the signals

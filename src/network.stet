@@ -92,9 +92,10 @@ pub type Form =
   | sample(Expr, Test)
   | if_present(signal: Size, if_so: Expr, if_not: Expr)  // Only `wire_restarts` makes this.
 
-// A signal that an expression names, and what it does with it.
+// A signal that an equation names, and what it does with it. An `enclosing` one is tested on the
+// way in to the equation, so it exists whenever that runs.
 pub data Mention { signal: Size, manner: Manner }
-pub type Manner = read | previous(ticks: Size) | held | tested | restarting
+pub type Manner = read | previous(ticks: Size) | held | tested | enclosing | restarting
 
 pub fn Expr.mentions(self) -> List<Mention> {
   var mentions = List<Mention>()
@@ -151,7 +152,7 @@ pub fn Network.mentions(self, equation: Size) -> List<Mention> {
   for _, is_forgotten in @equations[equation].forgets { is_forgotten.add_mentions(edit mentions) }
   for scope in @scopes_around(equation) {
     if @scopes[scope] is :section(_, tested) {
-      mentions.push(Mention { signal: tested.condition.signal, manner: :tested })
+      mentions.push(Mention { signal: tested.condition.signal, manner: :enclosing })
     } else if @scopes[scope] is :restart(_, _, :condition(tested)) {
       mentions.push(Mention { signal: tested.condition.signal, manner: :restarting })
     }
