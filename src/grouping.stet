@@ -21,7 +21,11 @@ type Level {
   started_groups: Deque<Int> = Deque(),  // These have had an equation become ready.
 }
 
-type Group { outside_waits: Int = 0, ready: Map<Condition, List<Int>> = Map() }
+type Group {
+  members: List<Int> = [],
+  outside_waits: Int = 0,
+  ready: Map<Condition, List<Int>> = Map(),
+}
 
 data Arm { condition: Condition, body: List<Statement> }
 
@@ -32,11 +36,27 @@ pub fn arrange(
   needs: [List<Int>],
 ) -> List<Statement> {
   running = List.filled_by(rates.size, index => index).filter(index => not rates[index].is_empty())
-  arrange_level(Work { statements, rates, needs }, running, 0)
+  var awaited = without_implied(needs.map(it => it.sorted()))
+  arrange_level(Work { statements, rates, needs }, running, 0, edit awaited)
 }
 
-fn arrange_level(work: Work, equations: [Int], depth: Size) -> List<Statement> {
-  var level = Level.of(work, equations, depth), body = List<Statement>()
+// An equation that waits for another needn't also wait for what that one needs. So a section waits
+// for its chain's last condition, and not for them all at every level. Each list has to be sorted.
+fn without_implied(needs: [List<Int>]) -> List<List<Int>> {
+  needs.map(own => {
+    implied = needs[own.max_by(needed => needs[needed].size) else return []]
+    own.filter(needed => implied.get(implied.partition_point(it => it < needed)) != needed)
+  })
+}
+
+// `awaited` lists what each equation waits for. A level drops those that aren't in it.
+fn arrange_level(
+  work: Work,
+  equations: [Int],
+  depth: Size,
+  edit awaited: [List<Int>],
+) -> List<Statement> {
+  var level = Level.of(work, equations, depth, edit awaited), body = List<Statement>()
   loop {
     while level.ready.pop(is_earlier) is some(equation) {
       body.extend(work.statements[equation])
@@ -46,7 +66,8 @@ fn arrange_level(work: Work, equations: [Int], depth: Size) -> List<Statement> {
     signal = level.whole_groups.pop_front() else level.started_groups.pop_front() else return body
     var arms = List<Arm>()
     while level.take_batch(signal) is some((condition, batch)) {
-      arms.push(Arm { condition, body: arrange_level(work, batch.sorted(), depth + 1) })
+      inner = arrange_level(work, batch.sorted(), depth + 1, edit awaited)
+      arms.push(Arm { condition, body: inner })
     }
 
     body.append(branches(arms))
@@ -56,15 +77,16 @@ fn arrange_level(work: Work, equations: [Int], depth: Size) -> List<Statement> {
 // Where there's a choice, equations stay in the order that they were written.
 fn is_earlier(a: Int, b: Int) -> Bool { a < b }
 
-fn Level.of(work: Work, equations: [Int], depth: Size) -> Level {
+fn Level.of(work: Work, equations: [Int], depth: Size, edit awaited: [List<Int>]) -> Level {
   var level = Level { work, depth, waits: Map.of(equations, equation => (equation, 0)) }
   for equation in equations {
     signal = level.tested_by(equation)
-    if signal is some(tested) { _ = level.groups.get_or_insert(tested, Group {}) }
+    if signal is some(tested) {
+      level.groups.get_or_insert(tested, Group {}).members.push(equation)
+    }
 
-    for needed in work.needs[equation] {
-      if not level.waits.has(needed) { continue }
-
+    awaited[equation].retain(needed => level.waits.has(needed))
+    for needed in awaited[equation] {
       level.waits.increment(equation)
       level.users.get_or_insert(needed, []).push(equation)
       if signal is some(tested) and level.tested_by(needed) != signal {
@@ -98,16 +120,27 @@ fn Level.take_batch(edit self, signal: Int) -> (Condition, List<Int>)? {
 }
 
 fn Level.finish(edit self, equation: Int) {
+  var freed = List<Int>()
   for user in @users.swap_remove(equation) else [] {
     if @tested_by(user) is some(signal) and @tested_by(equation) != signal {
       @group(signal).outside_waits -= 1
-      if @group(signal).outside_waits == 0 { @whole_groups.push_back(signal) }
+      if @group(signal).outside_waits == 0 { freed.push(signal) }
     }
 
     edit waits = @waits.get(user) else panic("a user is in this level")
     waits -= 1
     if waits == 0 { @make_ready(user) }
   }
+
+  // Ties go by all that the members need, so that leaving out implied waits changes no order.
+  if freed.size > 1 {
+    freed.sort_by(signal => {
+      @group(signal).members.last_where(member => @work.needs[member].has(equation))
+        else panic("one of them was waiting")
+    })
+  }
+
+  for signal in freed { @whole_groups.push_back(signal) }
 }
 
 fn Level.make_ready(edit self, equation: Int) {

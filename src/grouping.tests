@@ -46,3 +46,8 @@ test "modes become one chain, unless they overlap" {
     == "s:100(y) else(s:010(y) else(y))"
   expect arranged("when s is off | low \{ u = 1; when s is low \{ y = u } }") == "s:110(u) s:010(y)"
 }
+
+test "groups that wait for one equation come in the order of the last equations that need it" {
+  expect arranged("k = 1; when b \{ u = k }; when s is low \{ v = k }; when b \{ y = u + k }")
+    == "k s:010(v) b:01(u y)"
+}

@@ -41,7 +41,7 @@ pub fn Timing.of(network: Network) -> Timing {
   })
 
   timing.order = order.filter(node => node < count)
-  timing.signals = in_test_order(timing.signals, timing.signals)
+  timing.signals = in_test_order(copy timing.signals, timing.signals)
   timing.equations =
     in_test_order(network.equations.map(it => timing.equation_rate(it)), timing.signals)
   timing
