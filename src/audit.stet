@@ -241,6 +241,9 @@ fn Auditor.allows_read(self, function: Function, signal: Size, under: Rate) -> B
     }
   }
 
+  // The latest write is usually enough, and a signal in a long chain has many.
+  if @writes[signal].last() is some(latest) and under.is_within(latest) { return true }
+
   are_well_typed(@writes[signal], function) and under.find_gap(@writes[signal]) is none
 }
 

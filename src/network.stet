@@ -158,6 +158,7 @@ pub fn Network.mentions(self, equation: Size) -> List<Mention> {
     }
   }
 
+  mentions.dedup()  // Each section of a chain may test the same mode signal.
   mentions
 }
 

@@ -95,7 +95,7 @@ pub fn Rate.is_within(self, other: Rate) -> Bool {
     if result and includes(self, tick) { includes(other, tick) }
   }
 
-  @is_empty() or @first_unensured(other) is none
+  @first_unensured(other) is none or @is_empty()
 }
 
 pub fn Rate.is_same_as(self, other: Rate) -> Bool {
