@@ -109,7 +109,7 @@ fn reset_function(function: Function, names: Names, writer: ExprWriter) -> Text 
 // New memory is collected in `next`, so that a fault anywhere can still leave the old untouched.
 fn step_function(function: Function, names: Names, edit writer: ExprWriter) -> Text {
   prefix = names.prefix
-  work = statements(function.body, function, names, edit writer)
+  work = statements(function.body, "", function, names, edit writer)
 
   var ending: List<Text> = ["if (fault) return fault;"]
   ending.append(c_memory.store_next(function, names))
@@ -143,6 +143,7 @@ fn step_function(function: Function, names: Names, edit writer: ExprWriter) -> T
 
 fn statements(
   body: [Statement],
+  indent: Str,
   function: Function,
   names: Names,
   edit writer: ExprWriter,
@@ -151,21 +152,24 @@ fn statements(
   for statement in body {
     match statement {
       :assign(signal, value, line) =>
-        lines.push("{names.signals[signal]} = {writer.value(value, line)};")
+        lines.push("{indent}{names.signals[signal]} = {writer.value(value, line)};")
       :save(index) => {
         cell = function.cells[index]
         value = if cell.holds is :last_value { writer.signal(cell.signal) } else { "true" }
-        lines.push("next.{names.cells[index]} = {value};")
+        lines.push("{indent}next.{names.cells[index]} = {value};")
       }
       :branch(condition, taken, otherwise) => {
-        lines.push("if ({writer.condition(condition)}) \{")
-        lines.append(indented(statements(taken, function, names, edit writer)))
-        rest = statements(otherwise, function, names, edit writer)
-        lines.append(match otherwise {
-          [] => ["}"]
-          [:branch(_, _, _)] => ["} else {rest[0]}"] + rest[1..]
-          else => ["} else \{"] + indented(rest) + ["}"]
-        })
+        lines.push("{indent}if ({writer.condition(condition)}) \{")
+        lines.append(statements(taken, "{indent}  ", function, names, edit writer))
+        if otherwise is [:branch(_, _, _)] {
+          var rest = statements(otherwise, indent, function, names, edit writer)
+          rest[0].insert(indent.size, "} else ")
+          lines.append(rest)
+        } else {
+          if not otherwise.is_empty() { lines.push("{indent}} else \{") }
+          lines.append(statements(otherwise, "{indent}  ", function, names, edit writer))
+          lines.push("{indent}}")
+        }
       }
     }
   }
