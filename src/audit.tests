@@ -1,7 +1,7 @@
 import ./rates { Condition }
 import ./step { BlockUse, Cell, Form, Role, Signal }
 
-const c_holds = Condition { signal: 0, allowed: [false, true] }
+fn c_holds() -> Condition { Condition(0, [false, true]) }
 
 fn set(signal: Size, take form: Form = :literal(:bool(true))) -> Statement {
   :assign(signal, Expr { kind: :bool, form }, 1)
@@ -15,7 +15,7 @@ fn function_of(take body: List<Statement>) -> Function {
     name: "f",
     signals: [
       Signal { name: "c", kind: :bool },
-      Signal { name: "x", kind: :bool, rate: Rate { conditions: [c_holds] } },
+      Signal { name: "x", kind: :bool, rate: Rate { conditions: [c_holds()] } },
       Signal { name: "y", kind: :bool },
     ],
     inputs: [],
@@ -26,12 +26,12 @@ fn function_of(take body: List<Statement>) -> Function {
 }
 
 fn under_c(take body: List<Statement>, take otherwise: List<Statement> = []) -> Statement {
-  :branch(c_holds, body, otherwise)
+  :branch(c_holds(), body, otherwise)
 }
 
 fn by_c(take if_in: Form, take if_out: Form) -> Form {
   (a, b) = (Expr { kind: :bool, form: if_in }, Expr { kind: :bool, form: if_out })
-  :choose_by_rate(Rate { conditions: [c_holds] }, a, b)
+  :choose_by_rate(Rate { conditions: [c_holds()] }, a, b)
 }
 
 test "a sound function passes" {
@@ -45,7 +45,7 @@ test "a read of an absent signal, or one that's too early, is caught" {
   expect not passes([under_c([set(1), :save(0)]), set(0), set(2)])
   expect not passes([set(0), under_c([:save(0), set(1)]), set(2)])
 
-  test_of_x = Statement.branch(Condition { ..c_holds, signal: 1 }, [], [])
+  test_of_x = Statement.branch(Condition { ..c_holds(), signal: 1 }, [], [])
   expect not passes([set(0), under_c([set(1), :save(0)]), test_of_x, set(2)])
 }
 
@@ -58,7 +58,7 @@ test "work on the wrong ticks is caught" {
 }
 
 test "a condition needs a flag for each case of its signal" {
-  too_many = Condition { signal: 0, allowed: [false, true, true] }
+  too_many = Condition(0, [false, true, true])
   expect not passes([set(0), under_c([set(1), :save(0)]), :branch(too_many, [], []), set(2)])
 }
 
@@ -71,8 +71,8 @@ fn passes_with(inner_uses: [BlockUse]) -> Bool {
 }
 
 test "a signal or a use that goes on while the block around it is paused is caught" {
-  when_c = BlockUse { caller: 0, rate: Rate { conditions: [c_holds] } }
-  when_not_c = BlockUse { caller: 0, rate: Rate { conditions: [c_holds.negated()] } }
+  when_c = BlockUse { caller: 0, rate: Rate { conditions: [c_holds()] } }
+  when_not_c = BlockUse { caller: 0, rate: Rate { conditions: [c_holds().negated()] } }
   expect passes_with([when_c]) and not passes_with([when_not_c])
 
   nested = BlockUse { ..when_c, caller: 1 }

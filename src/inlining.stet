@@ -353,7 +353,7 @@ fn Inliner.direct_test(self, condition: Expr) -> Test? {
     :is_one_of(Expr { form: :read(signal), .. }, family, allowed) => Test {
       at,
       kind: :mode(family),
-      condition: Condition { signal, allowed },
+      condition: Condition(signal, allowed),
     }
     :apply(operator, [
       Expr { form: :read(signal), .. },
@@ -361,14 +361,14 @@ fn Inliner.direct_test(self, condition: Expr) -> Test? {
     ]) if operator is :equal | :unequal => {
       count = @network.modes[family].cases.size
       allowed = List.filled_by(count, other => (other == case) == (operator is :equal))
-      Test { at, kind: :mode(family), condition: Condition { signal, allowed } }
+      Test { at, kind: :mode(family), condition: Condition(signal, allowed) }
     }
     else => none
   }
 }
 
 fn truth_test(at: Size, signal: Size) -> Test {
-  Test { at, kind: :bool, condition: Condition { signal, allowed: [false, true] } }
+  Test { at, kind: :bool, condition: Condition(signal, [false, true]) }
 }
 
 fn Inliner.add_signal(edit self, instance: Instance, name: Str, role: Role, at: Size) -> Size {

@@ -17,7 +17,7 @@ fn sample() -> Function {
     body: [
       :assign(0, Expr { kind: :bool, form: :input(0) }, 1),
       :branch(
-        Condition { signal: 0, allowed: [false, true] },
+        Condition(0, [false, true]),
         [
           :assign(1, int(:apply(:add, [int(:recall(0)), int(:input(1))])), 2),
           :save(0),

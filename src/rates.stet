@@ -1,8 +1,12 @@
 // A rate is a set of ticks: those on which every one of some conditions holds.
 
 // Holds when a bool or a mode signal has one of the allowed cases. There's a flag for each case of
-// the signal's type.
-pub data Condition { signal: Size, allowed: List<Bool> }
+// the signal's type. They're shared, since a condition is in the rate of all that's inside it.
+pub data Condition { signal: Size, allowed: Frozen<List<Bool>> }
+
+pub fn Condition.new(signal: Size, take allowed: List<Bool>) -> Condition {
+  Condition { signal, allowed: Frozen.of(allowed) }
+}
 
 // With no conditions, this is every tick.
 pub data Rate { conditions: List<Condition> = [] }
@@ -36,7 +40,7 @@ pub fn Condition.negated(self) -> Condition {
     }
   }
 
-  Condition { signal: @signal, allowed: @allowed.map(is_allowed => not is_allowed) }
+  Condition(@signal, @allowed.map(is_allowed => not is_allowed))
 }
 
 pub fn Condition.allows_all(self) -> Bool { @allowed.all(is_allowed => is_allowed) }
@@ -183,8 +187,9 @@ fn Rate.narrow_at(edit self, at: Size, condition: Condition) {
   mine = @conditions[at]
   if mine.implies(condition) { return }
 
-  @conditions[at].allowed =
+  @conditions[at].allowed = Frozen.of(
     List.filled_by(mine.allowed.size, case => mine.allows(case) and condition.allows(case))
+  )
 }
 
 pub fn Rate.narrowed(self, condition: Condition) -> Rate {
@@ -225,7 +230,7 @@ pub fn Rate.hull(self, other: Rate) -> Rate {
   for index, mine in @conditions {
     theirs = other.conditions[other.find_test(mine.signal, index) else continue]
     allowed = List.filled_by(mine.allowed.size, case => mine.allows(case) or theirs.allows(case))
-    either = Condition { signal: mine.signal, allowed }
+    either = Condition(mine.signal, allowed)
     if not either.allows_all() { rate.conditions.push(either) }
   }
 

@@ -9,7 +9,7 @@ fn Drawn.rate(self) -> Rate {
   var rate = Rate {}
   for signal, mask in [@first, @second, @third] {
     allowed = List.filled_by(3, case => ((mask >> case) & 1) == 1)
-    if mask != 7 { rate.narrow(Condition { signal, allowed }) }
+    if mask != 7 { rate.narrow(Condition(signal, allowed)) }
   }
 
   if @order is some(seed) {

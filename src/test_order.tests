@@ -1,7 +1,7 @@
 import random { Rng }
 
 fn rate_testing(signals: [Size]) -> Rate {
-  Rate { conditions: signals.map(signal => Condition { signal, allowed: [false, true] }) }
+  Rate { conditions: signals.map(signal => Condition(signal, [false, true])) }
 }
 
 // A plain search, which skips nothing.
