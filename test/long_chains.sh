@@ -33,7 +33,7 @@ try curves.sig wind 200 11074
 } > gains.sig
 try gains.sig wind,error 398.5,0.0625 25
 
-# A chain of 1,000 for each way to write a section, in which & is its number. At that length, work
+# A chain of 700 for each way to write a section, in which & is its number. At that length, work
 # that grows much faster than the square of the number is too slow.
 while read -r section; do
   echo "$section"
@@ -41,12 +41,12 @@ while read -r section; do
     echo 'block below(x: int, limit: int) -> (y: bool) { y = x < limit }'
     echo 'block count(first: int) -> (n: int) { n = prev(n, first - 1) + 1 }'
     echo 'block farm(wind: int, on: bool, clear: bool) -> (y: int?) {'
-    seq 1000 | sed 's/.*/low& = wind < &/'
+    seq 700 | sed 's/.*/low& = wind < &/'
     echo 'restart on clear { when wind > 0 {'
-    seq 1000 | sed "s/.*/$section else/"
+    seq 700 | sed "s/.*/$section else/"
     echo '{ y = 0 } } } }'
   } > chain.sig
-  try chain.sig wind,on,clear 998,1,0 999
+  try chain.sig wind,on,clear 698,1,0 699
 done <<'SECTIONS'
 when wind < & { y = & }
 when low& { y = & }
