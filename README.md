@@ -111,8 +111,25 @@ signal x in the first use of the block `gain`:
 
     circle.sig:3:3: feedback loop without a delay: command -> error -> gain#1.x -> gain#1.y -> command
 
-**Long chains** of `else when` sections are slow to compile. 400 take a few seconds, and the time
-grows with about the cube of their number.
+**Long chains** of `else when` sections take time and memory to compile, with `check`, `compile` or
+`run`. Both grow with about the square of a chain's length, and each use of its block costs as much
+again. These were measured on a release build:
+
+| Sections | In each | Uses | Time | Memory |
+|-:|-|-:|-:|-:|
+| 400 | one equation | 1 | 0.1 s | 35 MB |
+| 2,000 | one equation | 1 | 2 s | 0.8 GB |
+| 250 | one equation | 80 | 3 s | 0.55 GB |
+| 250 | one equation | 160 | 6 s | 1.1 GB |
+| 400 | one equation | 80 | 7 s | 1.3 GB |
+| 400 | the sample's `pi` | 1 | 1 s | 0.3 GB |
+| 1,000 | the sample's `pi` | 1 | 6 s | 1.9 GB |
+| 250 | the sample's `pi` | 8 | 3 s | 0.5 GB |
+| 250 | a counter, `afresh` and inside a `restart` | 80 | 13 s | 1.7 GB |
+
+A curve that's written as `if … else if` has no such cost. The time grows faster if every section of
+one long chain reads a signal that another defines, and two chains of 400 then take 10 s. Have the
+second read a copy, as in `level = power`, and they take 0.5 s.
 
 ## Tables
 
@@ -144,6 +161,9 @@ the memory nor the outputs have changed. Every output that's declared with `?` h
 
 The values that `prev(x, first, n)` keeps are an array inside the memory, at 8 bytes for each int or
 real. A tick never copies that array, so its time and its stack don't grow with n.
+
+A chain of sections can nest in the C as deeply as it's long. C99 lets a compiler limit that to 127
+levels, so one other than GCC may need its limit raised.
 
 **Names** in the C are lower-case ASCII, so `Año` is `ano`, `Δp` is `p` and `ω` is `v`. There are
 three groups of them: the controller's inputs, its outputs together with their flags, and the file's
@@ -230,6 +250,7 @@ reported a loss. That every row is handed to that library is only tested.
   included headers is tried as a signal, and as a mode or a kind of mode if it could be one.
 - That `compile` refuses just the names that clash in a group, on made-up headers and modes, and that
   the fields of the inputs and outputs don't depend on the equations.
+- That each command takes under 10 s on 80 uses of a chain of 250, and on 400 sections with a `pi` each.
 - Parsing, types and grouping, and that an int that's too large is refused, in a literal or a reading.
 
 src/compiler.stet lists the passes in order, and NOTES.md has the rules that the spec left open.

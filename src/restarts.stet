@@ -61,8 +61,7 @@ fn Wirer.wire_delays(edit self, equation: Size, rate: Rate) {
 // The innermost scope around `inner` that has all of the signal's equations inside it. An input
 // counts as inside its block, although its argument is written outside.
 fn Wirer.nearest_owner(self, signal: Size, inner: Size) -> Size {
-  // The equations are in the source's order, so what's around the first and last is around them
-  // all.
+  // These are in the source's order, so a scope around the first and the last is around them all.
   equations = @network.signals[signal].equations
   var scope = inner
   for index in [equations[0], equations[equations.size - 1]] {
