@@ -77,9 +77,10 @@ real. Only inputs and outputs declare theirs.
 - `prev(x, 0,5)` is a mistake, since it could have a decimal comma. Write `0.5` for a real, or `0, 5`
   for a delay.
 - A restart that makes `prev(x, first)` forget makes this forget too, and it takes n more of x's ticks
-  to fill again. To restart a moving sum, keep it in a block as above. Written straight in the
-  section, `sum` would be forgotten while an x from outside kept its past.
+  to fill again.
 - `check` shows how many values a signal keeps, as in `last 600 values`.
+
+Read the [warnings](#warnings) before you rely on `moving_mean`.
 
 **Restarts.** A paused section resumes where it stopped, unless you have it start afresh:
 
@@ -174,6 +175,26 @@ one group would be alike, as with `T, t` or `long, long_2`, `compile` reports a 
 to rename one. `check` and `run` accept them.
 
     ctl.sig:1:20: the input `ω` and the input `v` would both be `v` in the C
+
+## Warnings
+
+- **`moving_mean` reads low until its window fills.** Its running sum also keeps rounding errors, and
+  never recovers from a huge reading. With a window of 2, the readings 10, 9.9e37, 10, 10 leave it
+  at 0. Clamp the readings, or sum ints.
+- **Keep a moving sum in a block of its own.** It goes wrong if it's written straight in a section,
+  whether that's a plain `when` or one that restarts. There `sum` is paused or forgotten, while an x
+  from outside goes on and keeps its past. So the sum subtracts readings that aren't in it.
+- **A bad value in a delay can stop the firmware.** Once a 0 has reached the end of the delay in
+  `y = x / prev(x, 1, 2)`, the C faults on every tick until you call `_reset`. A refused tick changes
+  no memory, so the 0 never leaves.
+- **A guard doesn't protect a block or its arguments.** `clamp(x / n, 0, 9) when n != 0` can fault,
+  since the block runs on every tick, as it does in a branch of an `if`. Put it in a section instead,
+  as in `when n != 0 { y = clamp(x / n, 0, 9) }`.
+- **A block can't be used where one of its outputs would never exist,** even if you don't need that one.
+- **A quoted cell may span lines.** So two lone ditto marks (`"`) swallow the rows between them, with
+  no message, even in a column that isn't used.
+- **`--keep` can repeat a column's name.** If `pitch` is also an output, `--keep pitch` prints two
+  columns with that name.
 
 ## How sure you can be
 
