@@ -1,9 +1,7 @@
 // These tests run the real main on a simulated machine.
 import system { FakeDisk, FakeEnv, FakeStdin, FakeStdout }
-import server/scenarios { CommandResult, run_command, start_command }
-
-const turbine: [u8] = embed "../examples/turbine.sig"
-const gust: [u8] = embed "../examples/gust.csv"
+import server/scenarios { CommandResult, start_command }
+import /test/commands/tool { expect_run, mistake_from, sigstep, with_samples }
 
 const ratio = "block ratio(x: int) -> (y: real) \{\n  y = 1 / x\n}\n"
 
@@ -14,19 +12,6 @@ const circle = """
     error = wanted - command
   }
   """
-
-fn with_tool(scene: fn()) {
-  scenarios.run(
-    main,
-    autostart: false,
-    files: [("ratio.sig", ratio), ("circle.sig", circle)],
-    () => {
-      scenarios.write_file("turbine.sig", turbine)
-      scenarios.write_file("gust.csv", gust)
-      scene()
-    },
-  )
-}
 
 // The pitch at 10:08 would be 3 if the PI had kept its integral through the storm.
 test "the turbine rides out a gust" with scenarios {
@@ -43,45 +28,36 @@ test "the turbine rides out a gust" with scenarios {
     10:08,producing,0,false,12.4375,false
 
     """
-  with_tool(() => {
-    expect run_command("run turbine.sig gust.csv --keep time --show too_warm")
-      == CommandResult { stdout }
-  })
+  expect sigstep("run turbine.sig gust.csv --keep time --show too_warm") == CommandResult { stdout }
 }
 
 test "any block can be run, on standard input and with decimal commas" with scenarios {
-  with_tool(() => {
-    expect run_command(
-      "run turbine.sig - --block low_pass --decimal-comma",
-      input: "x;gain\n1;0,5\n2;0,5",
-    ) == CommandResult { stdout: "y\n1\n1,5\n" }
-  })
+  expect sigstep(
+    "run turbine.sig - --block low_pass --decimal-comma",
+    input: "x;gain\n1;0,5\n2;0,5",
+  ) == CommandResult { stdout: "y\n1\n1,5\n" }
 }
 
 test "a loop is rejected with its path" with scenarios {
   stderr = """
-    circle.sig:3:3: feedback loop without a delay: command -> error -> gain#1.x -> gain#1.y -> command
+    a.sig:3:3: feedback loop without a delay: command -> error -> gain#1.x -> gain#1.y -> command
         command = gain(error)
         ^
-    circle.sig:4: note: `error` needs `command` on the same tick
-    circle.sig:3: note: `gain#1.x` needs `error` on the same tick
-    circle.sig:1: note: `gain#1.y` needs `gain#1.x` on the same tick
-    circle.sig:3: note: `command` needs `gain#1.y` on the same tick
+    a.sig:4: note: `error` needs `command` on the same tick
+    a.sig:3: note: `gain#1.x` needs `error` on the same tick
+    a.sig:1: note: `gain#1.y` needs `gain#1.x` on the same tick
+    a.sig:3: note: `command` needs `gain#1.y` on the same tick
 
     """
-  with_tool(() => {
-    expect run_command("run circle.sig -") == CommandResult { exit_code: 1, stderr }
-  })
+  expect sigstep("run a.sig -", circle) == CommandResult { exit_code: 1, stderr }
 }
 
 test "a refused row ends the run, after the rows before it" with scenarios {
-  with_tool(() => {
-    expect run_command("run ratio.sig -", input: "x\n2\n0\n4\n") == CommandResult {
-      exit_code: 3,
-      stdout: "y\n0.5\n",
-      stderr: "standard input:3: the equation for `y` on line 2 divides by zero\n",
-    }
-  })
+  expect sigstep("run a.sig -", ratio, input: "x\n2\n0\n4\n") == CommandResult {
+    exit_code: 3,
+    stdout: "y\n0.5\n",
+    stderr: "standard input:3: the equation for `y` on line 2 divides by zero\n",
+  }
 }
 
 test "a table that isn't UTF-8 is refused, with how to save it" with scenarios {
@@ -93,31 +69,25 @@ test "a table that isn't UTF-8 is refused, with how to save it" with scenarios {
     (concat([[0xff, 0xfe], "x\0\r\0\n\0"]), 1, ""),
   )
   stderr = "standard input:{line}: the data isn't valid UTF-8, so save the table as \"CSV UTF-8\"\n"
-  with_tool(() => {
-    expect run_command("run ratio.sig -", input) == CommandResult { exit_code: 3, stdout, stderr }
-  })
+  expect sigstep("run a.sig -", ratio, input) == CommandResult { exit_code: 3, stdout, stderr }
 }
 
 test "a table that a spreadsheet saved as CSV UTF-8 is read" with scenarios {
-  with_tool(() => {
-    expect run_command("run ratio.sig - --keep año", input: "\u{feff}x,año\r\n2,2027\r\n")
-      == CommandResult { stdout: "año,y\n2027,0.5\n" }
-  })
+  expect sigstep("run a.sig - --keep año", ratio, input: "\u{feff}x,año\r\n2,2027\r\n")
+    == CommandResult { stdout: "año,y\n2027,0.5\n" }
 }
 
 test "something that isn't there exits with 2" with scenarios {
-  with_tool(() => {
-    expect run_command("run ratio.sig none.csv")
-      == CommandResult { exit_code: 2, stderr: "sigstep: \"none.csv\": no such file or folder\n" }
-    expect run_command("run ratio.sig - --block b")
-      == CommandResult { exit_code: 2, stderr: "sigstep: there's no block `b`\n" }
-    expect run_command("run ratio.sig - --show z")
-      == CommandResult { exit_code: 2, stderr: "sigstep: there's no signal `z`\n" }
-  })
+  expect sigstep("run a.sig none.csv", ratio)
+    == CommandResult { exit_code: 2, stderr: "sigstep: \"none.csv\": no such file or folder\n" }
+  expect sigstep("run a.sig - --block b", ratio)
+    == CommandResult { exit_code: 2, stderr: "sigstep: there's no block `b`\n" }
+  expect sigstep("run a.sig - --show z", ratio)
+    == CommandResult { exit_code: 2, stderr: "sigstep: there's no signal `z`\n" }
 }
 
 test "a reader that goes away ends the tool with 141" with scenarios {
-  with_tool(() => {
+  with_samples(() => {
     process = start_command("run turbine.sig gust.csv")
     process.close_output()
     expect process.wait_for_exit(1m) == 141
@@ -125,14 +95,11 @@ test "a reader that goes away ends the tool with 141" with scenarios {
 }
 
 test "the step function is printed in C" with scenarios {
-  with_tool(() => {
-    result = run_command("compile turbine.sig")
-    expect result.exit_code == 0
-      and result.stdout.contains("int turbine_step(turbine_memory *memory")
-    expect result.stdout.count("if (fresh)") == 1
-    expect result.stdout.contains("} else if (was == turbine_storm) \{")
-    expect not result.stdout.contains("turbine_multiply")
-  })
+  result = sigstep("compile turbine.sig")
+  expect result.exit_code == 0 and result.stdout.contains("int turbine_step(turbine_memory *memory")
+  expect result.stdout.count("if (fresh)") == 1
+  expect result.stdout.contains("} else if (was == turbine_storm) \{")
+  expect not result.stdout.contains("turbine_multiply")
 }
 
 test "check shows what was inferred" with scenarios {
@@ -159,14 +126,7 @@ test "check shows what was inferred" with scenarios {
     picked_section@39  int    on every tick            last value
 
     """
-  with_tool(() => {
-    expect run_command("check turbine.sig") == CommandResult { stdout }
-  })
-}
-
-fn compiled(equations: Str) -> CommandResult {
-  scenarios.write_file("a.sig", equations)
-  run_command("compile a.sig")
+  expect sigstep("check turbine.sig") == CommandResult { stdout }
 }
 
 test "inputs that C would spell alike are refused, but only by `compile`" with scenarios {
@@ -178,12 +138,10 @@ test "inputs that C would spell alike are refused, but only by `compile`" with s
     a.sig:1: note: this is the other one
 
     """
-  with_tool(() => {
-    expect compiled(equations) == CommandResult { exit_code: 1, stderr }
-    expect run_command("run a.sig -", input: "v,ω\n16,1.5\n8,0.5\n")
-      == CommandResult { stdout: "ratio\n3.75\n2.5\n" }
-    expect run_command("check a.sig").exit_code == 0
-  })
+  expect sigstep("compile a.sig", equations) == CommandResult { exit_code: 1, stderr }
+  expect sigstep("run a.sig -", equations, input: "v,ω\n16,1.5\n8,0.5\n")
+    == CommandResult { stdout: "ratio\n3.75\n2.5\n" }
+  expect sigstep("check a.sig", equations).exit_code == 0
 }
 
 test "a clash in the C is reported at the later declaration" with scenarios {
@@ -217,11 +175,7 @@ test "a clash in the C is reported at the later declaration" with scenarios {
       "1:22: the input `long_2` and the input `long` would both be `long_2`",
     ),
   )
-  with_tool(() => {
-    result = compiled(equations)
-    expect result.exit_code == 1 and result.stdout == ""
-    expect result.stderr.lines()[0] == "a.sig:{message} in the C"
-  })
+  expect mistake_from("compile a.sig", equations) == "a.sig:{message} in the C"
 }
 
 test "a name that only meets a reserved word or another group gets a number" with scenarios {
@@ -285,7 +239,7 @@ test "a name that only meets a reserved word or another group gets a number" wit
     }
 
     """
-  with_tool(() => { expect compiled(equations) == CommandResult { stdout } })
+  expect sigstep("compile a.sig", equations) == CommandResult { stdout }
 }
 
 test "only the controller's own header has to suit the C" with scenarios {
@@ -293,10 +247,8 @@ test "only the controller's own header has to suit the C" with scenarios {
     block inner(T: int, t: int) -> (Y: int, y: int) \{ Y = T; y = t }
     block outer(x: int) -> (z: int) \{ Z, X = inner(x, 1); z = Z + X }
     """
-  with_tool(() => {
-    expect compiled(equations).exit_code == 0
-    expect run_command("compile a.sig --block inner").exit_code == 1
-  })
+  expect sigstep("compile a.sig", equations).exit_code == 0
+  expect sigstep("compile a.sig --block inner", equations).exit_code == 1
 }
 
 shared type FakeStderr { text: Text = "" }
@@ -346,15 +298,6 @@ test "a table that can't be read doesn't hide lost output"
   expect main() == 2
   expect Stderr.text.lines().map(line => Text(line.split('"').get(1) else ""))
     == ["standard input", "standard output"]
-}
-
-// The rows of both tables are written with spaces between them.
-fn expect_run(equations: Str, readings: Str, results: Str) {
-  with_tool(() => {
-    scenarios.write_file("a.sig", equations)
-    expect run_command("run a.sig -", input: "{readings.replace(" ", "\n")}\n")
-      == CommandResult { stdout: "{results.replace(" ", "\n")}\n" }
-  })
 }
 
 test "a timer doesn't add up separate gusts" with scenarios {
@@ -503,10 +446,7 @@ test "a loop through a restart's condition is rejected with its path" with scena
     a.sig:3: note: `n` needs `full` on the same tick
 
     """
-  with_tool(() => {
-    scenarios.write_file("a.sig", equations)
-    expect run_command("check a.sig") == CommandResult { exit_code: 1, stderr }
-  })
+  expect sigstep("check a.sig", equations) == CommandResult { exit_code: 1, stderr }
 }
 
 test "calm ticks between a thermometer's readings restart the gust timer" with scenarios {
@@ -608,10 +548,7 @@ test "a wrong number of ticks is reported with its place" with scenarios {
                        ^
 
     """
-  with_tool(() => {
-    scenarios.write_file("a.sig", equations)
-    expect run_command("check a.sig") == CommandResult { exit_code: 1, stderr }
-  })
+  expect sigstep("check a.sig", equations) == CommandResult { exit_code: 1, stderr }
 }
 
 test "check shows how many values a signal keeps, if that's more than one" with scenarios {
@@ -628,10 +565,7 @@ test "check shows how many values a signal keeps, if that's more than one" with 
     y       real  on every tick
 
     """
-  with_tool(() => {
-    scenarios.write_file("a.sig", equations)
-    expect run_command("check a.sig") == CommandResult { stdout }
-  })
+  expect sigstep("check a.sig", equations) == CommandResult { stdout }
 }
 
 test "a decimal comma in `prev` is refused, and isn't taken for a delay" with scenarios {
@@ -641,11 +575,9 @@ test "a decimal comma in `prev` is refused, and isn't taken for a delay" with sc
                         ^
 
     """
-  with_tool(() => {
-    scenarios.write_file("a.sig", "block b(wind: real) -> (y: real) \{\n  y = prev(wind, 0,5)\n}\n")
-    expect run_command("run a.sig -", input: "wind\n1\n2\n3\n4\n5\n6\n7\n")
-      == CommandResult { exit_code: 1, stderr }
-  })
+  equations = "block b(wind: real) -> (y: real) \{\n  y = prev(wind, 0,5)\n}\n"
+  expect sigstep("run a.sig -", equations, input: "wind\n1\n2\n3\n4\n5\n6\n7\n")
+    == CommandResult { exit_code: 1, stderr }
 }
 
 test "no other comma in `prev` needs a space" with scenarios {
@@ -690,20 +622,12 @@ test "check doesn't name a rate by a copy that may be absent" with scenarios {
     peak    real  when gusts#1.high
 
     """
-  with_tool(() => {
-    scenarios.write_file("a.sig", with_gusts(""))
-    expect run_command("check a.sig") == CommandResult { stdout }
-  })
+  expect sigstep("check a.sig", with_gusts("")) == CommandResult { stdout }
 }
 
 test "a message doesn't name a rate by a copy that may be absent" with scenarios {
-  with_tool(() => {
-    scenarios.write_file("a.sig", with_gusts("excess = peak - (25 when alarm)"))
-    refusal = run_command("check a.sig")
-    expect refusal.exit_code == 1 and refusal.stdout == ""
-    expect refusal.stderr.lines()[0]
-      == "a.sig:8:17: this mixes a value that exists when gusts#1.high with one that exists when fresh and alarm"
-  })
+  expect mistake_from("check a.sig", with_gusts("excess = peak - (25 when alarm)"))
+    == "a.sig:8:17: this mixes a value that exists when gusts#1.high with one that exists when fresh and alarm"
 }
 
 test "a Spanish spreadsheet's bools are read, and are kept as they're written" with scenarios {
@@ -715,11 +639,8 @@ test "a Spanish spreadsheet's bools are read, and are kept as they're written" w
     """
   input = "on;x\nVERDADERO;1,5\nFALSO;2,5\nVerdadero;3,5\ntrue;4,5\n"
   stdout = "on;off;y\nVERDADERO;false;1,5\nFALSO;true;0\nVerdadero;false;3,5\ntrue;false;4,5\n"
-  with_tool(() => {
-    scenarios.write_file("a.sig", equations)
-    expect run_command("run a.sig - --decimal-comma --keep on", input: input)
-      == CommandResult { stdout }
-  })
+  expect sigstep("run a.sig - --decimal-comma --keep on", equations, input)
+    == CommandResult { stdout }
 }
 
 test "a mode may be named `falso`, and a part of `verdadero` is no bool" with scenarios {
@@ -731,14 +652,11 @@ test "a mode may be named `falso`, and a part of `verdadero` is no bool" with sc
     }
     """
   input = "on,aviso\nfalso,falso\nverdadero,cierto\nVERDAD,falso\n"
-  with_tool(() => {
-    scenarios.write_file("a.sig", equations)
-    expect run_command("run a.sig -", input: input) == CommandResult {
-      exit_code: 3,
-      stdout: "off,visto\ntrue,falso\nfalse,cierto\n",
-      stderr: "standard input:4: `on` needs bool, but its cell has `VERDAD`\n",
-    }
-  })
+  expect sigstep("run a.sig -", equations, input) == CommandResult {
+    exit_code: 3,
+    stdout: "off,visto\ntrue,falso\nfalse,cierto\n",
+    stderr: "standard input:4: `on` needs bool, but its cell has `VERDAD`\n",
+  }
 }
 
 fn double_with(modes: Str) -> Text {
@@ -750,17 +668,11 @@ test "a mode or a kind of mode that meets a name in C's headers gets a number" w
     ("Fase = R | S | T", "typedef enum \{ double_r, double_s, double_t_2 } double_fase;"),
     ("T = cold | hot", "typedef enum \{ double_cold, double_hot } double_t_2;"),
   )
-  with_tool(() => {
-    c = compiled(double_with(modes))
-    expect c.exit_code == 0 and c.stdout.lines()[6] == declaration
-  })
+  c = sigstep("compile a.sig", double_with(modes))
+  expect c.exit_code == 0 and c.stdout.lines()[6] == declaration
 }
 
 test "a mode that's numbered past a name in C's headers can clash with another" with scenarios {
-  with_tool(() => {
-    refusal = compiled(double_with("Fase = T | T_2"))
-    expect refusal.exit_code == 1 and refusal.stdout == ""
-    expect refusal.stderr.lines()[0]
-      == "a.sig:1:18: the mode `T` and the mode `T_2` would both be `double_t_2` in the C"
-  })
+  expect mistake_from("compile a.sig", double_with("Fase = T | T_2"))
+    == "a.sig:1:18: the mode `T` and the mode `T_2` would both be `double_t_2` in the C"
 }
