@@ -5,6 +5,9 @@ import /src/main
 const turbine: [u8] = embed "../../examples/turbine.sig"
 const gust: [u8] = embed "../../examples/gust.csv"
 
+// This faults when x is 0.
+pub const ratio = "block ratio(x: int) -> (y: real) \{\n  y = 1 / x\n}\n"
+
 pub fn with_samples(scene: fn()) {
   scenarios.run(main.main, autostart: false, () => {
     scenarios.write_file("turbine.sig", turbine)

@@ -1,0 +1,51 @@
+// What `check` says of the signals, their rates and their memory.
+import server/scenarios { CommandResult }
+import ./tool { mistake_from, sigstep }
+
+fn with_gusts(more: Str) -> Text {
+  """
+    block gusts(wind: real, fresh: bool) -> (alarm: bool?, peak: real?) \{
+      high = wind > 25
+      alarm = high when fresh
+      peak = wind when high
+    }
+    block b(wind: real, fresh: bool) -> (alarm: bool?, peak: real?) \{
+      alarm, peak = gusts(wind, fresh)
+      {more}
+    }
+    """
+}
+
+test "check shows how many values a signal keeps, if that's more than one" with scenarios {
+  equations = """
+    block b(wind: real, one: int, now: int) -> (y: real) \{
+      y = prev(wind, 0) + prev(wind, wind, 600) + prev(one, 0, 1) + prev(now, 0, 0)
+    }
+    """
+  stdout = """
+    signal  type  exists         memory
+    wind    real  on every tick  last 600 values
+    one     int   on every tick  last value
+    now     int   on every tick
+    y       real  on every tick
+
+    """
+  expect sigstep("check a.sig", equations) == CommandResult { stdout }
+}
+
+test "check doesn't name a rate by a copy that may be absent" with scenarios {
+  stdout = """
+    signal  type  exists             memory
+    wind    real  on every tick
+    fresh   bool  on every tick
+    alarm   bool  when fresh
+    peak    real  when gusts#1.high
+
+    """
+  expect sigstep("check a.sig", with_gusts("")) == CommandResult { stdout }
+}
+
+test "a message doesn't name a rate by a copy that may be absent" with scenarios {
+  expect mistake_from("check a.sig", with_gusts("excess = peak - (25 when alarm)"))
+    == "a.sig:8:17: this mixes a value that exists when gusts#1.high with one that exists when fresh and alarm"
+}
