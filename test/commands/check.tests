@@ -33,6 +33,33 @@ test "check shows how many values a signal keeps, if that's more than one" with 
   expect sigstep("check a.sig", equations) == CommandResult { stdout }
 }
 
+test "check names the signals that the compiler adds by their lines" with scenarios {
+  equations = """
+    block late(x: int) -> (y: int) \{ y = prev(x, x) }
+
+    block b(x: int, clear: bool) -> (p: int?, q: int?) \{
+      restart on clear \{
+        p = late(x when x > 0); q = prev(q, 0, 2) + (x when x < 9)
+      }
+    }
+    """
+  stdout = """
+    signal                 type  exists              memory
+    x                      int   on every tick
+    clear                  bool  on every tick
+    p                      int   when condition@5
+    q                      int   when condition@5.2  last 2 values
+    condition@5            bool  on every tick
+    late#1.x               int   when condition@5    first-tick flag, last value
+    condition@5.2          bool  on every tick
+    restart@4              bool  on every tick
+    restart_waiting@4      bool  on every tick       last value
+    ticks_since_restart@4  int   on every tick       last value
+
+    """
+  expect sigstep("check a.sig", equations) == CommandResult { stdout }
+}
+
 test "check doesn't name a rate by a copy that may be absent" with scenarios {
   stdout = """
     signal  type  exists             memory

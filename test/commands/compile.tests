@@ -6,6 +6,127 @@ fn double_with(modes: Str) -> Text {
   "modes {modes}\n\nblock double(x: real) -> (y: real) \{\n  y = 2 * x\n}\n"
 }
 
+test "a history is saved beside the other memory, and modes share one chain" with scenarios {
+  equations = """
+    modes Gear = off | low | high
+
+    block b(on: bool, gear: Gear, x: real) -> (y: real?, v: real) \{
+      k = prev(x, 0, 3)
+      when on \{ u = k }
+      when gear is off \{ v = k } else when gear is low \{ v = prev(v, k) } else \{ v = 0 }
+      when on \{ y = u + k }
+    }
+    """
+  stdout = """
+    // Made by sigstep from the block b. Change the equations, and not this file.
+    // To get the numbers that `sigstep run` does, build it with -ffp-contract=off and no -ffast-math.
+    #include <math.h>
+    #include <stdbool.h>
+    #include <stdint.h>
+
+    typedef enum \{ b_off, b_low, b_high } b_gear;
+
+    typedef struct \{
+      bool on;
+      b_gear gear;
+      double x;
+    } b_inputs;
+
+    typedef struct \{
+      bool has_y;
+      double y;  // Only set if has_y.
+      double v;
+    } b_outputs;
+
+    typedef struct \{
+      struct \{ double values[3]; int end, size; } past_x;
+      bool had_v;
+      double last_v;
+    } b_memory;
+
+    static int b_fail(int line, int *fault) \{
+      if (*fault == 0) *fault = line;
+      return 0;
+    }
+
+    static double b_finite(double x, int line, int *fault) \{
+      return isfinite(x) ? x : b_fail(line, fault);
+    }
+
+    static int b_known_mode(int mode, int count, int line, int *fault) \{
+      return 0 <= mode && mode < count ? mode : b_fail(line, fault);
+    }
+
+    // Call this before the first tick.
+    void b_reset(b_memory *memory) \{
+      for (int i = 0; i < 3; i++) memory->past_x.values[i] = 0.0;
+      memory->past_x.end = memory->past_x.size = 0;
+      memory->had_v = false;
+      memory->last_v = 0.0;
+    }
+
+    // Runs one tick, and returns 0. If a reading is invalid, or some arithmetic has no answer, it
+    // changes nothing and returns the line of that input or equation.
+    int b_step(b_memory *memory, const b_inputs *in, b_outputs *out) \{
+      struct \{
+        bool past_x;
+        bool had_v;
+        double last_v;
+      } next;
+      next.past_x = false;
+      next.had_v = memory->had_v;
+      next.last_v = memory->last_v;
+      int fault = 0;
+      bool on = 0;
+      b_gear gear = 0;
+      double x = 0;
+      (void)x;
+      double y = 0;
+      double v = 0;
+      double k = 0;
+      double u = 0;
+
+      on = in->on;
+      gear = b_known_mode(in->gear, 3, 3, &fault);
+      x = b_finite(in->x, 3, &fault);
+      next.past_x = true;
+      k = (memory->past_x.size >= 3) ? memory->past_x.values[memory->past_x.end] : 0.0;
+      if (gear == b_off) \{
+        v = k;
+        next.had_v = true;
+        next.last_v = v;
+      } else if (gear == b_low) \{
+        v = memory->had_v ? memory->last_v : k;
+        next.had_v = true;
+        next.last_v = v;
+      } else \{
+        v = 0.0;
+        next.had_v = true;
+        next.last_v = v;
+      }
+      if (on) \{
+        u = k;
+        y = b_finite(u + k, 7, &fault);
+      }
+
+      if (fault) return fault;
+      if (next.past_x) \{
+        memory->past_x.values[memory->past_x.end] = x;
+        memory->past_x.end = (memory->past_x.end + 1) % 3;
+        if (memory->past_x.size < 3) memory->past_x.size++;
+      }
+      memory->had_v = next.had_v;
+      memory->last_v = next.last_v;
+      out->has_y = on;
+      if (out->has_y) out->y = y;
+      out->v = v;
+      return 0;
+    }
+
+    """
+  expect sigstep("compile a.sig", equations) == CommandResult { stdout }
+}
+
 test "a name that only meets a reserved word or another group gets a number" with scenarios {
   equations = """
     block b(has_y: bool, long: bool, Año: bool) -> (y: bool?) \{

@@ -14,6 +14,20 @@ test "a moving mean drops the reading that leaves its window" with scenarios {
   expect_run(equations, "wind 4 8 12 16 2 6", "mean 1 3 6 10 9.5 9")
 }
 
+test "a moving sum in a section is only right if it's in a block" with scenarios {
+  equations = """
+    block window(x: int) -> (sum: int) \{ sum = prev(sum, 0) + x - prev(x, 0, 2) }
+
+    block b(on: bool, wind: int) -> (straight: int?, in_block: int?) \{
+      when on \{
+        straight = prev(straight, 0) + wind - prev(wind, 0, 2)
+        in_block = window(wind)
+      }
+    }
+    """
+  expect_run(equations, "on,wind 0,10 0,10 1,10 1,10 1,10", "straight,in_block , , 0,10 0,20 0,20")
+}
+
 test "a dead time can be tuned down to nothing" with scenarios {
   equations = """
     const dead_time = 0

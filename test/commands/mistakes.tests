@@ -1,6 +1,6 @@
 // How a mistake in the equations is reported.
 import server/scenarios { CommandResult }
-import ./tool { sigstep }
+import ./tool { expect_run, mistake_from, sigstep }
 
 const circle = """
   block gain(x: real) -> (y: real) \{ y = 2 * x }
@@ -24,6 +24,17 @@ test "a loop is rejected with its path" with scenarios {
   expect sigstep("run a.sig -", circle) == CommandResult { exit_code: 1, stderr }
 }
 
+test "it's a loop if a signal's past decides whether it exists" with scenarios {
+  equations = """
+    block b(x: int) -> (y: int?) \{
+      y = x when low
+      low = prev(y, 0) < 5
+    }
+    """
+  expect mistake_from("check a.sig", equations)
+    == "a.sig:2:3: feedback loop without a delay: y -> low -> y"
+}
+
 test "a loop through a restart's condition is rejected with its path" with scenarios {
   equations = """
     block b(x: int) -> (n: int) \{
@@ -40,6 +51,28 @@ test "a loop through a restart's condition is rejected with its path" with scena
 
     """
   expect sigstep("check a.sig", equations) == CommandResult { exit_code: 1, stderr }
+}
+
+test "it's a loop if a section pauses the block that restarts it" with scenarios {
+  equations = """
+    block count(x: int) -> (k: int) \{ k = prev(k, 0) + 1 }
+
+    block b(x: int) -> (full: bool?) \{
+      full = count(x when on) > 2
+      restart on full \{ on = x > 0 }
+    }
+    """
+  expect mistake_from("check a.sig", equations)
+    == "a.sig:4:3: feedback loop without a delay: full -> on -> count#1.x -> count#1.k -> full"
+}
+
+test "it's no loop if two signals feed each other in opposite sections" with scenarios {
+  equations = """
+    block b(on: bool, x: int) -> (y: int, z: int) \{
+      when on \{ y = z + 1; z = x } else \{ z = y + 2; y = 10 * x }
+    }
+    """
+  expect_run(equations, "on,x 1,1 0,2 1,3", "y,z 2,1 20,22 4,3")
 }
 
 test "a wrong number of ticks is reported with its place" with scenarios {

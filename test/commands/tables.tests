@@ -48,10 +48,40 @@ test "a mode may be named `falso`, and a part of `verdadero` is no bool" with sc
   }
 }
 
+test "two ditto marks make one cell, and a kept column may have an output's name" with scenarios {
+  equations = """
+    block total(x: int) -> (sum: int) \{ sum = prev(sum, 0) + x }
+
+    block b(power: int) -> (energy: int) \{
+      energy = 10 * total(power)
+    }
+    """
+  input = "power,energy,note\n1,11,gusty\n2,29,\"\n4,70,\n8,150,\"\n16,311,\n"
+  expect sigstep("run a.sig - --keep energy --show total#1.sum", equations, input)
+    == CommandResult { stdout: "energy,energy,total#1.sum\n11,10,1\n29,30,3\n311,190,19\n" }
+}
+
 test "a refused row ends the run, after the rows before it" with scenarios {
   expect sigstep("run a.sig -", ratio, input: "x\n2\n0\n4\n") == CommandResult {
     exit_code: 3,
     stdout: "y\n0.5\n",
     stderr: "standard input:3: the equation for `y` on line 2 divides by zero\n",
+  }
+}
+
+test "a `when` guards a formula, but not a block's arguments" with scenarios {
+  equations = """
+    block clamp(x: real, low: real, high: real) -> (y: real) \{ y = min(max(x, low), high) }
+
+    block b(x: real, n: int, k: int) -> (plain: real?, by_block: real?) \{
+      plain = min(max(x / n, 0), 9) when n != 0
+      by_block = clamp(x / k, 0, 9) when k != 0
+    }
+    """
+  input = "x,n,k\n8,2,4\n80,0,2\n8,2,0\n8,2,2\n"
+  expect sigstep("run a.sig -", equations, input) == CommandResult {
+    exit_code: 3,
+    stdout: "plain,by_block\n4,2\n,9\n",
+    stderr: "standard input:4: the equation for `clamp#1.x` on line 5 divides by zero\n",
   }
 }
