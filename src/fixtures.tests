@@ -9,6 +9,15 @@ import ./parser { parse }
 import ./problems { Problem }
 import ./values { Value }
 
+// `alarm` is a slower copy of the condition that `peak` exists under.
+pub const gusts = """
+  block gusts(wind: real, fresh: bool) -> (alarm: bool?, peak: real?) \{
+    high = wind > 25
+    alarm = high when fresh
+    peak = wind when high
+  }
+  """
+
 // A file whose last block has this body, some inputs of each kind, and the output y.
 pub fn with_body(body: Str) -> Text {
   """

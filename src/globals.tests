@@ -1,8 +1,8 @@
+import ./fixtures { refusal_of }
 import ./parser { parse }
 
 fn refusal(source: Str) -> Text {
-  _ = Globals.of(parse(source)) catch problem { return problem.message }
-  "accepted"
+  refusal_of(() => { _ = Globals.of(parse(source)) })
 }
 
 test "constants are worked out from the ones above them" {

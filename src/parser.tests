@@ -1,3 +1,5 @@
+import ./fixtures { refusal_of }
+
 // Shows an expression with every operator in parentheses.
 fn shape(expr: Expr) -> Text {
   match expr.form {
@@ -14,8 +16,11 @@ fn shape(expr: Expr) -> Text {
 fn parsed(text: Str) -> Text { shape(parse("const c = {text}").constants[0].value) }
 
 fn refusal(source: Str) -> Text {
-  _ = parse(source) catch problem { return problem.message }
-  "accepted"
+  refusal_of(() => { _ = parse(source) })
+}
+
+fn statements(text: Str) -> List<Statement> {
+  parse("block b() -> (y: int) \{ {text} }").blocks[0].body
 }
 
 test "operators bind as they do on paper" {
@@ -41,10 +46,6 @@ test "a `when` at the start of a line begins a section" {
   expect block.outputs.map(output => output.may_be_absent) == [false, true]
   expect block.body is [:equation([_, _], _), :chain(arms, Section { body: [], .. })]
     and arms.map(arm => arm.section.body.size) == [2, 1]
-}
-
-fn statements(text: Str) -> List<Statement> {
-  parse("block b() -> (y: int) \{ {text} }").blocks[0].body
 }
 
 test "a `when` inside the braces of an `else` begins another chain" {

@@ -1,10 +1,9 @@
 import ./compiler { compile }
+import ./fixtures { gusts }
 
 fn when_y_exists(body: Str) -> Text {
   function = compile("""
-    block gusts(wind: real, fresh: bool) -> (alarm: bool?, peak: real?) \{
-      high = wind > 25; alarm = high when fresh; peak = wind when high
-    }
+    {gusts}
     block above(wind: real) -> (high: bool) \{ high = wind > 25 }
     block main(wind: real, fresh: bool, on: bool) -> (y: real?) \{ {body} }
     """)

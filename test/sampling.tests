@@ -3,10 +3,7 @@ import random { Rng }
 import /src/compiler { compile }
 import /src/machine { initial_memory, run_tick }
 import /src/values { Value }
-
-fn pick(options: [Text], edit rng: Rng) -> Text {
-  rng.choice(options) else panic("there are options")
-}
+import ./picking { pick }
 
 fn number(depth: Int, edit rng: Rng) -> Text {
   if depth == 0 { return pick(["n", "n", "m", "m", "slow", "2"], edit rng) }

@@ -4,10 +4,12 @@
 import random { Rng }
 import /src/c_file { c_file }
 import /src/compiler { compile }
+import /src/fixtures { verdict_on }
 import /src/machine { initial_memory, run_tick }
 import /src/problems { Problem }
 import /src/step { Function }
 import /src/values { Value }
+import ./picking { pick }
 
 const library = """
   modes M = off | low | high
@@ -16,14 +18,12 @@ const library = """
   block both(c: bool, d: bool) -> (y: bool?) \{ when c \{ when d \{ y = prev(y, c) } else \{ y = false } } }
   """
 
-fn pick(options: Str, edit rng: Rng) -> Text {
-  rng.choice(options.split(',').map(it => Text(it))) else panic("there are options")
-}
-
-fn name(edit rng: Rng) -> Text { pick("a,a,b,b,slow,u,v,y", edit rng) }
+fn name(edit rng: Rng) -> Text { pick(["a", "a", "b", "b", "slow", "u", "v", "y"], edit rng) }
 
 fn condition(edit rng: Rng) -> Text {
-  pick("a,not a,b,not b,slow,u,not u,v,not v,y,m is off,m is low | high,m is off | low", edit rng)
+  on_bools: List<Text> = ["a", "not a", "b", "not b", "slow", "u", "not u", "v", "not v", "y"]
+  on_modes: List<Text> = ["m is off", "m is low | high", "m is off | low"]
+  pick(on_bools + on_modes, edit rng)
 }
 
 // An @ marks where a `prev` may get a third argument.
@@ -61,12 +61,12 @@ fn definitions(edit rng: Rng) -> List<Text> {
   ["u", "v", "y"].map(target => definition(target, 2, edit rng))
 }
 
-fn compile_body(lines: [Text], ticks: Int? = none) -> Function {
+fn source_of(lines: [Text], ticks: Int?) -> Text {
   body = lines.join("\n").replace("@", ticks.map(it => ", {it}") else "")
-  compile(
-    "{library}\nblock main(a: bool, b: bool, slow: bool when a, m: M) -> (y: bool?) \{\n{body}\n}"
-  )
+  "{library}\nblock main(a: bool, b: bool, slow: bool when a, m: M) -> (y: bool?) \{\n{body}\n}"
 }
+
+fn compile_body(lines: [Text], ticks: Int? = none) -> Function { compile(source_of(lines, ticks)) }
 
 // Returns whether the program was accepted.
 fn try_tangle(seed: Int) -> Bool {
@@ -120,11 +120,6 @@ test "restarts change no rate of a tangled program, and can only add a loop thro
   expect accepted >= 150 and loops >= 100
 }
 
-fn verdict(lines: [Text], ticks: Int?) -> Text {
-  _ = compile_body(lines, ticks) catch Problem(problem) { return problem.message }
-  "accepted"
-}
-
 test "a number of ticks changes no rate, only 0 can add a loop, and 1 changes nothing at all" {
   set_time_limit(120s)
   var accepted = 0, loops = 0
@@ -137,7 +132,8 @@ test "a number of ticks changes no rate, only 0 can add a loop, and 1 changes no
     })
 
     plain = compile_body(lines) catch Problem(problem) {
-      expect verdict(lines, 1 + seed % 2) == problem.message and verdict(lines, 0) != "accepted"
+      expect verdict_on(source_of(lines, 1 + seed % 2)) == problem.message
+      expect verdict_on(source_of(lines, 0)) != "accepted"
       continue
     }
 

@@ -7,6 +7,7 @@ import /src/problems { Problem }
 import /src/step { Function }
 import /src/summary { summary }
 import /src/values { Value }
+import ./picking { pick }
 
 const library = """
   modes M = off | low | high
@@ -28,8 +29,6 @@ const library = """
     k = if x then off else if c then low else high; gear = k when c; y = c when k is low | high
   }
   """
-
-fn pick(options: [Text], edit rng: Rng) -> Text { options[rng.below(options.size)] }
 
 // Each line defines the bools f and v, with its own number, from the `known` ones.
 fn draw_line(number: Int, known: [Text], edit rng: Rng) -> Text {

@@ -1,14 +1,11 @@
 // What `check` says of the signals, their rates and their memory.
 import server/scenarios { CommandResult }
+import /src/fixtures { gusts }
 import ./tool { mistake_from, sigstep }
 
 fn with_gusts(more: Str) -> Text {
   """
-    block gusts(wind: real, fresh: bool) -> (alarm: bool?, peak: real?) \{
-      high = wind > 25
-      alarm = high when fresh
-      peak = wind when high
-    }
+    {gusts}
     block b(wind: real, fresh: bool) -> (alarm: bool?, peak: real?) \{
       alarm, peak = gusts(wind, fresh)
       {more}
