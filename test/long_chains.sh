@@ -1,10 +1,11 @@
 #!/bin/sh
-# Gives the built program, $PROGRAM, long chains of sections. Each command has 10 s of processor time.
+# Gives the built program, $PROGRAM, long chains of equations and of sections.
 set -eu
 
 quickly() { (ulimit -t 10; exec "$PROGRAM" "$@"); }
 
-# Takes a file whose controller is `farm`, a header, a row, and the output for that row.
+# Takes a file whose controller is `farm`, a header, a row, and the output for that row. Each
+# command has 10 s of processor time.
 try() {
   quickly check "$1" > out
   quickly compile "$1" > out
@@ -12,6 +13,40 @@ try() {
   printf '%s\n' "$2" "$3" | quickly run "$1" - > out
   test "$(tail -n 1 out)" = "$4"
 }
+
+# This chain of 50,000 equations is written backward, and every other one is in a section.
+{
+  echo 'block chain(v0: int, on: bool) -> (v50000: int) {'
+  seq 50000 -1 1 | awk '
+    $1 % 2 { print "v" $1 " = v" $1 - 1 " + 1"; next }
+    { print "when on { v" $1 " = v" $1 - 1 " + 1 } else { v" $1 " = prev(v" $1 ", 0) }" }'
+  echo '}'
+} > chain.sig
+printf 'v0,on\n1,true\n7,false\n' | "$PROGRAM" run chain.sig - > out
+test "$(echo $(cat out))" = 'v50000 50001 50001'
+"$PROGRAM" check chain.sig > out
+test "$(grep -c 'last value' out)" -eq 25000
+"$PROGRAM" compile chain.sig > out
+grep -q 'int chain_step' out
+
+# A power curve, written as a chain of 250 sections.
+{
+  echo 'block curve(wind: int) -> (power: int) {'
+  seq 250 | awk '{ print "when wind < " $1 " { power = " $1 * $1 " } else" }'
+  echo '{ power = 0 } }'
+} > curve.sig
+printf 'wind\n0\n249\n250\n' | "$PROGRAM" run curve.sig - > out
+test "$(echo $(cat out))" = 'power 1 62500 0'
+
+# A timer for each of 250 bands of wind, all inside a restart.
+{
+  echo 'block count() -> (n: int) { n = prev(n, 0) + 1 }'
+  echo 'block bands(wind: int, clear: bool) -> (stay: int) { restart on clear {'
+  seq 250 | awk '{ print "when wind < " $1 " afresh { stay = count() } else" }'
+  echo '{ stay = 0 } } }'
+} > bands.sig
+printf 'wind,clear\n249,0\n249,0\n0,0\n249,0\n249,0\n249,1\n' | "$PROGRAM" run bands.sig - > out
+test "$(echo $(cat out))" = 'stay 1 2 1 1 2 1'
 
 # A power curve of 250 sections, for each of 80 turbines.
 {
