@@ -3,9 +3,22 @@
 import graph
 import ./fixpoint { settle }
 import ./loop_paths { loop_problem }
-import ./network { Mention, Network }
+import ./network { Control, Mention, Network }
 import ./rates { Rate }
 import ./timing { Timing }
+
+// An equation always needs what its formula reads, and what the sections around it test. Each view
+// adds some other needs. No view has them all, since together they make loops of sound equations.
+pub table View | has_restarts: Bool | has_pauses: Bool | has_rates: Bool {
+  // A restart's condition counts for everything in its section, whether that has a past or not.
+  written      | true               | false            | false
+  // A restart's condition also needs whatever pauses a block that it comes from. What's written
+  // doesn't show that if the block ignores its arguments' values, as a counter may.
+  restarting   | true               | true             | false
+  // This is what the step function needs, once its restarts are wired. Only the equations that
+  // forget wait for a restart, so the others may decide whether its condition exists.
+  running      | false              | false            | true
+}
 
 // Collects the equations whose results one equation needs. It runs on the ticks of `running`.
 type Needs {
@@ -16,36 +29,81 @@ type Needs {
   equations: Set<Int> = Set(),
 }
 
-// Refuses a loop among the signals that the equations read and test. Their rates can't show all of
-// these, since a rate skips the copies of a condition, and any test that always passes.
-//
-// A restart's condition counts for everything in its section, whether that has a past or not.
-pub fn check_written_loops(network: Network, timing: Timing) {
-  needs = List.filled_by(network.equations.size, equation => {
-    Needs.of(equation, network.mentions(equation), network, timing).equations.keys()
-  })
+// For each equation, lists the equations whose results it needs on the same tick. The order of each
+// list decides which of several loops is reported.
+pub fn find_needs(view: View, network: Network, timing: Timing) -> List<List<Int>> {
+  pausing: List<Set<Size>> = if view.has_pauses { undelayed_tests(network, timing) } else { [] }
+  List.filled_by(network.equations.size, index => {
+    (equation, running) = (network.equations[index], timing.equations[index])
+    var needs = Needs { network, timing, running, ever_runs: not running.is_empty() }
+    for Mention { signal, manner } in equation.mentions() {
+      if manner is not :previous(_) { needs.add(signal, running) }
+    }
 
-  refuse_loop(needs, network, timing)
-}
-
-// A restart's condition also needs whatever pauses a block that it comes from. The written loops
-// don't show that if the block ignores its arguments' values, as a counter may.
-pub fn check_restart_loops(network: Network, timing: Timing) {
-  if not network.scopes.any(scope => scope is :restart(_, _, :condition(_))) { return }
-
-  tests = undelayed_tests(network, timing)
-  needs = List.filled_by(network.equations.size, equation => {
-    var mentions = network.mentions(equation)
-    for argument in network.arguments_around(equation) {
-      for signal in tests[network.equations[argument].target] {
-        mentions.push(Mention { signal, manner: :enclosing })
+    for Control { signal, effect } in network.controls(index) {
+      match effect {
+        :pauses => needs.add(signal, running, must_exist: true)
+        :restarts => if view.has_restarts { needs.add(signal, running) }
       }
     }
 
-    Needs.of(equation, mentions, network, timing).equations.keys()
-  })
+    if view.has_pauses { needs.add_pauses(index, pausing) }
+    if view.has_rates { needs.add_rate_tests(index) }
 
-  refuse_loop(needs, network, timing)
+    needs.equations.keys()
+  })
+}
+
+pub fn refuse_loop(needs: [List<Int>], network: Network, timing: Timing) {
+  _ = graph.Graph.of_lists(needs).reverse_toposort() catch cycle {
+    fail loop_problem(cycle.nodes.map(node => Int(node)), network, timing)
+  }
+}
+
+// Adds the equations that can give the signal on the ticks of `under`. So `a` may feed `b` in one
+// mode, and `b` may feed `a` in another.
+//
+// If the signal must exist on some of those ticks, its only equation is bound to be needed. That
+// saves comparing the rates, which are long in a long chain.
+fn Needs.add(edit self, signal: Size, under: Rate, must_exist: Bool = false) {
+  sources = @network.signals[signal].equations
+  is_certain = must_exist and @ever_runs and sources.size == 1
+  for source in sources {
+    if is_certain or not @timing.equations[source].excludes(under) { @equations.add(source) }
+  }
+}
+
+// Adds what pauses the blocks around the equation. `pausing` has that for each of their inputs.
+fn Needs.add_pauses(edit self, equation: Size, pausing: [Set<Size>]) {
+  for argument in @network.arguments_around(equation) {
+    for signal in pausing[@network.equations[argument].target] {
+      @add(signal, @running, must_exist: true)
+    }
+  }
+}
+
+// Adds what's read to find out whether the equation runs, and whether the signals it holds exist.
+fn Needs.add_rate_tests(edit self, equation: Size) {
+  var under = Rate {}
+  for condition in @running.conditions {
+    @add(condition.signal, under, must_exist: true)
+    under.conditions.push(condition)
+  }
+
+  for Mention { signal, manner } in @network.equations[equation].value.mentions() {
+    if manner is :held { @add_presence_tests(signal) }
+  }
+}
+
+fn Needs.add_presence_tests(edit self, signal: Size) {
+  rate = @timing.signals[signal]
+  if rate.excludes(@running) { return }
+
+  var under = copy @running
+  for condition in rate.conditions {
+    if not @running.ensures(condition) { @add(condition.signal, under, must_exist: true) }
+    under.narrow(condition)
+  }
 }
 
 // For each signal, those that its rate tests, apart from any that it only gets through a `prev`.
@@ -53,9 +111,13 @@ fn undelayed_tests(network: Network, timing: Timing) -> List<Set<Size>> {
   var written = List.filled(network.signals.size, Set<Size>())
   var givers = List.filled(network.signals.size, Set<Int>())
   for index, equation in network.equations {
-    for Mention { signal, manner } in network.mentions(index) {
-      if manner is :tested | :enclosing { written[equation.target].add(timing.originals[signal]) }
-      if manner is :tested | :enclosing | :read { givers[equation.target].add(signal) }
+    for Mention { signal, manner } in equation.mentions() {
+      if manner is :read { givers[equation.target].add(signal) }
+    }
+
+    for signal in network.tested_signals(index) {
+      written[equation.target].add(timing.originals[signal])
+      givers[equation.target].add(signal)
     }
 
     for argument in network.arguments_around(index) {
@@ -75,82 +137,4 @@ fn undelayed_tests(network: Network, timing: Timing) -> List<Set<Size>> {
   })
 
   tests
-}
-
-// For each equation, lists the equations whose results it needs on the same tick. That includes the
-// conditions of the inferred rates, which can close more loops. Here only the equations that
-// forget wait for a restart, so the others may decide whether its condition exists.
-pub fn find_needs(network: Network, timing: Timing) -> List<List<Int>> {
-  needs = List.filled_by(network.equations.size, equation => {
-    mentions = network.mentions(equation).filter(mention => mention.manner is not :restarting)
-    var found = Needs.of(equation, mentions, network, timing)
-    found.add_own_tests()
-    for Mention { signal, manner } in network.equations[equation].value.mentions() {
-      if manner is :held { found.add_presence_tests(signal) }
-    }
-
-    found.equations.keys()
-  })
-
-  refuse_loop(needs, network, timing)
-  needs
-}
-
-fn refuse_loop(needs: [List<Int>], network: Network, timing: Timing) {
-  _ = graph.Graph.of_lists(needs).reverse_toposort() catch cycle {
-    fail loop_problem(cycle.nodes.map(node => Int(node)), network, timing)
-  }
-}
-
-fn Needs.of(equation: Size, mentions: [Mention], network: Network, timing: Timing) -> Needs {
-  running = timing.equations[equation]
-  var needs = Needs { network, timing, running, ever_runs: not running.is_empty() }
-  for Mention { signal, manner } in mentions {
-    match manner {
-      :previous(_) => {}
-      :enclosing => needs.add_test(signal, running)
-      :read | :held | :tested | :restarting => needs.add_read(signal, running)
-    }
-  }
-
-  needs
-}
-
-// A read doesn't need an equation that never runs on the same tick. So `a` may feed `b` in one
-// mode, and `b` may feed `a` in another.
-fn Needs.add_read(edit self, signal: Size, under: Rate) {
-  for source in @network.signals[signal].equations {
-    if not @timing.equations[source].excludes(under) { @equations.add(source) }
-  }
-}
-
-// A read of a signal that's known to exist on some of the equation's ticks, if it has any. So a
-// signal's only equation is needed, with no comparing of rates, which are long in a long chain.
-fn Needs.add_test(edit self, signal: Size, under: Rate) {
-  if @ever_runs and @network.signals[signal].equations is [only] {
-    @equations.add(only)
-  } else {
-    @add_read(signal, under)
-  }
-}
-
-// Adds what's read to find out whether the equation runs.
-fn Needs.add_own_tests(edit self) {
-  var under = Rate {}
-  for condition in @running.conditions {
-    @add_test(condition.signal, under)
-    under.conditions.push(condition)
-  }
-}
-
-// Adds what the equation reads to find out whether a signal that it holds exists.
-fn Needs.add_presence_tests(edit self, signal: Size) {
-  rate = @timing.signals[signal]
-  if rate.excludes(@running) { return }
-
-  var under = copy @running
-  for condition in rate.conditions {
-    if not @running.ensures(condition) { @add_test(condition.signal, under) }
-    under.narrow(condition)
-  }
 }

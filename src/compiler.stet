@@ -1,7 +1,7 @@
 // The compiler's passes, in order.
 import scan
 import ./audit { passes_audit }
-import ./causality { check_restart_loops, check_written_loops, find_needs }
+import ./causality { find_needs, refuse_loop }
 import ./globals { Globals }
 import ./grouping { arrange }
 import ./inlining { inline_block }
@@ -47,13 +47,16 @@ fn translate(take written: Network, lines: scan.LineIndex) -> Function {
   var inferred = infer_types(written), timing = Timing.of(written)
 
   // A written loop can make rates clash, and rates that clash can make a loop of their own.
-  check_written_loops(written, timing)
+  refuse_loop(find_needs(:written, written, timing), written, timing)
   check_presence(written, timing, Wording.of(written, inferred, timing))
-  check_restart_loops(written, timing)
+  if written.scopes.any(scope => scope is :restart(_, _, :condition(_))) {
+    refuse_loop(find_needs(:restarting, written, timing), written, timing)
+  }
 
   network = wire_restarts(written, edit timing, lines)
   inferred.append(network.signals[inferred.size..].map(signal => signal.declared))
-  needs = find_needs(network, timing)
+  needs = find_needs(:running, network, timing)
+  refuse_loop(needs, network, timing)
 
   types = inferred.map(kind => kind else panic("only a loop leaves a type unknown"))
   lowered = lower(network, types, timing)

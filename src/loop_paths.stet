@@ -49,9 +49,9 @@ pub fn loop_problem(cycle: [Int], network: Network, timing: Timing) -> Problem {
 // An equation can need a signal that it doesn't name, since an inferred rate tests it. This follows
 // the rate back to where that test is written, and then the tested copy back to its original.
 fn steps_between(equation: Size, needed: Size, network: Network, timing: Timing) -> List<Step> {
-  if network.mentions(equation).any(it => it.signal == needed and it.manner is not :previous(_)) {
-    return []
-  }
+  is_read = network.equations[equation].mentions()
+    .any(it => it.signal == needed and it.manner is not :previous(_))
+  if is_read or network.controls(equation).any(it => it.signal == needed) { return [] }
 
   var steps = List<Step>(), tester = equation
   if tested_copy(equation, needed, network, timing) is none {
@@ -79,16 +79,15 @@ fn steps_between(equation: Size, needed: Size, network: Network, timing: Timing)
 
 // The original or a copy of it, if the equation or a section around it tests one.
 fn tested_copy(equation: Size, original: Size, network: Network, timing: Timing) -> Size? {
-  network.mentions(equation)
-    .first_where(
-      it => it.manner is :tested | :enclosing and timing.originals[it.signal] == original
-    )?.signal
+  network.tested_signals(equation).first_where(signal => timing.originals[signal] == original)
 }
 
 // The equations from which this one may have taken a test of `tested`. They belong to the signals
-// that it names, and to the inputs of the blocks around it.
+// that are named in it or around it, and to the inputs of the blocks around it.
 fn rate_givers(equation: Size, tested: Size, network: Network, timing: Timing) -> List<Int> {
-  var givers = network.mentions(equation).flat_map(it => copy network.signals[it.signal].equations)
+  named = network.equations[equation].mentions().map(it => it.signal)
+    + network.controls(equation).map(it => it.signal)
+  var givers = named.flat_map(signal => copy network.signals[signal].equations)
   givers.append(network.arguments_around(equation))
   givers.retain(giver => {
     rate = timing.signals[network.equations[giver].target]

@@ -92,10 +92,13 @@ pub type Form =
   | sample(Expr, Test)
   | if_present(signal: Size, if_so: Expr, if_not: Expr)  // Only `wire_restarts` makes this.
 
-// A signal that an equation names, and what it does with it. An `enclosing` one is tested on the
-// way in to the equation, so it exists whenever that runs.
+// A signal that a formula names, and what the formula does with it.
 pub data Mention { signal: Size, manner: Manner }
-pub type Manner = read | previous(ticks: Size) | held | tested | enclosing | restarting
+pub type Manner = read | previous(ticks: Size) | held | tested
+
+// A signal that's tested around an equation, and what that test can do to the equation.
+pub data Control { signal: Size, effect: Effect }
+pub type Effect = pauses | restarts
 
 pub fn Expr.mentions(self) -> List<Mention> {
   var mentions = List<Mention>()
@@ -146,20 +149,35 @@ pub fn Expr.copied_signal(self) -> Size? {
   }
 }
 
-// What the equation's formula names, what makes it forget, and what the sections around it test.
-pub fn Network.mentions(self, equation: Size) -> List<Mention> {
-  var mentions = @equations[equation].value.mentions()
-  for _, is_forgotten in @equations[equation].forgets { is_forgotten.add_mentions(edit mentions) }
+// What the formula names, and then what makes it forget.
+pub fn Equation.mentions(self) -> List<Mention> {
+  var mentions = @value.mentions()
+  for _, is_forgotten in @forgets { is_forgotten.add_mentions(edit mentions) }
+
+  mentions.dedup()
+  mentions
+}
+
+// What the sections and the restarts around the equation test, from the inside out.
+pub fn Network.controls(self, equation: Size) -> List<Control> {
+  var controls = List<Control>()
   for scope in @scopes_around(equation) {
     if @scopes[scope] is :section(_, tested) {
-      mentions.push(Mention { signal: tested.condition.signal, manner: :enclosing })
+      controls.push(Control { signal: tested.condition.signal, effect: :pauses })
     } else if @scopes[scope] is :restart(_, _, :condition(tested)) {
-      mentions.push(Mention { signal: tested.condition.signal, manner: :restarting })
+      controls.push(Control { signal: tested.condition.signal, effect: :restarts })
     }
   }
 
-  mentions.dedup()  // Each section of a chain may test the same mode signal.
-  mentions
+  controls.dedup()  // Each section of a chain may test the same mode signal.
+  controls
+}
+
+// The signals that a `when` tests, first in the equation's formula and then around it.
+pub fn Network.tested_signals(self, equation: Size) -> List<Size> {
+  inside = @equations[equation].mentions().filter(it => it.manner is :tested)
+  around = @controls(equation).filter(it => it.effect is :pauses)
+  inside.map(it => it.signal) + around.map(it => it.signal)
 }
 
 // The equations for the inputs that decide when the blocks around this one run.
