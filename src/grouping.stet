@@ -3,6 +3,17 @@
 // It works from the outside in. At each level, the equations whose next condition tests the same
 // signal are a group. A group is held back until all that it needs from outside has run, so that
 // its signal is tested once. Only groups that wait for each other are split.
+//
+// The order decides the text of the C, and which of two faults is reported. An equation is ready
+// once all that it needs has run, and a level always goes on with the first of these that it has:
+// 1. The earliest written of its ready equations that have no more conditions.
+// 2. A whole group, which needs nothing more from outside. Those that are whole from the start go
+//    by their first members. The rest follow as they become whole, and if one equation makes
+//    several whole, each goes by the last of its members that needs that equation.
+// 3. The part of a group that can run. A group joins the queue for this each time that one of its
+//    members becomes ready.
+// Within a group, the condition that has the earliest ready member goes first. All that can run
+// under that condition is a batch, which is the next level.
 import ./rates { Condition, Rate }
 import ./step { Statement }
 

@@ -47,7 +47,31 @@ test "modes become one chain, unless they overlap" {
   expect arranged("when s is off | low \{ u = 1; when s is low \{ y = u } }") == "s:110(u) s:010(y)"
 }
 
+test "equations with no more conditions come first, as they were written" {
+  expect arranged("u = 1 when b; w = y; v = 2; y = 3") == "v y w b:01(u)"
+}
+
+test "groups that wait for nothing come in the order of their first equations" {
+  expect arranged("c = n > 0; when c \{ u = 1 when s is low; v = 2 when b; y = 3 when s is low }")
+    == "c c:01(s:010(u y) b:01(v))"
+}
+
+test "other groups come as soon as they wait for nothing" {
+  expect arranged("j = 1; k = 2; u = k when b; y = j when s is low") == "j k s:010(y) b:01(u)"
+}
+
 test "groups that wait for one equation come in the order of the last equations that need it" {
   expect arranged("k = 1; when b \{ u = k }; when s is low \{ v = k }; when b \{ y = u + k }")
     == "k s:010(v) b:01(u y)"
+}
+
+test "of two groups that wait for each other, the first to have something ready is split" {
+  (under_b, under_s) =
+    ("when b \{ u = k; y = hold(v, 0) }", "when s is low \{ v = j; w = hold(u, 0) }")
+  expect arranged("j = 1; k = 2; {under_b}; {under_s}") == "j k s:010(v) b:01(u y) s:010(w)"
+}
+
+test "a group begins with the condition of its earliest ready equation" {
+  expect arranged("y = u when s is low; v = 1 when s is high; u = 2 when s is off | low")
+    == "s:001(v) else(u) s:010(y)"
 }
