@@ -16,21 +16,29 @@
 // under that condition is a batch, which is the next level.
 import ./rates { Condition, Rate }
 import ./step { Statement }
+import ./users { Users, find_users }
 
 // Each list has an item for each equation.
-data Work { statements: [List<Statement>], rates: [Rate], needs: [List<Int>] }
+type Arranger { statements: [List<Statement>], rates: [Rate], users: List<Users> }
 
 // Some equations whose first `depth` conditions are the same, as they are being ordered.
 type Level {
-  work: read Work,
+  rates: [Rate],
   depth: Size,
-  waits: Map<Int, Int> = Map(),  // How many equations of this level each is still waiting for.
-  users: Map<Int, List<Int>> = Map(),
-  ready: Heap<Int> = Heap(),             // These wait for nothing, and have no more conditions.
+  waits: Map<Int, Int>,  // How many equations of this level each is still waiting for.
+  finished_count: Int = 0,
   groups: Map<Int, Group> = Map(),       // By the signal that they test.
-  whole_groups: Deque<Int> = Deque(),    // These wait for nothing outside themselves.
-  started_groups: Deque<Int> = Deque(),  // These have had an equation become ready.
+  ready: Heap<Int> = Heap(),             // This is the queue for rule 1,
+  whole_groups: Heap<Turn> = Heap(),     // this for rule 2,
+  started_groups: Deque<Int> = Deque(),  // and this for rule 3.
 }
+
+// A group that became whole when `since` equations had finished, and the member that it goes by.
+data Turn { signal: Int, since: Int, member: Int }
+
+fn goes_before(a: Turn, b: Turn) -> Bool { (a.since, a.member) < (b.since, b.member) }
+
+fn is_earlier(a: Int, b: Int) -> Bool { a < b }
 
 type Group {
   members: List<Int> = [],
@@ -47,82 +55,72 @@ pub fn arrange(
   needs: [List<Int>],
 ) -> List<Statement> {
   running = List.filled_by(rates.size, index => index).filter(index => not rates[index].is_empty())
-  var awaited = without_implied(needs.map(it => it.sorted()))
-  arrange_level(Work { statements, rates, needs }, running, 0, edit awaited)
+  var arranger = Arranger { statements, rates, users: find_users(needs) }
+  arranger.arrange_level(running, 0)
 }
 
-// An equation that waits for another needn't also wait for what that one needs. So a section waits
-// for its chain's last condition, and not for them all at every level. Each list has to be sorted.
-fn without_implied(needs: [List<Int>]) -> List<List<Int>> {
-  needs.map(own => {
-    implied = needs[own.max_by(needed => needs[needed].size) else return []]
-    own.filter(needed => implied.get(implied.partition_point(it => it < needed)) != needed)
-  })
-}
-
-// `awaited` lists what each equation waits for. A level drops those that aren't in it.
-fn arrange_level(
-  work: Work,
-  equations: [Int],
-  depth: Size,
-  edit awaited: [List<Int>],
-) -> List<Statement> {
-  var level = Level.of(work, equations, depth, edit awaited), body = List<Statement>()
+fn Arranger.arrange_level(edit self, equations: [Int], depth: Size) -> List<Statement> {
+  var level = Level.of(equations, @rates, depth, edit @users), body = List<Statement>()
   loop {
     while level.ready.pop(is_earlier) is some(equation) {
-      body.extend(work.statements[equation])
-      level.finish(equation)
+      body.extend(@statements[equation])
+      level.finish(equation, @users[equation])
     }
 
-    signal = level.whole_groups.pop_front() else level.started_groups.pop_front() else return body
+    signal = level.next_group() else return body
     var arms = List<Arm>()
-    while level.take_batch(signal) is some((condition, batch)) {
-      inner = arrange_level(work, batch.sorted(), depth + 1, edit awaited)
-      arms.push(Arm { condition, body: inner })
+    while level.take_batch(signal, @users) is some((condition, batch)) {
+      arms.push(Arm { condition, body: @arrange_level(batch.sorted(), depth + 1) })
     }
 
     body.append(branches(arms))
   }
 }
 
-// Where there's a choice, equations stay in the order that they were written.
-fn is_earlier(a: Int, b: Int) -> Bool { a < b }
-
-fn Level.of(work: Work, equations: [Int], depth: Size, edit awaited: [List<Int>]) -> Level {
-  var level = Level { work, depth, waits: Map.of(equations, equation => (equation, 0)) }
+// The level around this one has finished these equations, and so settled their users outside it.
+fn Level.of(equations: [Int], rates: [Rate], depth: Size, edit users: [Users]) -> Level {
+  var level = Level { rates, depth, waits: Map.of(equations, equation => (equation, 0)) }
   for equation in equations {
-    signal = level.tested_by(equation)
-    if signal is some(tested) {
-      level.groups.get_or_insert(tested, Group {}).members.push(equation)
+    users[equation].drop_settled(user => not level.waits.has(user))
+    if level.tested_by(equation) is some(signal) {
+      level.groups.get_or_insert(signal, Group {}).members.push(equation)
     }
+  }
 
-    awaited[equation].retain(needed => level.waits.has(needed))
-    for needed in awaited[equation] {
-      level.waits.increment(equation)
-      level.users.get_or_insert(needed, []).push(equation)
-      if signal is some(tested) and level.tested_by(needed) != signal {
-        level.group(tested).outside_waits += 1
+  for equation in equations {
+    for user in users[equation].waiting {
+      level.waits.increment(user)
+      if level.other_group(user, equation) is some(signal) {
+        level.group(signal).outside_waits += 1
       }
     }
+  }
 
+  for equation in equations {
     if level.waits.get(equation) == 0 { level.make_ready(equation) }
   }
 
   for signal, group in level.groups {
-    if group.outside_waits == 0 { level.whole_groups.push_back(signal) }
+    if group.outside_waits == 0 {
+      level.whole_groups.push(Turn { signal, since: 0, member: group.members[0] }, goes_before)
+    }
   }
 
   level
 }
 
+fn Level.next_group(edit self) -> Int? {
+  @whole_groups.pop(goes_before)?.signal else @started_groups.pop_front()
+}
+
 // Takes all that can run now under one condition on the signal, including what that makes ready.
-fn Level.take_batch(edit self, signal: Int) -> (Condition, List<Int>)? {
+fn Level.take_batch(edit self, signal: Int, users: [Users]) -> (Condition, List<Int>)? {
   waiting = @group(signal).ready.entry_list()
   condition =
     (try waiting.min_by(entry => entry.value.min() else panic("a list isn't left empty"))).key
   var batch = List<Int>()
   while @group(signal).ready.swap_remove(condition) is some(ready) {
-    for equation in ready { @finish(equation) }
+    for equation in ready { @finish(equation, users[equation]) }
 
     batch.extend(ready)
   }
@@ -130,39 +128,35 @@ fn Level.take_batch(edit self, signal: Int) -> (Condition, List<Int>)? {
   (condition, batch)
 }
 
-fn Level.finish(edit self, equation: Int) {
-  var freed = List<Int>()
-  for user in @users.swap_remove(equation) else [] {
-    if @tested_by(user) is some(signal) and @tested_by(equation) != signal {
-      @group(signal).outside_waits -= 1
-      if @group(signal).outside_waits == 0 { freed.push(signal) }
-    }
-
+fn Level.finish(edit self, equation: Int, users: Users) {
+  @finished_count += 1
+  for user in users.waiting {
     edit waits = @waits.get(user) else panic("a user is in this level")
     waits -= 1
     if waits == 0 { @make_ready(user) }
-  }
 
-  // Ties go by all that the members need, so that leaving out implied waits changes no order.
-  if freed.size > 1 {
-    freed.sort_by(signal => {
-      @group(signal).members.last_where(member => @work.needs[member].has(equation))
-        else panic("one of them was waiting")
-    })
+    signal = @other_group(user, equation) else continue
+    edit group = @group(signal)
+    group.outside_waits -= 1
+    if group.outside_waits == 0 {
+      member = group.members.last_where(it => users.has(it)) else panic("`user` is one")
+      @whole_groups.push(Turn { signal, since: @finished_count, member }, goes_before)
+    }
   }
-
-  for signal in freed { @whole_groups.push_back(signal) }
 }
 
 fn Level.make_ready(edit self, equation: Int) {
-  condition =
-    @work.rates[equation].conditions.get(@depth) else return @ready.push(equation, is_earlier)
+  condition = @rates[equation].conditions.get(@depth) else return @ready.push(equation, is_earlier)
   @group(condition.signal).ready.get_or_insert(condition, []).push(equation)
   @started_groups.push_back(condition.signal)
 }
 
-fn Level.tested_by(self, equation: Int) -> Int? {
-  @work.rates[equation].conditions.get(@depth)?.signal
+fn Level.tested_by(self, equation: Int) -> Int? { @rates[equation].conditions.get(@depth)?.signal }
+
+// The user's group, unless it has none, or the needed equation is in there too.
+fn Level.other_group(self, user: Int, needed: Int) -> Int? {
+  signal = try @tested_by(user)
+  if @tested_by(needed) == signal { none } else { signal }
 }
 
 fn Level.group(self, signal: Int) -> edit Group {
