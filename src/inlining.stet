@@ -75,7 +75,7 @@ fn Inliner.instantiate(
     block.outputs.map(output => @declare(edit instance, output.name, :output, output.type_name))
 
   scope = @add_scope(:block_use(caller, []))
-  @network.uses.push(BlockUse { caller: calling_use, scope, prefix, depth: @open_blocks.size - 1 })
+  @network.uses.push(BlockUse { caller: calling_use, scope, prefix })
   var pacing = List<Size>()
   for index, input in block.inputs {
     var pace = scope
@@ -372,13 +372,7 @@ fn truth_test(at: Size, signal: Size) -> Test {
 }
 
 fn Inliner.add_signal(edit self, instance: Instance, name: Str, role: Role, at: Size) -> Size {
-  @network.signals.push(Signal {
-    name: "{instance.prefix}{name}",
-    at,
-    owner: instance.index,
-    role,
-    depth: @open_blocks.size - 1,
-  })
+  @network.signals.push(Signal { name: "{instance.prefix}{name}", at, owner: instance.index, role })
 
   @network.signals.size - 1
 }
@@ -397,16 +391,5 @@ fn Inliner.add_equation(
   pace: Size? = none,
 ) {
   @network.signals[target].equations.push(@network.equations.size)
-
-  // An argument is written in the caller, which is one block further out.
-  is_inlined = @open_blocks.size > if pace is none { 1 } else { 2 }
-  @network.equations.push(Equation {
-    at,
-    line: @lines.line_at(at),
-    target,
-    value,
-    scope,
-    is_inlined,
-    pace,
-  })
+  @network.equations.push(Equation { at, line: @lines.line_at(at), target, value, scope, pace })
 }

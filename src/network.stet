@@ -18,8 +18,8 @@ pub data Network {
 }
 
 // The outermost block is the first use, and has no caller. Every other comes after its caller.
-// `prefix` and `depth` are those of its signals.
-pub data BlockUse { caller: Size?, scope: Size, prefix: Text, depth: Size }
+// The names of its signals begin with `prefix`.
+pub data BlockUse { caller: Size?, scope: Size, prefix: Text }
 
 // An inlined signal's name says which use it belongs to, as in `low_pass#2.y`.
 pub data Signal {
@@ -27,7 +27,6 @@ pub data Signal {
   at: Size,
   owner: Size,  // The use that it belongs to.
   role: Role,
-  depth: Size,  // How many uses of blocks are around it.
   declared: Type? = none,
   promised_scope: Size? = none,  // An output without a `?` has to exist whenever this scope runs.
   equations: List<Size> = [],    // There are several if it's defined in several sections.
@@ -67,7 +66,6 @@ pub data Equation {
   target: Size,
   value: Expr,
   scope: Size,
-  is_inlined: Bool,                  // It's written inside a block that the outermost one uses.
   pace: Size? = none,                // An input's equation runs just when this scope does.
   forgets: Map<Past, Expr> = Map(),  // When its delays have to ignore each of these values.
   carries_restart: Bool = false,     // It isn't in the source, and was added by `wire_restarts`.
@@ -156,6 +154,13 @@ pub fn Equation.mentions(self) -> List<Mention> {
 
   mentions.dedup()
   mentions
+}
+
+// The use that the equation is written in. An input's equation is its argument, which is written in
+// the caller if there is one.
+pub fn Network.author(self, equation: Size) -> Size {
+  Signal { owner, role, .. } = @signals[@equations[equation].target]
+  if role is :input { @uses[owner].caller else owner } else { owner }
 }
 
 // What the sections and the restarts around the equation test, from the inside out.

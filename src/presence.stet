@@ -3,6 +3,7 @@
 import ./network { Equation, Expr, Network }
 import ./problems { Note, Problem }
 import ./rates { Rate }
+import ./step { outermost_use }
 import ./timing { Timing }
 import ./wording { Wording }
 
@@ -18,10 +19,10 @@ pub fn check_presence(network: Network, timing: Timing, wording: Wording) {
   checker = Checker { network, timing, wording }
   for signal in timing.order {
     for equation in network.signals[signal].equations {
-      if not network.equations[equation].is_inlined { checker.check_equation(equation) }
+      if network.author(equation) == outermost_use { checker.check_equation(equation) }
     }
 
-    if network.signals[signal].depth == 0 {
+    if network.signals[signal].owner == outermost_use {
       checker.check_one_value(signal)
       checker.check_promise(signal)
     }

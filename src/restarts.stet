@@ -220,16 +220,15 @@ fn Wirer.add_signal(
   count += 1
   if count > 1 { name += ".{count}" }
 
-  (target, depth) = (@network.signals.size, @network.uses[owner].depth)
+  target = @network.signals.size
   equations: List<Size> = [@network.equations.size]
-  @network.signals.push(Signal { name, at, owner, role: :local, depth, declared: kind, equations })
+  @network.signals.push(Signal { name, at, owner, role: :local, declared: kind, equations })
   @network.equations.push(Equation {
     at,
     line: @lines.line_at(at),
     target,
     value: expr(:read(target)),
     scope,
-    is_inlined: depth > 0,
     carries_restart: true,
   })
 

@@ -27,6 +27,8 @@ pub fn Function.case_count(self, signal: Int) -> Size {
 // and every other comes after the use that it's written in.
 pub data BlockUse { caller: Size? = none, rate: Rate = Rate {} }
 
+pub const outermost_use = 0
+
 pub data Signal {
   name: Text,
   at: Size = 0,  // The byte offset of its declaration in the source.

@@ -1,6 +1,6 @@
 // Shows what the compiler inferred.
 import unicode
-import ./step { Function }
+import ./step { Function, outermost_use }
 
 // Lists the controller's own signals, and those inside its blocks that have memory.
 pub fn summary(function: Function) -> Text {
@@ -15,7 +15,7 @@ pub fn summary(function: Function) -> Text {
 
   var rows: List<List<Text>> = [["signal", "type", "exists", "memory"]]
   for index, signal in function.signals {
-    if signal.name.has('#') and not memory.has(index) { continue }
+    if signal.owner != outermost_use and not memory.has(index) { continue }
 
     cells = memory.get(index)?.join(", ") else ""
     rows.push([signal.name, signal.kind.spelling(function.modes), signal.rate_in_words, cells])

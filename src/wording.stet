@@ -10,18 +10,30 @@ pub type Wording { network: read Network, types: [Type?], aliases: List<List<Ali
 data Alias { signal: Size, conditions: List<Condition> }
 
 pub fn Wording.of(network: Network, types: [Type?], timing: Timing) -> Wording {
+  depths = signal_depths(network)
   var aliases = List.filled(network.signals.size, List<Alias>())
   for signal, original in timing.originals {
-    if network.signals[signal].depth < network.signals[original].depth {
+    if depths[signal] < depths[original] {
       conditions =
         timing.signals[signal].conditions.filter(it => not timing.signals[original].ensures(it))
       aliases[original].push(Alias { signal, conditions })
     }
   }
 
-  for edit copies in aliases { copies.sort_by(alias => network.signals[alias.signal].depth) }
+  for edit copies in aliases { copies.sort_by(alias => depths[alias.signal]) }
 
   Wording { network, types, aliases }
+}
+
+// How many uses of blocks are around each signal.
+fn signal_depths(network: Network) -> List<Int> {
+  var of_uses = List<Int>()
+  for block_use in network.uses {
+    depth = if block_use.caller is some(caller) { of_uses[caller] + 1 } else { 0 }
+    of_uses.push(depth)
+  }
+
+  network.signals.map(signal => of_uses[signal.owner])
 }
 
 pub fn Wording.rate(self, rate: Rate) -> Text {
