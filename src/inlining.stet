@@ -3,8 +3,7 @@
 import scan
 import ./globals { Globals, already_taken, check_count, function_named }
 import ./network {
-  BlockUse, Cause, Chain, Equation, Expr, Form, Mention, Network, Scope, Signal, Test,
-  max_look_back,
+  BlockUse, Cause, Chain, Equation, Expr, Form, Mention, Network, Place, Scope, Test, max_look_back,
 }
 import ./problems { Problem }
 import ./rates { Condition }
@@ -22,15 +21,14 @@ type Inliner {
 // One use of a block, and its index among the network's uses.
 type Instance {
   index: Size,
-  prefix: Text,
   signals: Map<Text, Size> = Map(),
-  name_counts: Map<Text, Int> = Map(),
+  use_counts: Map<Text, Int> = Map(),
   unnamed_conditions: Set<Size> = Set(),  // The signals that `test_of` has added.
 }
 
-// Counts from 1 for each block that's used here, and for each line with conditions.
+// Counts from 1 for each block that's used here.
 fn Instance.next_number(edit self, name: Str) -> Int {
-  edit count = @name_counts.get_or_insert(name, 0)
+  edit count = @use_counts.get_or_insert(name, 0)
   count += 1
   count
 }
@@ -69,13 +67,13 @@ fn Inliner.instantiate(
 ) -> List<Size> {
   @open_blocks.push(block.name.text)
   @used_blocks.add(block.name.text)
-  var instance = Instance { index: @network.uses.size, prefix }
+  var instance = Instance { index: @network.uses.size }
+  scope = @add_scope(:block_use(caller, []))
+  @network.uses.push(BlockUse { caller: calling_use, scope, prefix })
   inputs = block.inputs.map(input => @declare(edit instance, input.name, :input, input.type_name))
   outputs =
     block.outputs.map(output => @declare(edit instance, output.name, :output, output.type_name))
 
-  scope = @add_scope(:block_use(caller, []))
-  @network.uses.push(BlockUse { caller: calling_use, scope, prefix })
   var pacing = List<Size>()
   for index, input in block.inputs {
     var pace = scope
@@ -112,7 +110,7 @@ fn Inliner.declare(
 ) -> Size {
   if instance.signals.has(name.text) or @globals.values.has(name.text) { fail already_taken(name) }
 
-  signal = @add_signal(instance, name.text, role, name.at)
+  signal = @network.add_signal(instance.index, name.text, role, name.at)
   @network.signals[signal].declared = type_name.map(it => @globals.type_named(it))
   instance.signals[name.text] = signal
   signal
@@ -222,7 +220,7 @@ fn Inliner.values(
       }
 
       number = instance.next_number(name)
-      prefix = "{instance.prefix}{name}#{number}."
+      prefix = "{@network.uses[instance.index].prefix}{name}#{number}."
       given = arguments.map(argument => @value(edit instance, argument, scope))
       @instantiate(block, prefix, given, scope, instance.index)
         .map(output => Expr { at: expr.at, form: :read(output) })
@@ -277,7 +275,7 @@ fn Inliner.sample_conditions(edit self, instance: Instance, value: Expr, samplin
     if done.has(signal) or not instance.unnamed_conditions.has(signal) { continue }
 
     done.add(signal)
-    edit formula = @network.equations[@network.signals[signal].equations[0]].value
+    edit formula = @network.only_equation(signal).value
     waiting.append(formula.mentions())
     formula = Expr { at: formula.at, form: :sample(copy formula, sampling) }
   }
@@ -322,12 +320,8 @@ fn Inliner.test_of(edit self, edit instance: Instance, written: syntax.Expr, sco
   if @direct_test(condition) is some(direct) { return direct }
 
   at = condition.at
-  var name = "condition@{@lines.line_at(at)}"
-  number = instance.next_number(name)
-  if number > 1 { name += ".{number}" }
-
-  signal = @add_signal(instance, name, :local, at)
-  @add_equation(at, signal, condition, scope)
+  place = Place { owner: instance.index, scope, at, line: @lines.line_at(at) }
+  signal = @network.add_unnamed("condition", place, condition)
   instance.unnamed_conditions.add(signal)
   truth_test(at, signal)
 }
@@ -371,12 +365,6 @@ fn truth_test(at: Size, signal: Size) -> Test {
   Test { at, kind: :bool, condition: Condition(signal, [false, true]) }
 }
 
-fn Inliner.add_signal(edit self, instance: Instance, name: Str, role: Role, at: Size) -> Size {
-  @network.signals.push(Signal { name: "{instance.prefix}{name}", at, owner: instance.index, role })
-
-  @network.signals.size - 1
-}
-
 fn Inliner.add_scope(edit self, take scope: Scope) -> Size {
   @network.scopes.push(scope)
   @network.scopes.size - 1
@@ -390,6 +378,5 @@ fn Inliner.add_equation(
   scope: Size,
   pace: Size? = none,
 ) {
-  @network.signals[target].equations.push(@network.equations.size)
-  @network.equations.push(Equation { at, line: @lines.line_at(at), target, value, scope, pace })
+  @network.add_equation(Equation { at, line: @lines.line_at(at), target, value, scope, pace })
 }

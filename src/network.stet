@@ -15,6 +15,7 @@ pub data Network {
   uses: List<BlockUse> = [],
   chains: List<Chain> = [],
   equations: List<Equation> = [],
+  name_counts: Map<Text, Int> = Map(),  // How often `add_unnamed` has made each name.
 }
 
 // The outermost block is the first use, and has no caller. Every other comes after its caller.
@@ -70,6 +71,9 @@ pub data Equation {
   forgets: Map<Past, Expr> = Map(),  // When its delays have to ignore each of these values.
   carries_restart: Bool = false,     // It isn't in the source, and was added by `wire_restarts`.
 }
+
+// Where an unnamed signal belongs: its use and its scope, and its place in the source.
+pub data Place { owner: Size, scope: Size, at: Size, line: Int }
 
 // A signal's value from this many of its own ticks ago.
 pub data Past { signal: Size, ticks: Size }
@@ -154,6 +158,34 @@ pub fn Equation.mentions(self) -> List<Mention> {
 
   mentions.dedup()
   mentions
+}
+
+pub fn Network.add_signal(edit self, owner: Size, name: Str, role: Role, at: Size) -> Size {
+  @signals.push(Signal { name: "{@uses[owner].prefix}{name}", at, owner, role })
+  @signals.size - 1
+}
+
+pub fn Network.add_equation(edit self, take equation: Equation) {
+  @signals[equation.target].equations.push(@equations.size)
+  @equations.push(equation)
+}
+
+// Adds a signal that has no name in the source, with its one equation. It goes by a word and its
+// line, as `condition@7`, and the next such one in the same use is `condition@7.2`.
+pub fn Network.add_unnamed(edit self, word: Str, place: Place, take value: Expr) -> Size {
+  Place { owner, scope, at, line } = place
+  target = @add_signal(owner, "{word}@{line}", :local, at)
+  edit count = @name_counts.get_or_insert(@signals[target].name, 0)
+  count += 1
+  if count > 1 { @signals[target].name += ".{count}" }
+
+  @add_equation(Equation { at, line, target, value, scope })
+  target
+}
+
+// The equation of a signal that `add_unnamed` made.
+pub fn Network.only_equation(self, signal: Size) -> edit Equation {
+  @equations[@signals[signal].equations[0]]
 }
 
 // The use that the equation is written in. An input's equation is its argument, which is written in

@@ -7,7 +7,7 @@
 // flag on the outer side.
 import scan
 import ./network {
-  Cause, Chain, Equation, Expr, Form, Mention, Network, Past, Signal, Test, max_look_back,
+  Cause, Chain, Equation, Expr, Form, Mention, Network, Past, Place, Test, max_look_back,
 }
 import ./rates { Rate }
 import ./timing { Timing }
@@ -23,7 +23,6 @@ type Wirer {
   waiting_flags: Map<(Size, Rate), Size> = Map(),  // By the scope, and the rate that's waited for.
   tick_counts: Map<(Size, Rate), Size> = Map(),  // By the scope, and the rate that's counted.
   picked_sections: Map<Size, Size> = Map(),  // By their chains.
-  name_counts: Map<Text, Int> = Map(),
 }
 
 // Only adds what some delay needs, after the signals and equations that are there.
@@ -205,7 +204,7 @@ fn Wirer.parent(self, scope: Size) -> Size {
   @network.scopes[scope].parent() else panic("every search ends below the top")
 }
 
-// It goes by its line, as a condition does. Its formula may name it, so that's left for `define`.
+// Its formula may name the signal itself, so it has a stand-in until `define` is called.
 fn Wirer.add_signal(
   edit self,
   scope: Size,
@@ -214,30 +213,16 @@ fn Wirer.add_signal(
   kind: Type,
   take rate: Rate,
 ) -> Size {
-  owner = @use_of(scope)
-  var name = "{@network.uses[owner].prefix}{word}@{@lines.line_at(at)}"
-  edit count = @name_counts.get_or_insert(name, 0)
-  count += 1
-  if count > 1 { name += ".{count}" }
-
-  target = @network.signals.size
-  equations: List<Size> = [@network.equations.size]
-  @network.signals.push(Signal { name, at, owner, role: :local, declared: kind, equations })
-  @network.equations.push(Equation {
-    at,
-    line: @lines.line_at(at),
-    target,
-    value: expr(:read(target)),
-    scope,
-    carries_restart: true,
-  })
-
+  place = Place { owner: @use_of(scope), scope, at, line: @lines.line_at(at) }
+  signal = @network.add_unnamed(word, place, truth(false))
+  @network.signals[signal].declared = kind
+  @network.only_equation(signal).carries_restart = true
   @added_rates.push(rate)
-  target
+  signal
 }
 
 fn Wirer.define(edit self, signal: Size, take value: Expr) {
-  @network.equations[@network.signals[signal].equations[0]].value = value
+  @network.only_equation(signal).value = value
 }
 
 const no_section = -1
