@@ -19,6 +19,9 @@ type Lowerer {
   cells_of: List<List<Size>>,  // Each signal's cells.
 }
 
+// A past value as it's read from memory, and the test of whether it's there, unless it always is.
+data Stored { value: Expr, is_there: Expr? }
+
 pub fn lower(network: Network, types: [Type], timing: Timing) -> Lowered {
   depths = find_depths(network, timing)
   var lowerer = Lowerer { network, types, timing, depths, cells_of: List.filled(types.size, []) }
@@ -108,8 +111,7 @@ fn Lowerer.by_presence(
 
 fn Lowerer.read(self, signal: Size) -> Expr { Expr { kind: @types[signal], form: :read(signal) } }
 
-// If the signal needs a history, all its delays read that. Otherwise a constant first value is just
-// what the cell starts with, and any other takes a flag as well.
+// A delay gives its first value if the past isn't there yet, or has been forgotten in a restart.
 fn Lowerer.previous(
   edit self,
   past: Past,
@@ -117,35 +119,37 @@ fn Lowerer.previous(
   equation: Equation,
   rate: Rate,
 ) -> Expr {
-  (signal, kind) = (past.signal, @types[past.signal])
-  forgetting: Expr? = if equation.forgets.get(past) is some(it) {
-    @expr(it, equation, rate)
-  } else {
-    none
+  is_forgotten = equation.forgets.get(past).map(it => @expr(it, equation, rate))
+  Stored { value, is_there } = @stored(past, first)
+  match (is_there, is_forgotten) {
+    (none, none) => value
+    (none, some(forgotten)) => chosen(forgotten, first, value)
+    (some(there), none) => chosen(there, value, first)
+    (some(there), some(forgotten)) =>
+      chosen(applied(:both, [there, applied(:invert, [forgotten])]), value, first)
   }
-
-  if @depths[signal] > 1 {
-    history = @allocate(Cell { signal, holds: :history(@depths[signal]), initial: zero(kind) })
-    size = Expr { kind: :int, form: :history_size(history) }
-    has_enough = applied(:greater_or_equal, [size, literal(:int(past.ticks))])
-    earlier = Expr { kind, form: :look_back(history, past.ticks) }
-    return chosen(unless(has_enough, forgetting), earlier, first)
-  }
-
-  if first.form is :literal(value) and value.kind().fits(kind) {
-    last = @recall(signal, :last_value, value.widened(kind))
-    return if forgetting is some(is_forgotten) { chosen(is_forgotten, first, last) } else { last }
-  }
-
-  has_past = @recall(signal, :has_existed, :bool(false))
-  chosen(unless(has_past, forgetting), @recall(signal, :last_value, zero(kind)), first)
 }
 
-fn unless(take condition: Expr, exception: Expr?) -> Expr {
-  if exception is some(it) {
-    applied(:both, [condition, applied(:invert, [it])])
-  } else {
-    condition
+// Picks how the past is kept. If the signal needs a history, all its delays read that. Otherwise a
+// constant first value is just what the cell starts with, and any other takes a flag as well.
+fn Lowerer.stored(edit self, past: Past, first: Expr) -> Stored {
+  (signal, kind) = (past.signal, @types[past.signal])
+  if @depths[signal] > 1 { return @in_history(past) }
+  if first.form is :literal(value) and value.kind().fits(kind) {
+    return Stored { value: @recall(signal, :last_value, value.widened(kind)), is_there: none }
+  }
+
+  has_existed = @recall(signal, :has_existed, :bool(false))
+  Stored { value: @recall(signal, :last_value, zero(kind)), is_there: has_existed }
+}
+
+fn Lowerer.in_history(edit self, past: Past) -> Stored {
+  (signal, kind) = (past.signal, @types[past.signal])
+  history = @allocate(Cell { signal, holds: :history(@depths[signal]), initial: zero(kind) })
+  size = Expr { kind: :int, form: :history_size(history) }
+  Stored {
+    value: Expr { kind, form: :look_back(history, past.ticks) },
+    is_there: applied(:greater_or_equal, [size, literal(:int(past.ticks))]),
   }
 }
 
