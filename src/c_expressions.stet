@@ -1,4 +1,5 @@
 // Writes the step function's expressions in C, so that they compute just what the machine does.
+import ./c_history { Ring }
 import ./c_names { Names }
 import ./operators { Operator }
 import ./rates { Condition, Rate }
@@ -67,8 +68,8 @@ fn ExprWriter.unchecked(edit self, expr: Expr) -> Code {
     }
     :read(signal) => Code { text: @signal(signal) }
     :recall(cell) => Code { text: "memory->{@names.cells[cell]}" }
-    :history_size(cell) => Code { text: "memory->{@names.cells[cell]}.size" }
-    :look_back(cell, ticks) => @look_back(cell, ticks)
+    :history_size(cell) => Code { text: @ring(cell).size() }
+    :look_back(cell, ticks) => Code { text: @ring(cell).look_back(ticks) }
     :widen(value) => Code { text: "(double){@checked(value).operand()}" }
     :apply(operator, operands) => @operation(operator, operands)
     :is_one_of(value, allowed) => @case_test(@checked(value), value.kind, allowed)
@@ -79,12 +80,9 @@ fn ExprWriter.unchecked(edit self, expr: Expr) -> Code {
   }
 }
 
-// A history is a ring, whose newest value is just before `end`.
-fn ExprWriter.look_back(self, cell: Size, ticks: Size) -> Code {
+fn ExprWriter.ring(self, cell: Size) -> Ring {
   :history(length) = @function.cells[cell].holds else panic("only a history is looked back in")
-  ring = "memory->{@names.cells[cell]}"
-  slot = if ticks == length { "{ring}.end" } else { "({ring}.end + {length - ticks}) % {length}" }
-  Code { text: "{ring}.values[{slot}]" }
+  Ring { name: @names.cells[cell], length }
 }
 
 fn ExprWriter.operation(edit self, operator: Operator, operands: [Expr]) -> Code {

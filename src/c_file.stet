@@ -1,6 +1,6 @@
 // Writes a step function as one file of C99, which allocates nothing and has no global state.
 import ./c_expressions { ExprWriter }
-import ./c_memory
+import ./c_memory { MemoryCode, NextCode, save_line }
 import ./c_names { Names }
 import ./soundness { is_sound }
 import ./step { Function, Statement }
@@ -27,7 +27,8 @@ pub fn c_file(function: Function) -> Text {
 
   names = names_of(function)
   var writer = ExprWriter.new(function, names)
-  functions = [reset_function(function, names, writer), step_function(function, names, edit writer)]
+  memory = MemoryCode.of(function, names, writer)
+  step = step_function(function, names, memory.next, edit writer)
   heading = """
     // Made by sigstep from the block {function.name}. Change the equations, and not this file.
     // To get the numbers that `sigstep run` does, build it with -ffp-contract=off and no -ffast-math.
@@ -35,8 +36,8 @@ pub fn c_file(function: Function) -> Text {
     #include <stdbool.h>
     #include <stdint.h>
     """
-  paragraphs =
-    [heading] + types(function, names) + used_helpers(names.prefix, functions[1]) + functions
+  functions = used_helpers(names.prefix, step) + [reset_function(names, memory.reset), step]
+  paragraphs = [heading] + types(function, names, memory.fields) + functions
   "{paragraphs.join("\n\n")}\n"
 }
 
@@ -52,7 +53,7 @@ fn used_helpers(prefix: Str, step: Str) -> List<Text> {
   used
 }
 
-fn types(function: Function, names: Names) -> List<Text> {
+fn types(function: Function, names: Names, take memory_fields: List<Text>) -> List<Text> {
   enums = List.filled_by(function.modes.size, family => {
     "typedef enum \{ {names.mode_cases[family].join(", ")} } {names.mode_types[family]};"
   })
@@ -69,7 +70,7 @@ fn types(function: Function, names: Names) -> List<Text> {
   enums + [
     record("{prefix}_inputs", inputs),
     record("{prefix}_outputs", outputs),
-    record("{prefix}_memory", c_memory.fields(function, names)),
+    record("{prefix}_memory", memory_fields),
   ]
 }
 
@@ -94,8 +95,7 @@ fn record(name: Str, take fields: List<Text>) -> Text {
   "typedef struct \{\n{indented(fields).join("\n")}\n} {name};"
 }
 
-fn reset_function(function: Function, names: Names, writer: ExprWriter) -> Text {
-  var lines = c_memory.reset(function, names, writer)
+fn reset_function(names: Names, take lines: List<Text>) -> Text {
   if lines.is_empty() { lines.push("memory->unused = 0;") }
 
   """
@@ -107,12 +107,17 @@ fn reset_function(function: Function, names: Names, writer: ExprWriter) -> Text 
 }
 
 // New memory is collected in `next`, so that a fault anywhere can still leave the old untouched.
-fn step_function(function: Function, names: Names, edit writer: ExprWriter) -> Text {
+fn step_function(
+  function: Function,
+  names: Names,
+  take next: NextCode,
+  edit writer: ExprWriter,
+) -> Text {
   prefix = names.prefix
   work = statements(function.body, "", function, names, edit writer)
 
   var ending: List<Text> = ["if (fault) return fault;"]
-  ending.append(c_memory.store_next(function, names))
+  ending.append(next.store)
   for output in function.outputs {
     store = "out->{names.signals[output]} = {writer.signal(output)};"
     if names.presence_flags.get(output) is some(flag) {
@@ -123,7 +128,7 @@ fn step_function(function: Function, names: Names, edit writer: ExprWriter) -> T
     }
   }
 
-  var locals = c_memory.declare_next(function, names) + ["int fault = 0;"]
+  var locals = next.declare + ["int fault = 0;"]
   if function.inputs.is_empty() { locals.push("(void)in;") }
   for index, signal in function.signals {
     if signal.rate.is_empty() { continue }
@@ -153,11 +158,7 @@ fn statements(
     match statement {
       :assign(signal, value, line) =>
         lines.push("{indent}{names.signals[signal]} = {writer.value(value, line)};")
-      :save(index) => {
-        cell = function.cells[index]
-        value = if cell.holds is :last_value { writer.signal(cell.signal) } else { "true" }
-        lines.push("{indent}next.{names.cells[index]} = {value};")
-      }
+      :save(cell) => lines.push("{indent}{save_line(cell, function, names, edit writer)}")
       :branch(condition, taken, otherwise) => {
         lines.push("{indent}if ({writer.condition(condition)}) \{")
         lines.append(statements(taken, "{indent}  ", function, names, edit writer))

@@ -1,73 +1,88 @@
 // Writes the lines of C that declare, reset and update the memory.
 //
-// A tick saves into `next`, which is usually a copy of the memory. But a history is too large to
-// copy on every tick, or to put on a controller's stack. In its place `next` has a flag, which says
-// that the signal's value is to be added.
+// A tick saves into `next`, which is only stored if there's been no fault. A single value has a
+// copy there. A history is too large to copy on every tick, or to put on a controller's stack. So
+// it only has a flag, which says that the signal's value is to be added.
 import ./c_expressions { ExprWriter }
+import ./c_history { Ring }
 import ./c_names { Names }
 import ./step { Function }
 
-pub fn fields(function: Function, names: Names) -> List<Text> {
-  List.filled_by(function.cells.size, index => {
-    (kind, name) = (names.of_type(function.cells[index].initial.kind()), names.cells[index])
-    :history(length) = function.cells[index].holds else return "{kind} {name};"
-    "struct \{ {kind} values[{length}]; int end, size; } {name};"
+pub data MemoryCode { fields: List<Text>, reset: List<Text>, next: NextCode }
+
+// The lines for `next` at the start of a tick, and at its end.
+pub data NextCode { declare: List<Text>, store: List<Text> }
+
+// One cell's share of the MemoryCode.
+data CellCode {
+  field: Text,
+  reset: List<Text>,
+  next_field: Text,
+  start_next: Text,
+  store_next: List<Text>,
+}
+
+pub fn MemoryCode.of(function: Function, names: Names, writer: ExprWriter) -> MemoryCode {
+  cells = List.filled_by(function.cells.size, index => {
+    (cell, name) = (function.cells[index], names.cells[index])
+    (c_type, initial) = (names.of_type(cell.initial.kind()), writer.literal(cell.initial))
+    match cell.holds {
+      :last_value | :has_existed => single_value(name, c_type, initial)
+      :history(length) =>
+        history(Ring { name, length }, c_type, initial, names.signals[cell.signal])
+    }
   })
-}
 
-pub fn reset(function: Function, names: Names, writer: ExprWriter) -> List<Text> {
-  var lines = List<Text>()
-  for index, cell in function.cells {
-    (field, initial) = ("memory->{names.cells[index]}", writer.literal(cell.initial))
-    if cell.holds is :history(length) {
-      lines.push("for (int i = 0; i < {length}; i++) {field}.values[i] = {initial};")
-      lines.push("{field}.end = {field}.size = 0;")
-    } else {
-      lines.push("{field} = {initial};")
-    }
+  has_history = function.cells.any(cell => cell.holds is :history(_))
+  MemoryCode {
+    fields: cells.map(cell => copy cell.field),
+    reset: cells.flat_map(cell => copy cell.reset),
+    next: if has_history { cell_by_cell(cells) } else { whole_copy(names.prefix) },
   }
-
-  lines
 }
 
-pub fn declare_next(function: Function, names: Names) -> List<Text> {
-  if not has_history(function) { return ["{names.prefix}_memory next = *memory;"] }
-
-  var members = List<Text>(), starts = List<Text>()
-  for index, cell in function.cells {
-    name = names.cells[index]
-    if cell.holds is :history(_) {
-      members.push("  bool {name};")
-      starts.push("next.{name} = false;")
-    } else {
-      members.push("  {names.of_type(cell.initial.kind())} {name};")
-      starts.push("next.{name} = memory->{name};")
-    }
+// The line that saves a cell into `next`, once its signal has been computed.
+pub fn save_line(index: Size, function: Function, names: Names, edit writer: ExprWriter) -> Text {
+  (cell, name) = (function.cells[index], names.cells[index])
+  match cell.holds {
+    :last_value => set_value(name, writer.signal(cell.signal))
+    :has_existed => set_value(name, writer.literal(:bool(true)))
+    :history(_) => set_flag(name, is_to_be_added: true)
   }
-
-  ["struct \{"] + members + ["} next;"] + starts
 }
 
-pub fn store_next(function: Function, names: Names) -> List<Text> {
-  if not has_history(function) { return ["*memory = next;"] }
+fn whole_copy(prefix: Str) -> NextCode {
+  NextCode { declare: ["{prefix}_memory next = *memory;"], store: ["*memory = next;"] }
+}
 
-  var lines = List<Text>()
-  for index, cell in function.cells {
-    (field, saved) = ("memory->{names.cells[index]}", "next.{names.cells[index]}")
-    if cell.holds is :history(length) {
-      lines.append([
-        "if ({saved}) \{",
-        "  {field}.values[{field}.end] = {names.signals[cell.signal]};",
-        "  {field}.end = ({field}.end + 1) % {length};",
-        "  if ({field}.size < {length}) {field}.size++;",
-        "}",
-      ])
-    } else {
-      lines.push("{field} = {saved};")
-    }
+fn cell_by_cell(cells: [CellCode]) -> NextCode {
+  fields = cells.map(cell => "  {cell.next_field}")
+  NextCode {
+    declare: ["struct \{"] + fields + ["} next;"] + cells.map(cell => copy cell.start_next),
+    store: cells.flat_map(cell => copy cell.store_next),
   }
-
-  lines
 }
 
-fn has_history(function: Function) -> Bool { function.cells.any(cell => cell.holds is :history(_)) }
+fn single_value(name: Str, c_type: Str, initial: Str) -> CellCode {
+  CellCode {
+    field: "{c_type} {name};",
+    reset: ["memory->{name} = {initial};"],
+    next_field: "{c_type} {name};",
+    start_next: set_value(name, "memory->{name}"),
+    store_next: ["memory->{name} = next.{name};"],
+  }
+}
+
+fn set_value(name: Str, value: Str) -> Text { "next.{name} = {value};" }
+
+fn history(ring: Ring, c_type: Str, initial: Str, signal: Str) -> CellCode {
+  CellCode {
+    field: ring.field(c_type),
+    reset: ring.reset(initial),
+    next_field: "bool {ring.name};",
+    start_next: set_flag(ring.name, is_to_be_added: false),
+    store_next: ["if (next.{ring.name}) \{"] + ring.add(signal).map(line => "  {line}") + ["}"],
+  }
+}
+
+fn set_flag(name: Str, is_to_be_added: Bool) -> Text { "next.{name} = {is_to_be_added};" }
