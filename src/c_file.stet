@@ -154,27 +154,41 @@ fn statements(
   edit writer: ExprWriter,
 ) -> List<Text> {
   var lines = List<Text>()
-  for statement in body {
+  for at, statement in body {
     match statement {
       :assign(signal, value, line) =>
         lines.push("{indent}{names.signals[signal]} = {writer.value(value, line)};")
       :save(cell) => lines.push("{indent}{save_line(cell, function, names, edit writer)}")
-      :branch(condition, taken, otherwise) => {
-        lines.push("{indent}if ({writer.condition(condition)}) \{")
-        lines.append(statements(taken, "{indent}  ", function, names, edit writer))
-        if otherwise is [:branch(_, _, _)] {
-          var rest = statements(otherwise, indent, function, names, edit writer)
-          rest[0].insert(indent.size, "} else ")
-          lines.append(rest)
-        } else {
-          if not otherwise.is_empty() { lines.push("{indent}} else \{") }
-          lines.append(statements(otherwise, "{indent}  ", function, names, edit writer))
-          lines.push("{indent}}")
-        }
-      }
+      :branch(_, _, _) =>
+        lines.append(if_chain(body[at..at + 1], indent, function, names, edit writer))
     }
   }
 
+  lines
+}
+
+// Writes a lone branch. An `else` that holds only another branch becomes an `else if`.
+fn if_chain(
+  branch: [Statement],
+  indent: Str,
+  function: Function,
+  names: Names,
+  edit writer: ExprWriter,
+) -> List<Text> {
+  var lines = List<Text>(), rest = branch
+  while rest is [:branch(condition, taken, otherwise)] {
+    opening = if lines.is_empty() { "if" } else { "} else if" }
+    lines.push("{indent}{opening} ({writer.condition(condition)}) \{")
+    lines.append(statements(taken, "{indent}  ", function, names, edit writer))
+    rest = otherwise
+  }
+
+  if not rest.is_empty() {
+    lines.push("{indent}} else \{")
+    lines.append(statements(rest, "{indent}  ", function, names, edit writer))
+  }
+
+  lines.push("{indent}}")
   lines
 }
 
