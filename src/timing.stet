@@ -5,7 +5,7 @@
 import ./fixpoint { settle }
 import ./network { Equation, Expr, Network, Test }
 import ./rates { Condition, Rate }
-import ./test_order { in_test_order }
+import ./condition_order { order_conditions }
 
 pub type Timing {
   pub readonly signals: List<Rate>,
@@ -41,15 +41,15 @@ pub fn Timing.of(network: Network) -> Timing {
   })
 
   timing.order = order.filter(node => node < count)
-  timing.signals = in_test_order(copy timing.signals, timing.signals)
+  timing.signals = order_conditions(copy timing.signals, timing.signals)
   timing.equations =
-    in_test_order(network.equations.map(it => timing.equation_rate(it)), timing.signals)
+    order_conditions(network.equations.map(it => timing.equation_rate(it)), timing.signals)
   timing
 }
 
 // Takes the rates of signals that have been added to the network, with one equation each.
 pub fn Timing.add_signals(edit self, rates: [Rate]) {
-  ordered = in_test_order(rates, @signals)
+  ordered = order_conditions(rates, @signals)
   @originals.append(List.filled_by(rates.size, index => Size(@signals.size + index)))
   @equations.extend(ordered)
   @signals.append(ordered)

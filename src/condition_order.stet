@@ -8,7 +8,7 @@ import ./rates { Condition, Rate }
 type Sorter { signals: [Rate], inherited: List<Size>, waiting: List<Condition?> }
 
 // `signals` has each signal's own rate.
-pub fn in_test_order(take rates: List<Rate>, signals: [Rate]) -> List<Rate> {
+pub fn order_conditions(take rates: List<Rate>, signals: [Rate]) -> List<Rate> {
   inherited = signals.map(rate => count_inherited(rate.conditions, signals))
   var sorter = Sorter { signals, inherited, waiting: List.filled(signals.size, none) }
   for edit rate in rates {

@@ -29,6 +29,6 @@ test "conditions come in the order that a plain search finds them" (seed: Int) {
   var waiting = copy given, placed = List<Size>()
   for signal in given { visit(signal, tests, edit waiting, edit placed) }
 
-  expect in_test_order([rate_testing(given)], tests.map(it => rate_testing(it)))
+  expect order_conditions([rate_testing(given)], tests.map(it => rate_testing(it)))
     == [rate_testing(placed)]
 }
