@@ -55,15 +55,22 @@ pub fn Condition.excludes(self, other: Condition) -> Bool {
     and every case in 0..@allowed.size { not (@allows(case) and other.allows(case)) }
 }
 
-// Finds the condition on a signal, of which a rate has one at most. Two rates usually have their
-// shared conditions in the same order, so it's likely to come just after the last one found.
-fn Rate.find_test(self, signal: Size, likely: Size) -> Size? {
-  claim if result is some(at) { at < @conditions.size and @conditions[at].signal == signal }
-  claim (result is none) == every condition in @conditions { condition.signal != signal }
+// Finds one rate's conditions on the signals of another, as those are gone through in order. Two
+// rates usually share their conditions in the same order, so it first looks just after its last
+// find. That makes one pass enough for the long rates of a chain.
+type Cursor { next: Size = 0 }
 
-  if likely < @conditions.size and @conditions[likely].signal == signal { return likely }
+fn Cursor.find(edit self, rate: Rate, signal: Size) -> Size? {
+  claim if result is some(at) {
+    at < rate.conditions.size and rate.conditions[at].signal == signal
+  }
 
-  @conditions.find_where(condition => condition.signal == signal)
+  claim (result is none) == every condition in rate.conditions { condition.signal != signal }
+
+  is_next = @next < rate.conditions.size and rate.conditions[@next].signal == signal
+  at: Size = if is_next { @next } else { try rate.conditions.find_where(it => it.signal == signal) }
+  @next = at + 1
+  at
 }
 
 // Whether the condition holds on every tick of this rate.
@@ -83,11 +90,10 @@ fn Rate.first_unensured(self, other: Rate) -> Condition? {
 
   claim if result is some(condition) { other.conditions.has(condition) }
 
-  var likely: Size = 0
+  var cursor = Cursor {}
   for wanted in other.conditions {
-    at = @find_test(wanted.signal, likely) else return wanted
+    at = cursor.find(self, wanted.signal) else return wanted
     if not @conditions[at].implies(wanted) { return wanted }
-    likely = at + 1
   }
 
   none
@@ -110,49 +116,26 @@ pub fn Rate.is_same_as(self, other: Rate) -> Bool {
   @is_within(other) and other.is_within(self)
 }
 
-// Whether the two rates have no tick in common.
+// Whether the two rates have no tick in common, since one is empty or they disagree on a signal.
 pub fn Rate.excludes(self, other: Rate) -> Bool {
   claim every tick: List<Int> {
     if result { not (includes(self, tick) and includes(other, tick)) }
   }
 
-  if @branches_off(other) or @is_empty() or other.is_empty() { return true }
+  if @conditions.size > other.conditions.size { return other.excludes(self) }
 
-  if @conditions.size <= other.conditions.size {
-    @contradicts(other)
-  } else {
-    other.contradicts(self)
-  }
-}
-
-// A quick test for two sections of one chain, which disagree near the end of the shorter rate.
-fn Rate.branches_off(self, other: Rate) -> Bool {
-  claim if result {
-    any mine in @conditions {
-      any theirs in other.conditions { mine.excludes(theirs) }
-    }
-  }
-
-  for at in reverse 0..min(@conditions.size, other.conditions.size) {
-    if @conditions[at].excludes(other.conditions[at]) { return true }
-  }
-
-  false
-}
-
-// This is quicker if the other rate is the longer.
-fn Rate.contradicts(self, other: Rate) -> Bool {
-  claim if result {
-    any mine in @conditions {
-      any theirs in other.conditions { mine.excludes(theirs) }
-    }
-  }
-
-  var likely: Size = 0
-  for mine in @conditions {
-    at = other.find_test(mine.signal, likely) else continue
+  // This is only a shortcut. Every two sections of a chain get compared, and their rates disagree
+  // at the same position, near the end of the shorter one.
+  for at, mine in reverse @conditions {
     if mine.excludes(other.conditions[at]) { return true }
-    likely = at + 1
+  }
+
+  if @is_empty() or other.is_empty() { return true }
+
+  var cursor = Cursor {}
+  for mine in @conditions {
+    at = cursor.find(other, mine.signal) else continue
+    if mine.excludes(other.conditions[at]) { return true }
   }
 
   false
@@ -208,11 +191,10 @@ pub fn Rate.intersection(self, other: Rate) -> Rate {
     includes(result, tick) == (includes(self, tick) and includes(other, tick))
   }
 
-  var rate = copy self, likely: Size = 0
+  var rate = copy self, cursor = Cursor {}
   for condition in other.conditions {
-    if @find_test(condition.signal, likely) is some(at) {
+    if cursor.find(self, condition.signal) is some(at) {
       rate.narrow_at(at, condition)
-      likely = at + 1
     } else {
       rate.conditions.push(condition)
     }
@@ -226,9 +208,9 @@ pub fn Rate.hull(self, other: Rate) -> Rate {
   if @is_empty() { return other }
   if other.is_empty() { return self }
 
-  var rate = Rate {}
-  for index, mine in @conditions {
-    theirs = other.conditions[other.find_test(mine.signal, index) else continue]
+  var rate = Rate {}, cursor = Cursor {}
+  for mine in @conditions {
+    theirs = other.conditions[cursor.find(other, mine.signal) else continue]
     allowed = List.filled_by(mine.allowed.size, case => mine.allows(case) or theirs.allows(case))
     either = Condition(mine.signal, allowed)
     if not either.allows_all() { rate.conditions.push(either) }
