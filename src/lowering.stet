@@ -119,7 +119,12 @@ fn Lowerer.previous(
   equation: Equation,
   rate: Rate,
 ) -> Expr {
-  is_forgotten = equation.forgets.get(past).map(it => @expr(it, equation, rate))
+  is_forgotten: Expr? = if equation.forgets.get(past) is some(it) {
+    @expr(it, equation, rate)
+  } else {
+    none
+  }
+
   Stored { value, is_there } = @stored(past, first)
   match (is_there, is_forgotten) {
     (none, none) => value
