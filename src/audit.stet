@@ -23,7 +23,7 @@ pub fn passes_audit(function: Function) -> Bool {
   }
 
   are_rates_nested(function)
-    and auditor.visit_all(function, function.body, Rate {})
+    and auditor.visit_all(function, function.body, Rate.every_tick())
     and auditor.is_finished(function)
 }
 
@@ -68,7 +68,9 @@ fn Auditor.is_finished(self, function: Function) -> Bool {
   }
 
   for output in function.outputs {
-    if @after_tests(function, function.signals[output].rate, Rate {}) is none { return false }
+    if @after_tests(function, function.signals[output].rate, Rate.every_tick()) is none {
+      return false
+    }
   }
 
   for index, signal in function.signals {

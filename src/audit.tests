@@ -15,7 +15,7 @@ fn function_of(take body: List<Statement>) -> Function {
     name: "f",
     signals: [
       Signal { name: "c", kind: :bool },
-      Signal { name: "x", kind: :bool, rate: Rate { conditions: [c_holds()] } },
+      Signal { name: "x", kind: :bool, rate: Rate.when(c_holds()) },
       Signal { name: "y", kind: :bool },
     ],
     inputs: [],
@@ -31,7 +31,7 @@ fn under_c(take body: List<Statement>, take otherwise: List<Statement> = []) -> 
 
 fn by_c(take if_in: Form, take if_out: Form) -> Form {
   (a, b) = (Expr { kind: :bool, form: if_in }, Expr { kind: :bool, form: if_out })
-  :choose_by_rate(Rate { conditions: [c_holds()] }, a, b)
+  :choose_by_rate(Rate.when(c_holds()), a, b)
 }
 
 test "a sound function passes" {
@@ -71,8 +71,8 @@ fn passes_with(inner_uses: [BlockUse]) -> Bool {
 }
 
 test "a signal or a use that goes on while the block around it is paused is caught" {
-  when_c = BlockUse { caller: 0, rate: Rate { conditions: [c_holds()] } }
-  when_not_c = BlockUse { caller: 0, rate: Rate { conditions: [c_holds().negated()] } }
+  when_c = BlockUse { caller: 0, rate: Rate.when(c_holds()) }
+  when_not_c = BlockUse { caller: 0, rate: Rate.when(c_holds().negated()) }
   expect passes_with([when_c]) and not passes_with([when_not_c])
 
   nested = BlockUse { ..when_c, caller: 1 }

@@ -25,9 +25,7 @@ pub fn ExprWriter.value(edit self, expr: Expr, line: Int) -> Text {
   @checked(expr).text
 }
 
-pub fn ExprWriter.condition(edit self, condition: Condition) -> Text {
-  @rate(Rate { conditions: [condition] })
-}
+pub fn ExprWriter.condition(edit self, condition: Condition) -> Text { @rate(Rate.when(condition)) }
 
 pub fn ExprWriter.rate(edit self, rate: Rate) -> Text { @rate_test(rate).text }
 

@@ -84,10 +84,10 @@ fn Needs.add_pauses(edit self, equation: Size, pausing: [Set<Size>]) {
 
 // Adds what's read to find out whether the equation runs, and whether the signals it holds exist.
 fn Needs.add_rate_tests(edit self, equation: Size) {
-  var under = Rate {}
+  var under = Rate.every_tick()
   for condition in @running.conditions {
     @add(condition.signal, under, must_exist: true)
-    under.conditions.push(condition)
+    under.push(condition)
   }
 
   for Mention { signal, manner } in @network.equations[equation].value.mentions() {

@@ -12,9 +12,9 @@ pub fn order_conditions(take rates: List<Rate>, signals: [Rate]) -> List<Rate> {
   inherited = signals.map(rate => count_inherited(rate.conditions, signals))
   var sorter = Sorter { signals, inherited, waiting: List.filled(signals.size, none) }
   for edit rate in rates {
-    tested = rate.conditions.map(it => it.signal)
-    while rate.conditions.pop() is some(condition) { sorter.waiting[condition.signal] = condition }
-    for signal in tested { sorter.place(signal, edit rate.conditions) }
+    given = replace(edit rate, Rate.every_tick())
+    for condition in given.conditions { sorter.waiting[condition.signal] = condition }
+    for condition in given.conditions { sorter.place(condition.signal, edit rate) }
   }
 
   rates
@@ -25,11 +25,34 @@ fn count_inherited(conditions: [Condition], signals: [Rate]) -> Size {
   conditions.common_prefix(signals[last.signal].conditions).size
 }
 
-fn Sorter.place(edit self, signal: Size, edit placed: List<Condition>) {
+spec fn has_condition_on(rate: Rate, signal: Int) -> Bool {
+  any condition in rate.conditions { condition.signal == signal }
+}
+
+// Each waiting condition is kept under its own signal, which the rate doesn't test yet.
+spec fn Sorter.can_add_to(self, placed: Rate) -> Bool {
+  every signal, slot in @waiting {
+    if slot is some(condition) {
+      condition.signal == signal and not has_condition_on(placed, signal)
+    }
+  }
+}
+
+fn Sorter.place(edit self, signal: Size, edit placed: Rate) {
+  proved require @can_add_to(placed)
+
+  claim @can_add_to(placed)
+  claim every other, condition in old @waiting {
+    if condition is none {
+      @waiting.get(other) is some(none)
+        and has_condition_on(placed, other) == has_condition_on(old placed, other)
+    }
+  }
+
   condition = @waiting[signal].take() else return
   needed = @signals[signal].conditions
   is_last_placed = needed.last() is some(last)
-    and placed.find_last_where(it => it.signal == last.signal) is not none
+    and placed.conditions.find_last_where(it => it.signal == last.signal) is not none
   for earlier in needed[if is_last_placed { @inherited[signal] } else { 0 }..] {
     @place(earlier.signal, edit placed)
   }

@@ -1,7 +1,10 @@
 import random { Rng }
 
 fn rate_testing(signals: [Size]) -> Rate {
-  Rate { conditions: signals.map(signal => Condition(signal, [false, true])) }
+  var rate = Rate.every_tick()
+  for signal in signals { rate.push(Condition(signal, [false, true])) }
+
+  rate
 }
 
 // A plain search, which skips nothing.

@@ -179,7 +179,7 @@ fn branches(take arms: List<Arm>) -> List<Statement> {
 
 // The last arm isn't tested if the others leave no other case.
 fn else_chain(take arms: List<Arm>) -> List<Statement> {
-  var untaken = Rate {}, otherwise = List<Statement>()
+  var untaken = Rate.every_tick(), otherwise = List<Statement>()
   for arm in arms { untaken.narrow(arm.condition.negated()) }
 
   if untaken.is_empty() and arms.pop() is some(last) { otherwise = last.body }

@@ -103,7 +103,7 @@ fn Lowerer.by_presence(
   existing = @timing.signals[signal]
   if existing.excludes(rate) { return if_not }
 
-  untested = Rate { conditions: existing.conditions.filter(it => not rate.ensures(it)) }
+  untested = existing.keeping(it => not rate.ensures(it))
   if untested.conditions.is_empty() { return if_so }
 
   Expr { kind: if_not.kind, form: :choose_by_rate(untested, if_so, if_not) }

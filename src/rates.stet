@@ -8,8 +8,15 @@ pub fn Condition.new(signal: Size, take allowed: List<Bool>) -> Condition {
   Condition { signal, allowed: Frozen.of(allowed) }
 }
 
-// With no conditions, this is every tick.
-pub data Rate { conditions: List<Condition> = [] }
+pub type Rate { pub readonly conditions: List<Condition> }
+  // A rate has one condition at most on each signal, so rates can be compared a signal at a time.
+  claim every later, condition in @conditions {
+    every earlier in 0..later { @conditions[earlier].signal != condition.signal }
+  }
+
+pub fn Rate.every_tick() -> Rate { Rate { conditions: [] } }
+
+pub fn Rate.when(take condition: Condition) -> Rate { Rate { conditions: [condition] } }
 
 // In the claims, a tick gives a case for every signal.
 pub spec fn is_met(condition: Condition, tick: [Int]) -> Bool {
@@ -160,6 +167,13 @@ pub fn Rate.narrow(edit self, condition: Condition) {
   @narrow_at(at, condition)
 }
 
+// Does what `narrow` does, with no search, for a signal that the rate doesn't test yet.
+pub fn Rate.push(edit self, take condition: Condition) {
+  proved require every mine in @conditions { mine.signal != condition.signal }
+
+  @conditions.push(condition)
+}
+
 fn Rate.narrow_at(edit self, at: Size, condition: Condition) {
   require at < @conditions.size and @conditions[at].signal == condition.signal
 
@@ -185,6 +199,11 @@ pub fn Rate.narrowed(self, condition: Condition) -> Rate {
   rate
 }
 
+// A faster rate, which has only some of this one's conditions.
+pub fn Rate.keeping(self, is_kept: fn(Condition) -> Bool) -> Rate {
+  Rate { conditions: @conditions.filter(is_kept) }
+}
+
 // The ticks that are in both rates.
 pub fn Rate.intersection(self, other: Rate) -> Rate {
   claim every tick: List<Int> {
@@ -192,7 +211,14 @@ pub fn Rate.intersection(self, other: Rate) -> Rate {
   }
 
   var rate = copy self, cursor = Cursor {}
-  for condition in other.conditions {
+  for index, condition in other.conditions {
+    // What's been added comes from the conditions so far, so it can't test a later one's signal.
+    invariant every added in @conditions.size..rate.conditions.size {
+      every later in index..other.conditions.size {
+        rate.conditions[added].signal != other.conditions[later].signal
+      }
+    }
+
     if cursor.find(self, condition.signal) is some(at) {
       rate.narrow_at(at, condition)
     } else {
@@ -208,7 +234,7 @@ pub fn Rate.hull(self, other: Rate) -> Rate {
   if @is_empty() { return other }
   if other.is_empty() { return self }
 
-  var rate = Rate {}, cursor = Cursor {}
+  var rate = Rate.every_tick(), cursor = Cursor {}
   for mine in @conditions {
     theirs = other.conditions[cursor.find(other, mine.signal) else continue]
     allowed = List.filled_by(mine.allowed.size, case => mine.allows(case) or theirs.allows(case))

@@ -6,7 +6,7 @@ type Mask = Int where 0 <= it <= 7
 data Drawn { first: Mask, second: Mask, third: Mask, order: Int? = none }
 
 fn Drawn.rate(self) -> Rate {
-  var rate = Rate {}
+  var rate = Rate.every_tick()
   for signal, mask in [@first, @second, @third] {
     allowed = List.filled_by(3, case => ((mask >> case) & 1) == 1)
     if mask != 7 { rate.narrow(Condition(signal, allowed)) }

@@ -123,7 +123,7 @@ fn Wirer.shared_rate(self, scope: Size, reading: Rate) -> Rate {
     around = parent
   }
 
-  Rate { conditions: reading.conditions.filter(it => kept.has(it.signal)) }
+  reading.keeping(it => kept.has(it.signal))
 }
 
 fn Wirer.trigger(edit self, cause: Cause) -> Expr {

@@ -25,7 +25,7 @@ pub fn Function.case_count(self, signal: Int) -> Size {
 
 // One use of a block, which is paused except on the ticks of its rate. The controller is the first,
 // and every other comes after the use that it's written in.
-pub data BlockUse { caller: Size? = none, rate: Rate = Rate {} }
+pub data BlockUse { caller: Size? = none, rate: Rate = Rate.every_tick() }
 
 pub const outermost_use = 0
 
@@ -36,7 +36,7 @@ pub data Signal {
   owner: Size = 0,  // The use that it belongs to.
   role: Role = :local,
   may_be_absent: Bool = false,  // It's an output that's declared with `?`, whatever its rate.
-  rate: Rate = Rate {},
+  rate: Rate = Rate.every_tick(),
   rate_in_words: Text = "on every tick",
 }
 

@@ -18,8 +18,8 @@ pub type Timing {
 // Every rate starts as "every tick", and is narrowed until nothing changes.
 pub fn Timing.of(network: Network) -> Timing {
   var timing = Timing {
-    signals: List.filled(network.signals.size, Rate {}),
-    scopes: List.filled(network.scopes.size, Rate {}),
+    signals: List.filled(network.signals.size, Rate.every_tick()),
+    scopes: List.filled(network.scopes.size, Rate.every_tick()),
     equations: [],
     order: [],
     originals: find_originals(network),
@@ -89,7 +89,7 @@ fn Timing.signal_rate(self, network: Network, signal: Int) -> Rate {
 
 fn Timing.scope_rate(self, network: Network, scope: Int) -> Rate {
   match network.scopes[scope] {
-    :top => Rate {}
+    :top => Rate.every_tick()
     :section(parent, condition) => @passing(condition, @scopes[parent])
     :block_use(parent, arguments) => {
       var rate = @scopes[parent]
