@@ -12,9 +12,9 @@ pub fn order_conditions(take rates: List<Rate>, signals: [Rate]) -> List<Rate> {
   inherited = signals.map(rate => count_inherited(rate.conditions, signals))
   var sorter = Sorter { signals, inherited, waiting: List.filled(signals.size, none) }
   for edit rate in rates {
-    given = replace(edit rate, Rate.every_tick())
-    for condition in given.conditions { sorter.waiting[condition.signal] = condition }
-    for condition in given.conditions { sorter.place(condition.signal, edit rate) }
+    tested = rate.conditions.map(it => it.signal)
+    while rate.pop() is some(condition) { sorter.waiting[condition.signal] = condition }
+    for signal in tested { sorter.place(signal, edit rate) }
   }
 
   rates

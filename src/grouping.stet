@@ -52,7 +52,7 @@ data Arm { condition: Condition, body: List<Statement> }
 pub fn arrange(
   statements: [List<Statement>],
   rates: [Rate],
-  needs: [List<Int>],
+  take needs: List<List<Int>>,
 ) -> List<Statement> {
   running = List.filled_by(rates.size, index => index).filter(index => not rates[index].is_empty())
   var arranger = Arranger { statements, rates, users: find_users(needs) }

@@ -167,13 +167,6 @@ pub fn Rate.narrow(edit self, condition: Condition) {
   @narrow_at(at, condition)
 }
 
-// Does what `narrow` does, with no search, for a signal that the rate doesn't test yet.
-pub fn Rate.push(edit self, take condition: Condition) {
-  proved require every mine in @conditions { mine.signal != condition.signal }
-
-  @conditions.push(condition)
-}
-
 fn Rate.narrow_at(edit self, at: Size, condition: Condition) {
   require at < @conditions.size and @conditions[at].signal == condition.signal
 
@@ -198,6 +191,15 @@ pub fn Rate.narrowed(self, condition: Condition) -> Rate {
   rate.narrow(condition)
   rate
 }
+
+// Does what `narrow` does, with no search, for a signal that the rate doesn't test yet.
+pub fn Rate.push(edit self, take condition: Condition) {
+  proved require every mine in @conditions { mine.signal != condition.signal }
+
+  @conditions.push(condition)
+}
+
+pub fn Rate.pop(edit self) -> Condition? { @conditions.pop() }
 
 // A faster rate, which has only some of this one's conditions.
 pub fn Rate.keeping(self, is_kept: fn(Condition) -> Bool) -> Rate {

@@ -13,7 +13,7 @@ pub type Users {
 // the chain would take cubic time. But the last of those conditions needs all the rest, so it's
 // enough to wait for that. Finding every such implied wait would be as slow again. So each equation
 // only looks through its busiest need, which is the one that has the most needs of its own.
-pub fn find_users(needs: [List<Int>]) -> List<Users> {
+pub fn find_users(take needs: List<List<Int>>) -> List<Users> {
   var found = List.filled(needs.size, Users {})
   for user, own in needs {
     for needed in own { found[needed].waiting.push(user) }
