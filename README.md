@@ -1,13 +1,61 @@
 # sigstep
 
-Compiles equations over signals that run at different rates into one controller step function with
-explicit memory. It infers when each signal exists, inlines blocks, orders the equations, allocates
-memory for delays and groups work under shared conditions. You can run the result against a table
-of readings, or print it as C.
+sigstep is a compiler for control engineers. You describe a controller as equations over streams of
+readings, and it turns them into one step function, which is called once for each tick. You can run
+that function against a table of readings, or print it as C for your firmware.
 
-Build it with `stet release -o out/sigstep`. Then:
+This controller, examples/meter.sig, adds up the power while the wind is at least 4:
 
-    out/sigstep check examples/turbine.sig                  # each signal's type, rate and memory
+    block meter(wind: real, power: real) -> (energy: real?) {
+      when wind >= 4 {
+        energy = prev(energy, 0) + power
+      }
+    }
+
+Each row of examples/meter.csv has the readings for one tick:
+
+    wind,power
+    6,10
+    8,25
+    2,1
+    7,15
+
+Build sigstep in this folder, which takes a few minutes the first time, and then run the controller:
+
+    stet release -o out/sigstep
+    out/sigstep run examples/meter.sig examples/meter.csv
+
+It prints a row for each tick:
+
+    energy
+    10
+    35
+    ""
+    50
+
+`prev(energy, 0)` is the last value of `energy`, or 0 at the start. On the third tick the section is
+paused, so `energy` is absent and its cell is empty, as the `?` allows. The sum then resumes from 35.
+
+## What's proved, in brief
+
+Every step function is audited before it's run or printed. For one that passes, these things are
+proved of each tick of `run`:
+- A signal is never read while it's absent.
+- A paused block keeps its memory unchanged, and no use of a block writes another's memory.
+- A refused tick changes no memory. No int wraps around, and no real is infinite or undefined.
+
+The proofs take the compiler's word for when each signal exists and each block is paused. It's only
+tested that the step function computes what your equations say, that every feedback loop without a
+delay is rejected, that tables are read and printed correctly, and that the C agrees with `run`.
+[How sure you can be](#how-sure-you-can-be) has the details. Please read the [warnings](#warnings) too.
+
+## The commands
+
+`check` shows each signal's type, its memory and its rate, which is the ticks when it exists. `run`
+prints the outputs for a table. With `--keep` it also copies one of the table's columns, and with
+`--show` it prints another signal. `compile` prints the C.
+
+    out/sigstep check examples/turbine.sig
     out/sigstep run examples/turbine.sig examples/gust.csv --keep time --show mean_wind
     out/sigstep compile examples/turbine.sig > turbine.c
 
@@ -17,6 +65,9 @@ written, and 3 for a refused row. If a row is refused and the rows before it can
 are reported, and the code is 2.
 
 ## The language
+
+A file declares modes, constants and blocks. A block has inputs, outputs and equations, and other
+blocks can use it. Each use has its own memory.
 
     modes State = parked | producing
     const cut_in = 4
@@ -61,6 +112,8 @@ real. Only inputs and outputs declare theirs.
   its ticks.
 - A block runs at the rate of its arguments, and is paused on other ticks. So `f(x when c)` pauses
   f, as a section does, while `f(x) when c` runs it on every tick and samples its result.
+- A signal's past is its own, wherever it's read. In a section that has been paused, `prev(wind, 0)`
+  of a wind from outside is still the wind one tick ago.
 
 **Looking back.** With a third argument, `prev` gives a moving window or a dead time:
 
@@ -139,16 +192,17 @@ standard input. An absent input's cell is ignored, and an absent output's is lef
 `--decimal-comma` reads and writes `1,5;2,5`, as a Spanish spreadsheet does. The run stops at a
 missing reading, an overflow, a division by zero or the square root of a negative number.
 
-A bool is `true`, `verdadero` or `1`, or else `false`, `falso` or `0`, in any letter case and with or
-without `--decimal-comma`. Outputs are always `true` and `false`, and `--keep` copies a cell as it is.
+A bool input's cell is `true`, `verdadero` or `1`, or else `false`, `falso` or `0`, in any letter case
+and with or without `--decimal-comma`. The Spanish words are plain names anywhere else. Outputs are
+always `true` and `false`, and `--keep` copies a cell as it is.
 
 A table has to be UTF-8, so save it as "CSV UTF-8", which a Spanish spreadsheet doesn't by default.
 One in Windows-1252 is refused at its first accent, even in a column that isn't used.
 
 ## The C
 
-It's one C99 file to include in your firmware, which allocates nothing. Link it with `-lm`. To get
-the numbers that `run` does, build it with `-ffp-contract=off` and without `-ffast-math`.
+`compile` prints one C99 file, which allocates nothing. Include it in your firmware, and link with
+`-lm`. To get the numbers that `run` does, build it with `-ffp-contract=off` and without `-ffast-math`.
 
     turbine_memory memory;
     turbine_reset(&memory);
@@ -198,7 +252,7 @@ to rename one. `check` and `run` accept them.
 
 ## How sure you can be
 
-**Checked on every compile.** The compiler's passes aren't proved. Instead the finished step function
+**Every compile is checked.** The compiler's passes aren't proved. Instead the finished step function
 is audited before it's run or printed, and sigstep stops with a panic if the audit fails. It's proved
 that the audit can't be skipped, and that on every tick of a function that passes it:
 - Each signal is computed once if the tick is one of its own, and otherwise not at all. None is read
@@ -210,7 +264,7 @@ that the audit can't be skipped, and that on every tick of a function that passe
 src/soundness.stet says that exactly. The audit also checks that a signal's memory is saved on each
 of its ticks, but that check is only tested. So is the fact that good equations pass the audit.
 
-**Proved of each tick of `run`,** for every function that has passed the audit:
+**These things are proved of each tick of `run`,** for every function that has passed the audit:
 - A signal is never read while it's absent, and is present on just the ticks of its rate.
 - A paused block keeps its memory unchanged, even on the tick of a restart, and so does any absent
   signal. A refused tick changes no memory, including that of restarts.
@@ -226,18 +280,18 @@ of its ticks, but that check is only tested. So is the fact that good equations 
   answer, or a fault just when it doesn't fit or the divisor is 0. `floor` of a real rounds down, and
   faults just when that doesn't fit. That each is given the right operands is only tested.
 
-**Partly proved of restarts:** a restart never changes a signal's rate. It's proved that adding signals
-such as `restart@7` changes no other's rate. That a restart has no effect on how the rates are first
-inferred is only tested.
+**It's partly proved that a restart never changes a signal's rate.** It's proved that adding signals
+such as `restart@7` changes no other's rate. It's only tested that a restart has no effect on how the
+rates are first inferred.
 
-**Proved of the C's names:** when the compiler names an input, output, flag or mode, it never picks a
-name that's taken, or one that belongs to another in the same group. It's only tested that each is
-spelled correctly, put in the right group and printed under the name that was picked.
+**One thing is proved of the C's names.** When the compiler names an input, output, flag or
+mode, it never picks a name that's taken, or one that belongs to another in the same group. It's only
+tested that each is spelled correctly, put in the right group and printed under the name that was picked.
 
-**Proved of the exit code:** it's never 0 or 3 if the library that writes standard output has
-reported a loss. That every row is handed to that library is only tested.
+**It's proved that the exit code is never 0 or 3** if the library that writes standard output has
+reported a loss. It's only tested that every row is handed to that library.
 
-**Where the proofs stop**
+**The proofs have limits.**
 - They take the compiler's word for each signal's rate, the use that it belongs to, how many of its
   values are kept, and when each use is paused. That these match your equations is only tested.
 - They say when a signal exists and whose memory may change, but not what a formula's value is, even
@@ -249,29 +303,37 @@ reported a loss. That every row is handed to that library is only tested.
   that a value has its signal's type. A run checks that an operator can take its operands, and that a
   tested signal has one of its type's cases. It also checks that a history has the value that's read.
 
-**Only tested**
-- That results and faults are what the equations say, that a block pauses when it should and then
-  resumes, and that each call is a use of its own. Every signal of every use is compared with a plain
-  model, which has its own types and arithmetic. The programs are made up and shuffled, and have
-  ints, reals, faults, blocks with several outputs, and feedback through other signals.
-- That both kinds of restart forget just what they should, and when they should, against the same
-  model. A restarted block is also compared with a new use of it.
-- That `prev(x, first, n)` picks the right value, against the same model for n up to 5, and by
-  examples for 1000. On made-up programs, n changes no rate, and 1 gives the very same C as no n.
-- Arithmetic on reals, comparisons and the folding of constants, against the same model.
-- That your equations are rejected just if they have a loop without a delay, as NOTES.md defines one,
-  and that its path skips no step. The made-up wirings go through sections, conditions and their
-  copies, `if`, `hold`, delays, restarts and blocks.
-- That a rate's words pick just the ticks when its value exists, in `check` and in the message about
-  mixed rates. They're read back and compared with a run, on made-up controllers.
-- That `e when c` computes and faults as a section does, on made-up formulas without blocks.
-- That the C gives the same values as the model and `run`, and faults on the same line as `run`.
-  Also that it keeps a history off the heap and the stack. These tests need a C compiler, `cc`.
-- That the C is valid C99. Those same programs are built, and each name that `cc` finds in the
-  included headers is tried as a signal, and as a mode or a kind of mode if it could be one.
-- That `compile` refuses just the names that clash in a group, on made-up headers and modes, and that
-  the fields of the inputs and outputs don't depend on the equations.
-- That each command takes under 10 s on 80 uses of a chain of 250, and on 400 sections with a `pi` each.
-- Parsing, types and grouping, and that an int that's too large is refused, in a literal or a reading.
+**The rest is only tested.**
+- Results and faults are what the equations say, a block pauses when it should and then resumes, and
+  each call is a use of its own. The tests compare every signal of every use with a plain model, which
+  has its own types and arithmetic. Their programs are made up and shuffled, and have ints, reals,
+  faults, blocks with several outputs, and feedback through other signals.
+- Both kinds of restart forget just what they should, and when they should. They're compared with the
+  same model, and a restarted block is also compared with a new use of it.
+- `prev(x, first, n)` picks the right value. The model checks that for n up to 5, and examples do for
+  1000. On made-up programs, n changes no rate, and 1 gives the very same C as no n.
+- Arithmetic on reals, comparisons and the folding of constants agree with the same model.
+- Your equations are rejected just if they have a loop without a delay, as NOTES.md defines one, and
+  its path skips no step. The made-up wirings go through sections, conditions and their copies, `if`,
+  `hold`, delays, restarts and blocks.
+- A rate's words pick just the ticks when its value exists, in `check` and in the message about mixed
+  rates. They're read back and compared with a run, on made-up controllers.
+- `e when c` computes and faults as a section does, on made-up formulas without blocks.
+- The C gives the same values as the model and `run`, and faults on the same line as `run`. It also
+  keeps a history off the heap and the stack. These tests need a C compiler, `cc`.
+- The C is valid C99. Those same programs are built, and each name that `cc` finds in the included
+  headers is tried as a signal, and as a mode or a kind of mode if it could be one.
+- `compile` refuses just the names that clash in a group, on made-up headers and modes. The fields of
+  the inputs and outputs don't depend on the equations.
+- Each command takes under 10 s on 80 uses of a chain of 250, and on 400 sections with a `pi` each.
+- Examples cover parsing, types and grouping. They also show that an int that's too large is refused,
+  in a literal or a reading.
 
-src/compiler.stet lists the passes in order, and NOTES.md has the rules that the spec left open.
+## Changing the program
+
+src/compiler.stet lists the passes in order, and NOTES.md has the rules that the spec left open. A
+module's tests are beside it in src/. Those in test/commands/ run the whole command, and the rest of
+test/ has the model, the made-up programs and the scripts.
+
+`stet test --fix` checks an edit in seconds. A change is ready when `stet prove --thorough` and
+`stet test --thorough --scripts` both pass.

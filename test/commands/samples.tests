@@ -2,6 +2,20 @@
 import server/scenarios { CommandResult }
 import ./tool { sigstep }
 
+const meter: Str = embed "../../examples/meter.sig"
+const meter_readings: Str = embed "../../examples/meter.csv"
+const readme: Str = embed "../../README.md"
+
+fn is_in_readme(text: Str) -> Bool {
+  readme.contains("\n\n{text.lines().map(line => "    {line}\n").join("")}\n")
+}
+
+test "the README's first example runs as it's shown" with scenarios {
+  stdout = "energy\n10\n35\n\"\"\n50\n"
+  expect sigstep("run a.sig -", meter, meter_readings) == CommandResult { stdout }
+  expect is_in_readme(meter) and is_in_readme(meter_readings) and is_in_readme(stdout)
+}
+
 // The pitch at 10:08 would be 3 if the PI had kept its integral through the storm.
 test "the turbine rides out a gust" with scenarios {
   stdout = """
