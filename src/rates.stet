@@ -58,6 +58,10 @@ pub fn Condition.implies(self, other: Condition) -> Bool {
 }
 
 pub fn Condition.excludes(self, other: Condition) -> Bool {
+  claim every tick: List<Int> {
+    if result { not (is_met(self, tick) and is_met(other, tick)) }
+  }
+
   @signal == other.signal
     and every case in 0..@allowed.size { not (@allows(case) and other.allows(case)) }
 }
