@@ -78,8 +78,11 @@ fn Cursor.find(edit self, rate: Rate, signal: Size) -> Size? {
 
   claim (result is none) == every condition in rate.conditions { condition.signal != signal }
 
-  is_next = @next < rate.conditions.size and rate.conditions[@next].signal == signal
-  at: Size = if is_next { @next } else { try rate.conditions.find_where(it => it.signal == signal) }
+  var at = @next
+  if at >= rate.conditions.size or rate.conditions[at].signal != signal {
+    at = try rate.conditions.find_where(it => it.signal == signal)
+  }
+
   @next = at + 1
   at
 }
